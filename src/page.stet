@@ -127,12 +127,13 @@ pub fn Page.remove(edit self, key: [u8]) {
 
 pub fn Page.is_overfull(self) -> Bool { @cells.size > capacity }
 
-// Moves the upper half of the cells to a new page, and returns its first key and that page.
+// Moves the upper half of the cells to a new page, and returns its first key and that page. The
+// cell in the middle moves too, or a split could leave this page as it was before the last put.
 pub fn Page.split(edit self) -> (List<u8>, Page) {
   require @is_overfull()
 
   var at = 0
-  while at < @cells.size / 2 { at = @cell_at(at).end }
+  while @cell_at(at).end <= @cells.size / 2 { at = @cell_at(at).end }
   first_key = copy @cell_at(at).key
   (first_key, Page { level: @level, cells: @cells.split_off(at) })
 }
