@@ -1,0 +1,114 @@
+// A simulated disk is a folder with three files:
+//
+//   control   says how much of the other two counts. It's replaced whole, or not at all
+//   pages     the pages, in order. They're written in place, so a power cut can tear one
+//   log       the offset in the log of its first record, in 8 bytes, and then the records
+//
+// Each write here is durable by the time that it returns.
+import io
+import ./page { PageNumber, page_size }
+import ./problem { Problem }
+
+const log_header_size = 8
+
+pub type Access = to_read | to_write
+
+// Holds the folder's lock, which readers share and a writer doesn't.
+pub type Disk { pub readonly name: Text, folder: Path, lock: io.Lock, pages: io.File }
+
+// The images of some pages, one after another. The numbers rise.
+pub data PageBatch { numbers: List<PageNumber>, images: List<u8> }
+  where images.size == numbers.size * page_size
+
+pub fn PageBatch.image(self, index: Int) -> [u8] {
+  @images[index * page_size..(index + 1) * page_size]
+}
+
+// Splits rising page numbers into runs with no gaps, so that each can be read or written at once,
+// and calls visit with the index at which each starts and ends.
+pub fn each_run<E>(numbers: [PageNumber], visit: fn(Int, Int) fails E) {
+  var start = 0
+  for end in 1..=numbers.size {
+    if end == numbers.size or numbers[end] - 1 != numbers[end - 1] {
+      visit(start, end)
+      start = end
+    }
+  }
+}
+
+pub fn open(folder: Path, name: Str, access: Access) -> Disk {
+  if not io.exists("{folder}/control") { fail Problem.not_a_database(name) }
+  lock = take_lock(folder, name, access)
+
+  // The last writer may have been killed before its control file's name was durable.
+  if access is :to_write { io.sync(folder) }
+  Disk { name, folder, lock, pages: io.open("{folder}/pages") }
+}
+
+// Makes a blank disk, which isn't a database until it has a control file.
+pub fn create(folder: Path, name: Str) -> Disk {
+  io.make_folders(folder)
+  lock = take_lock(folder, name, :to_write)
+  if not io.list_names(folder).is_empty() { fail Problem.not_empty(name) }
+  Disk { name, folder, lock, pages: io.open_to_write("{folder}/pages") }
+}
+
+fn take_lock(folder: Path, name: Str, access: Access) -> io.Lock {
+  io.lock("{folder}/", wait: 0s, shared: access is :to_read) catch io.Error { reason: :busy, .. } {
+    fail Problem.in_use(name)
+  }
+}
+
+pub fn Disk.read_control(self) -> List<u8> { io.read("{@folder}/control") }
+
+pub fn Disk.write_control(edit self, bytes: [u8]) { io.save("{@folder}/control", bytes) }
+
+// Fills `images` with the pages from `first` on. What's past the end of the file reads as zeros.
+pub fn Disk.read_pages(self, first: PageNumber, edit images: [u8]) {
+  size = @pages.read_at(Int(first) * page_size, edit images)
+  images[size..].fill(0)
+}
+
+pub fn Disk.write_pages(edit self, batch: PageBatch) {
+  file = io.open_to_write("{@folder}/pages", create: false)
+  each_run(batch.numbers, (start, end) => {
+    images = batch.images[start * page_size..end * page_size]
+    file.write_at(Int(batch.numbers[start]) * page_size, images)
+  })
+
+  file.sync()
+}
+
+// Drops any pages from `count` on. Do that before adding pages again after a failure: a block that
+// was new when a sync failed may never reach the disk, however often it's written.
+pub fn Disk.cut_pages(edit self, count: Size) {
+  file = io.open_to_write("{@folder}/pages", create: false)
+  if file.size() > count * page_size { file.resize(count * page_size) }
+  file.sync()
+}
+
+// Returns the log between two offsets, or none if the file doesn't hold all of that.
+pub fn Disk.read_log(self, from: Size, to: Size) -> List<u8>? {
+  file = io.open("{@folder}/log") catch io.Error { reason: :missing, .. } { return none }
+  file.read_exact(try position_in_log(file, from), to - from)
+}
+
+// Writes the bytes at an offset that the log reaches, in place of anything that's after it.
+pub fn Disk.write_log(edit self, at: Size, bytes: [u8]) {
+  file = io.open_to_write("{@folder}/log", create: false)
+  position = position_in_log(file, at) else fail Problem.log_cut_short(@name)
+  file.resize(position)
+  file.write_at(position, bytes)
+  file.sync()
+}
+
+// Replaces the log with an empty one that starts at this offset.
+pub fn Disk.start_log(edit self, at: Size) { io.save("{@folder}/log", u64(at).le_bytes()) }
+
+// Returns where an offset in the log is in its file, or none if the file doesn't reach it.
+fn position_in_log(file: io.File, offset: Size) -> Size? {
+  header = try file.read_exact(0, log_header_size)
+  first = try Size.of(header.load_le64(0))
+  position = log_header_size + offset - first
+  if first <= offset and position <= file.size() { position } else { none }
+}

@@ -1,0 +1,125 @@
+// The log has a record for each change to a row:
+//
+//   2 bytes   the size of the whole record
+//   8 bytes   when the edit was made, in milliseconds since 1970
+//   4 bytes   a random number for the edit, so that two copies never write the same record
+//   1 byte    how many pages the change touched, and then each one's number in 4 bytes
+//   1 byte    the size of the row's key, and then the key
+//   2 bytes   the size of the row's old value, or 0 if it had none, and then that value
+//   2 bytes   the same for its new value
+//   2 bytes   the size of the whole record again, so that the log can be read backward
+//   8 bytes   a hash of all of the above, seeded by the hash of the record before
+//
+// The hashes form a chain that starts at the database's random id. So two logs that have the same
+// hash at the same offset have the same history up to there.
+import cursor
+import xxh
+import ./page { PageNumber }
+
+pub const hash_size = 8
+const trailer_size = 2 + hash_size
+const min_record_size = 30
+
+// No record is larger, so this many bytes of a log always hold a whole one.
+pub const max_record_size = 4096
+
+// A point in a history: how many records lead up to it, the offset at which they end, and the last
+// one's hash. Trimming a log doesn't change its marks.
+pub data Mark { number: Size, end: Size, hash: u64 }
+
+pub data Stamp { time: Moment, edit_id: u32 }
+
+// A row's value is never empty.
+pub data Record { stamp: Stamp, pages: List<PageNumber>, key: Str, before: Str?, after: Str? }
+
+// The record with this number doesn't match its hash, or is cut short.
+pub data DamagedRecord { number: Size }
+
+// Adds the record that follows `previous` to the output, and returns its mark.
+pub fn append(edit output: List<u8>, previous: Mark, record: Record) -> Mark {
+  start = output.size
+  output.put_le16(0)
+  output.put_le_i64(record.stamp.time.ms())
+  output.put_le32(record.stamp.edit_id)
+  output.push(u8(record.pages.size))
+  for number in record.pages { output.put_le32(number) }
+  output.push(u8(record.key.size))
+  output.extend(record.key)
+  put_value(edit output, record.before)
+  put_value(edit output, record.after)
+
+  size = output.size - start + trailer_size
+  output.store_le16(start, u16(size))
+  output.put_le16(u16(size))
+  hash = xxh.xxh64(output[start..], previous.hash)
+  output.put_le64(hash)
+  Mark { number: previous.number + 1, end: previous.end + size, hash }
+}
+
+fn put_value(edit output: List<u8>, value: Str?) {
+  text = value else ""
+  output.put_le16(u16(text.size))
+  output.extend(text)
+}
+
+// Visits each whole record in bytes that start at `from`, and returns the last one's mark. The
+// bytes may stop partway through a record, but not through the first.
+pub fn scan<E>(bytes: [u8], from: Mark, visit: fn(Mark, Record) fails E | DamagedRecord) -> Mark {
+  claim if succeeds { result.end > from.end }
+
+  var mark = from, at = 0
+  while bytes.le16(at) is some(size) and bytes.slice(at, at + size) is some(frame) {
+    number = mark.number + 1
+    hash = verified_hash(frame, mark.hash) else fail DamagedRecord { number }
+    record = decode(frame) else fail DamagedRecord { number }
+    mark = Mark { number, end: mark.end + size, hash }
+    visit(mark, record)
+    at += size
+  }
+
+  if at == 0 { fail DamagedRecord { number: from.number + 1 } }
+  mark
+}
+
+// Returns the mark before `mark`, in a log that starts at `base`. The bytes end at `mark`, and
+// reach back either to the base or past a record of the largest size and the hash before it.
+pub fn step_back(bytes: [u8], mark: Mark, base: Mark) -> Mark {
+  damaged = DamagedRecord { number: mark.number }
+  size = bytes.le16(bytes.size - trailer_size) else fail damaged
+  start = bytes.size - size
+  frame = bytes.slice(start, bytes.size) else fail damaged
+  end = Size.of(mark.end - size) else fail damaged
+  hash = if end == base.end { base.hash } else { bytes.le64(start - hash_size) else fail damaged }
+  if verified_hash(frame, hash) != mark.hash { fail damaged }
+  Mark { number: Size.of(mark.number - 1) else fail damaged, end, hash }
+}
+
+fn verified_hash(frame: [u8], previous_hash: u64) -> u64? {
+  claim never panics
+
+  if frame.size < min_record_size { return none }
+  hashed_size = frame.size - hash_size
+  hash = frame.load_le64(hashed_size)
+  if hash == xxh.xxh64(frame[..hashed_size], previous_hash) { hash } else { none }
+}
+
+fn decode(frame: [u8]) -> Record? {
+  var input = cursor.new(frame)
+  {
+    _size = input.le16()
+    time = try Moment.checked_from_ms(Int.wrap(input.le64()))
+    stamp = Stamp { time, edit_id: input.le32() }
+    pages = input.bytes(4 * Int(input.u8())).load_le32s(number => number)
+    key = try input.bytes(input.u8()).utf8()
+    before = try input.bytes(input.le16()).utf8()
+    after = try input.bytes(input.le16()).utf8()
+    if input.remaining() != trailer_size { return none }
+    Record { stamp, pages, key, before: unless_empty(before), after: unless_empty(after) }
+  } catch _ {
+    none
+  }
+}
+
+fn unless_empty(text: Str) -> Str? {
+  if text.is_empty() { none } else { text }
+}
