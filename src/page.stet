@@ -27,12 +27,14 @@ data Cell { key: [u8], value: [u8], end: Int }
 
 pub fn Page.new(level: u8) -> Page { Page { level, cells: [] } }
 
+pub fn stated_checksum(image: [u8]) -> u64 { image.load_le64(0) }
+
 // Returns the checksum of a page's image, or none if the image doesn't match it.
 pub fn verified_checksum(number: PageNumber, image: [u8]) -> u64? {
   claim never panics
 
   if image.size != page_size { return none }
-  checksum = image.load_le64(0)
+  checksum = stated_checksum(image)
   if checksum == xxh.xxh64(image[checksum_size..], number) { checksum } else { none }
 }
 

@@ -1,5 +1,12 @@
 // The ways that a command can fail, apart from an error from the real disk. Most name a copy.
-pub type Problem = not_a_database(Text) | not_empty(Text) | in_use(Text) | log_cut_short(Text)
+pub type Problem =
+  | not_a_database(Text)
+  | not_empty(Text)
+  | bad_edit(line: Size, reason: Text)
+  | log_cut_short(Text)
+  | in_use(Text)
+  | damaged_control(Text)
+  | damaged_page(name: Text, number: Size)
 
 pub table Outcome | exit_code: u8 {
   refused         | 1
@@ -11,7 +18,10 @@ pub fn Problem.explain(self) -> (Outcome, Text) {
   match self {
     :not_a_database(name) => (:refused, "{name} isn't a database")
     :not_empty(name) => (:refused, "{name} isn't empty")
-    :in_use(name) => (:try_again, "{name} is in use by another command")
+    :bad_edit(line, reason) => (:refused, "line {line}: {reason}, so no edit was made")
     :log_cut_short(name) => (:refused, "missing log: {name}'s log file is gone or cut short")
+    :in_use(name) => (:try_again, "{name} is in use by another command")
+    :damaged_control(name) => (:broken, "{name}'s control file is damaged")
+    :damaged_page(name, number) => (:broken, "page {number} of {name} is damaged")
   }
 }

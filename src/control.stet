@@ -1,0 +1,46 @@
+// The control file says what a copy holds. Saving it is the one step that makes any change count.
+import bytes { Bytes }
+import xxh
+import ./disk { PageBatch }
+import ./log { Mark }
+
+const magic = "rewind\0\0"
+const checksum_size = 8
+
+pub data Control {
+  id: u64,     // chosen at random when the database is created, and shared by all its copies
+  base: Mark,  // where the log starts
+  head: Mark,  // where the log ends
+  page_count: PageCount,
+  digest: u64,  // the sum of the pages' checksums
+  state: State,
+} where base.end <= head.end, base.number <= head.number
+
+pub type PageCount = Int where 1 <= it <= 1 << 32
+
+pub type State =
+  | settled
+  // An edit has been made, but these pages of it may not be in place yet.
+  | committed(pages: PageBatch, old_page_count: Size)
+
+Control is Bytes { is_saved = true }
+
+pub fn encode(control: Control) -> List<u8> {
+  var output = copy magic.bytes
+  bytes.encode_to(control, edit output)
+  output.put_le64(xxh.xxh64(output))
+  output
+}
+
+// Returns none if the file is damaged.
+pub fn decode(saved: [u8]) -> Control? {
+  checked = try saved.slice(0, saved.size - checksum_size)
+  if saved.le64(checked.size) != xxh.xxh64(checked) { return none }
+  bytes.try_decode<Control>(try checked.strip_prefix(magic))
+}
+
+test "a control file reads back, unless a byte has changed" (control: Control, at: u16, flip: u8) {
+  var saved = encode(control)
+  saved[Int(at) % saved.size] ^= flip
+  expect decode(saved) == if flip == 0 { control } else { none }
+}

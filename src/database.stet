@@ -1,0 +1,95 @@
+// A copy that's open for use.
+import bitset { BitSet }
+import ./control { Control }
+import ./disk { Access, PageBatch }
+import ./edits { Edit }
+import ./log { Mark, Record, Stamp }
+import ./page { Page, PageNumber, page_size }
+import ./problem { Problem }
+import ./replica { Replica }
+import ./tree { DamagedPage, Tree }
+
+pub type Database { pub readonly replica: Replica }
+
+pub fn open(folder: Path, name: Str, access: Access) -> Database {
+  Database { replica: replica.open(folder, name, access) }
+}
+
+pub fn create(folder: Path, name: Str, id: u64) {
+  root = PageBatch { numbers: [0], images: tree.empty_root_image() }
+  var blank = disk.create(folder, name)
+  blank.write_pages(root)
+  blank.start_log(0)
+
+  origin = Mark { number: 0, end: 0, hash: id }
+  digest = digest_of(root)
+  _ = replica.create(blank, Control {
+    id,
+    base: origin,
+    head: origin,
+    page_count: 1,
+    digest,
+    state: :settled,
+  })
+}
+
+fn digest_of(batch: PageBatch) -> u64 {
+  var digest = u64(0)
+  for image in batch.images.chunks(page_size) { digest +%= page.stated_checksum(image) }
+  digest
+}
+
+fn Database.read_page(self, number: PageNumber) -> Page {
+  if number >= @replica.control.page_count { fail DamagedPage { number } }
+  Page.from_image(number, @replica.read_pages([number]).images) else fail DamagedPage { number }
+}
+
+pub fn Database.each_row<E>(self, visit: fn([u8], [u8]) fails E) {
+  tree.each_row(number => @read_page(number), visit) catch DamagedPage { number } {
+    fail Problem.damaged_page(@replica.name(), number)
+  }
+}
+
+// Makes all of the edits or none, and returns how many of them changed a row.
+pub fn Database.apply(edit self, edits: [Edit], stamp: Stamp) -> Int {
+  @replica.settle()
+  (records, committed) = @prepare(edits, stamp) catch DamagedPage { number } {
+    fail Problem.damaged_page(@replica.name(), number)
+  }
+
+  count = committed.head.number - @replica.control.head.number
+  if count > 0 {
+    @replica.write_records(records)
+    @replica.save(committed)
+    @replica.settle()
+  }
+
+  count
+}
+
+// Works out the edits' records, and the control file that would commit them.
+fn Database.prepare(self, edits: [Edit], stamp: Stamp) -> (List<u8>, Control) {
+  old_page_count = @replica.control.page_count
+  var rows = Tree(old_page_count), touched = BitSet.new()
+  var records = List<u8>(), head = @replica.control.head
+  for Edit { line, key, value } in edits {
+    effect = rows.change(key, value?.bytes, number => @read_page(number))
+    if value is none and effect.before is none {
+      fail Problem.bad_edit(line, "there's no such row")
+    }
+
+    if effect.touched.is_empty() { continue }
+
+    for number in effect.touched { touched.add(number) }
+    before = effect.before?.utf8()
+    record = Record { stamp, pages: effect.touched, key, before, after: value }
+    head = log.append(edit records, head, record)
+  }
+
+  numbers = touched.list().map(number => u32(number))
+  replaced = @replica.read_pages(numbers.filter(number => number < old_page_count))
+  pages = PageBatch { numbers, images: numbers.flat_map(number => rows.image(number)) }
+  digest = @replica.control.digest -% digest_of(replaced) +% digest_of(pages)
+  state = control.State.committed(pages, old_page_count)
+  (records, Control { ..@replica.control, head, page_count: rows.page_count, digest, state })
+}
