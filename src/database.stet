@@ -23,14 +23,8 @@ pub fn create(folder: Path, name: Str, id: u64) {
 
   origin = Mark { number: 0, end: 0, hash: id }
   digest = digest_of(root)
-  _ = replica.create(blank, Control {
-    id,
-    base: origin,
-    head: origin,
-    page_count: 1,
-    digest,
-    state: :settled,
-  })
+  first = Control { id, base: origin, head: origin, page_count: 1, digest, state: :settled }
+  blank.write_control(control.encode(first))
 }
 
 fn digest_of(batch: PageBatch) -> u64 {

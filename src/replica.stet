@@ -12,12 +12,6 @@ pub fn open(folder: Path, name: Str, access: Access) -> Replica {
   Replica { disk: opened, control: saved }
 }
 
-// Makes a disk into a copy, once its pages and its log have been written.
-pub fn create(take filled: Disk, take first: Control) -> Replica {
-  filled.write_control(control.encode(first))
-  Replica { disk: filled, control: first }
-}
-
 pub fn Replica.name(self) -> Str { @disk.name }
 
 pub fn Replica.save(edit self, take changed: Control) {
