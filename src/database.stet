@@ -87,3 +87,32 @@ fn Database.prepare(self, edits: [Edit], stamp: Stamp) -> (List<u8>, Control) {
   state = control.State.committed(pages, old_page_count)
   (records, Control { ..@replica.control, head, page_count: rows.page_count, digest, state })
 }
+
+// Makes an identical copy in a new folder, unless this one is damaged.
+pub fn Database.clone(self, folder: Path, name: Str) {
+  Control { base, head, page_count, .. } = @replica.control
+  @replica.check_pages()
+  @replica.scan_log(base, (_, _) => {})
+
+  var blank = disk.create(folder, name)
+  @replica.each_batch(page_count, batch => blank.write_pages(batch))
+  blank.copy_log(@replica.disk, base.end, head.end)
+  blank.write_control(control.encode(Control { ..@replica.control, state: :settled }))
+}
+
+// Drops all but the newest records from the log, and returns how many it dropped.
+pub fn Database.trim(edit self, keep: Size) -> Int {
+  (old_base, head) = (@replica.control.base, @replica.control.head)
+  var base = head
+  if keep > 0 {
+    @replica.walk_back(head, mark => {
+      base = mark
+      head.number - mark.number < keep
+    })
+  }
+
+  // The file may start before the base but never after it, so the base moves first.
+  @replica.save(Control { ..@replica.control, base })
+  @replica.disk.copy_log(@replica.disk, base.end, head.end)
+  base.number - old_base.number
+}

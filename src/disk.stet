@@ -10,6 +10,7 @@ import ./page { PageNumber, page_size }
 import ./problem { Problem }
 
 const log_header_size = 8
+const copy_size = 1 << 20
 
 pub type Access = to_read | to_write
 
@@ -104,6 +105,16 @@ pub fn Disk.write_log(edit self, at: Size, bytes: [u8]) {
 
 // Replaces the log with an empty one that starts at this offset.
 pub fn Disk.start_log(edit self, at: Size) { io.save("{@folder}/log", u64(at).le_bytes()) }
+
+// Replaces the log with the part of the other disk's log that's between two offsets.
+pub fn Disk.copy_log(self, other: Disk, from: Size, to: Size) {
+  io.save_with("{@folder}/log", add => {
+    add(u64(from).le_bytes())
+    for at in from..to by copy_size {
+      add(other.read_log(at, min(at + copy_size, to)) else fail Problem.log_cut_short(other.name))
+    }
+  })
+}
 
 // Returns where an offset in the log is in its file, or none if the file doesn't reach it.
 fn position_in_log(file: io.File, offset: Size) -> Size? {

@@ -12,6 +12,12 @@ type Command =
   | create(disk: cli.File)                    // make an empty database in a new folder
   | change(disk: cli.File, edits: cli.File?)  // apply lines of `set KEY VALUE` and `delete KEY`
   | show(disk: cli.File)                      // print the rows
+  | clone(disk: cli.File, standby: cli.File)  // make an identical copy in a new folder
+  | trim(disk: cli.File, Trim)                // drop old records from the log
+
+data Trim {
+  keep: Size,  // how many of the newest records to keep
+}
 
 Command is cli.Cli { change as "edit" }
 
@@ -32,11 +38,22 @@ fn show(disk: cli.File) {
   io.with_stdout(add => opened.each_row((key, value) => add(concat([key, " ", value, "\n"]))))
 }
 
+fn clone(disk: cli.File, standby: cli.File) {
+  database.open(disk.path(), disk.text(), :to_read).clone(standby.path(), standby.text())
+}
+
+fn trim(disk: cli.File, options: Trim) {
+  var opened = database.open(disk.path(), disk.text(), :to_write)
+  Console.print("Dropped {opened.trim(options.keep).with_noun("record", "records")}.")
+}
+
 fn perform(command: Command) {
   match command {
     :create(disk) => create(disk)
     :change(disk, file) => change(disk, file)
     :show(disk) => show(disk)
+    :clone(disk, standby) => clone(disk, standby)
+    :trim(disk, options) => trim(disk, options)
   }
 }
 

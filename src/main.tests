@@ -2,7 +2,7 @@
 import server/scenarios {
   check_all_or_nothing, check_concurrent, run_command, start_command, write_file,
 }
-import ./scene { failure, large_rows, play, run }
+import ./scene { contents, failure, files, flip_bit, large_rows, play, run }
 
 with scenarios
 
@@ -65,5 +65,64 @@ test "a reader that goes away ends the tool with 141" {
     process = start_command("show office")
     process.close_output()
     expect process.wait_for_exit(1m) == 141
+  })
+}
+
+test "a clone is identical, and then goes its own way" {
+  play(() => {
+    _ = run("create office")
+    _ = run("edit office", large_rows(0, 9, "a"))
+    expect run("clone office hq") == "" and files("hq") == files("office")
+    expect run_command("clone office hq") == failure(1, "hq isn't empty")
+
+    _ = run("edit hq", "set tents 12")
+    expect run("show hq") == run("show office") + "tents 12\n"
+  })
+}
+
+test "a damaged copy isn't cloned" {
+  play(() => {
+    _ = run("create office")
+    old_pages = contents("office/pages")
+    _ = run("edit office", "set a 1\nset b 2")
+
+    flip_bit("office/log", 60)
+    expect run_command("clone office hq") == failure(4, "record 2 of office's log is damaged")
+    flip_bit("office/pages", 60)
+    expect run_command("clone office hq") == failure(4, "page 0 of office is damaged")
+    write_file("office/pages", old_pages)
+    expect run_command("clone office hq")
+      == failure(4, "office's pages aren't the ones that its log describes")
+  })
+}
+
+// This log is longer than one read, and each of its records takes 1,042 bytes or a few more.
+test "trimming keeps the newest records, and all the rows" {
+  play(() => {
+    _ = run("create office")
+    _ = run("edit office", large_rows(0, 300, "a"))
+    (rows, whole_log) = (run("show office"), contents("office/log"))
+    expect run("trim office --keep 301") == "Dropped 0 records.\n"
+    expect contents("office/log") == whole_log
+    expect run("trim office --keep 299") == "Dropped 1 record.\n"
+    expect contents("office/log")[8..] == whole_log[8 + 1042..]
+    expect run("trim office --keep 0") == "Dropped 299 records.\n"
+    expect contents("office/log").size == 8
+
+    _ = run("edit office", "set tents 12")
+    _ = run("clone office hq")
+    expect run("show hq") == rows + "tents 12\n" and files("hq") == files("office")
+  })
+}
+
+test "whatever fails, a trim leaves a log that reads back" {
+  play(() => {
+    _ = run("create office")
+    _ = run("edit office", large_rows(0, 6, "a"))
+    _ = simulate(() => run_command("trim office --keep 2"))
+    _ = run("clone office hq")
+    _ = run("trim office --keep 2")
+    _ = run("trim hq --keep 2")
+    expect files("hq") == files("office")
   })
 }

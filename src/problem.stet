@@ -7,6 +7,8 @@ pub type Problem =
   | in_use(Text)
   | damaged_control(Text)
   | damaged_page(name: Text, number: Size)
+  | damaged_record(name: Text, number: Size)
+  | wrong_pages(Text)
 
 pub table Outcome | exit_code: u8 {
   refused         | 1
@@ -23,5 +25,7 @@ pub fn Problem.explain(self) -> (Outcome, Text) {
     :in_use(name) => (:try_again, "{name} is in use by another command")
     :damaged_control(name) => (:broken, "{name}'s control file is damaged")
     :damaged_page(name, number) => (:broken, "page {number} of {name} is damaged")
+    :damaged_record(name, number) => (:broken, "record {number} of {name}'s log is damaged")
+    :wrong_pages(name) => (:broken, "{name}'s pages aren't the ones that its log describes")
   }
 }

@@ -1,8 +1,12 @@
 // One copy of a database, in whatever state it's in: a disk, and what its control file says.
-import ./control { Control }
+import ./control { Control, PageCount }
 import ./disk { Access, Disk, PageBatch }
+import ./log { DamagedRecord, Mark, Record }
 import ./page { PageNumber, page_size }
 import ./problem { Problem }
+
+// How much of the pages or the log is read at a time.
+const chunk_size = 256 * 1024
 
 pub type Replica { pub disk: Disk, pub readonly control: Control }
 
@@ -44,6 +48,72 @@ pub fn Replica.read_pages(self, numbers: [PageNumber]) -> PageBatch {
   }
 
   PageBatch { numbers: copy numbers, images }
+}
+
+// Visits the first `count` pages, a batch at a time.
+pub fn Replica.each_batch<E>(self, count: PageCount, visit: fn(PageBatch) fails E) {
+  batch_size = chunk_size / page_size
+  for first in 0..count by batch_size {
+    visit(@read_pages(List.filled_by(min(batch_size, count - first), i => u32(first + i))))
+  }
+}
+
+// Returns the checksum of each of the first `count` pages, or none for one that's damaged.
+pub fn Replica.checksums(self, count: PageCount) -> List<u64?> {
+  var checksums = List<u64?>()
+  @each_batch(
+    count,
+    batch => for i, number in batch.numbers {
+      checksums.push(page.verified_checksum(number, batch.image(i)))
+    },
+  )
+
+  checksums
+}
+
+// Fails unless the pages are intact, and are the ones that the control file describes.
+pub fn Replica.check_pages(self) {
+  var digest = u64(0)
+  for number, checksum in @checksums(@control.page_count) {
+    digest +%= (checksum else fail Problem.damaged_page(@name(), number))
+  }
+
+  if digest != @control.digest { fail Problem.wrong_pages(@name()) }
+}
+
+pub fn Replica.read_log(self, from: Size, to: Size) -> List<u8> {
+  @disk.read_log(from, to) else fail Problem.log_cut_short(@name())
+}
+
+// Visits each record after `from`, which has to be one of the log's marks.
+pub fn Replica.scan_log<E>(self, from: Mark, visit: fn(Mark, Record) fails E) {
+  var mark = from
+  while mark.end < @control.head.end {
+    bytes = @read_log(mark.end, min(mark.end + chunk_size, @control.head.end))
+    mark = log.scan(bytes, mark, visit) catch DamagedRecord { number } {
+      fail Problem.damaged_record(@name(), number)
+    }
+  }
+
+  if mark != @control.head { fail Problem.damaged_record(@name(), @control.head.number) }
+}
+
+// Visits the marks before `from`, newest first, until visit returns false or the log runs out.
+pub fn Replica.walk_back(self, from: Mark, visit: fn(Mark) -> Bool) {
+  base = @control.base
+  var mark = from, start = from.end, bytes = List<u8>()
+  while mark.end > base.end {
+    if start > base.end and mark.end - start < log.max_record_size + log.hash_size {
+      start = max(base.end, mark.end - chunk_size)
+      bytes = @read_log(start, mark.end)
+    }
+
+    mark = log.step_back(bytes[..mark.end - start], mark, base) catch DamagedRecord { number } {
+      fail Problem.damaged_record(@name(), number)
+    }
+
+    if not visit(mark) { return }
+  }
 }
 
 // Writes records after the head. They don't count until a control file with a new head is saved.

@@ -1,5 +1,5 @@
 // Helpers for the tests that run the real main on a simulated machine.
-import server/scenarios { CommandResult, run_command }
+import server/scenarios { CommandResult, read_file_bytes, run_command, write_file }
 import ./main
 
 pub fn play(scene: fn()) { scenarios.run(main.main, autostart: false, scene) }
@@ -21,4 +21,16 @@ pub fn large_rows(from: Int, to: Int, fill: Str) -> Text {
   var lines = ""
   for i in from..to { lines.add("set item-{i.zero_pad(3)} {fill.repeat(1000)}\n") }
   lines
+}
+
+pub fn contents(path: Str) -> List<u8> { read_file_bytes(path) else panic("{path} is missing") }
+
+pub fn files(disk: Str) -> List<List<u8>> {
+  ["control", "pages", "log"].map(name => contents("{disk}/{name}"))
+}
+
+pub fn flip_bit(path: Str, at: Int) {
+  var bytes = contents(path)
+  bytes[at] ^= 1
+  write_file(path, bytes)
 }
