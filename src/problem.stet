@@ -5,6 +5,7 @@ pub type Problem =
   | bad_edit(line: Size, reason: Text)
   | log_cut_short(Text)
   | in_use(Text)
+  | link_dropped(after_bytes: Size)
   | damaged_control(Text)
   | damaged_page(name: Text, number: Size)
   | damaged_record(name: Text, number: Size)
@@ -23,6 +24,9 @@ pub fn Problem.explain(self) -> (Outcome, Text) {
     :bad_edit(line, reason) => (:refused, "line {line}: {reason}, so no edit was made")
     :log_cut_short(name) => (:refused, "missing log: {name}'s log file is gone or cut short")
     :in_use(name) => (:try_again, "{name} is in use by another command")
+    :link_dropped(bytes) => {
+      (:try_again, "the link dropped after {bytes.with_commas()} bytes. Run this again to resume")
+    }
     :damaged_control(name) => (:broken, "{name}'s control file is damaged")
     :damaged_page(name, number) => (:broken, "page {number} of {name} is damaged")
     :damaged_record(name, number) => (:broken, "record {number} of {name}'s log is damaged")

@@ -1,4 +1,5 @@
 // One copy of a database, in whatever state it's in: a disk, and what its control file says.
+import bitset { BitSet }
 import ./control { Control, PageCount }
 import ./disk { Access, Disk, PageBatch }
 import ./log { DamagedRecord, Mark, Record }
@@ -96,6 +97,19 @@ pub fn Replica.scan_log<E>(self, from: Mark, visit: fn(Mark, Record) fails E) {
   }
 
   if mark != @control.head { fail Problem.damaged_record(@name(), @control.head.number) }
+}
+
+pub fn Replica.pages_touched_since(self, from: Mark) -> BitSet {
+  var touched = BitSet.new()
+  @scan_log(from, (_, record) => for number in record.pages { touched.add(number) })
+  touched
+}
+
+// A record ends with its hash, so this needs no search.
+pub fn Replica.has_mark(self, mark: Mark) -> Bool {
+  if mark.end < @control.base.end + log.hash_size { return mark == @control.base }
+  if mark.end > @control.head.end { return false }
+  @read_log(mark.end - log.hash_size, mark.end).le64(0) == mark.hash
 }
 
 // Visits the marks before `from`, newest first, until visit returns false or the log runs out.

@@ -1,0 +1,68 @@
+// The source, as the copy that's being rewound sees it. Its database is private to this module, and
+// all that's asked or answered is encoded and sent over the link, so no byte goes uncounted.
+import bitset { BitSet }
+import bytes { Bytes }
+import ./control { Control }
+import ./database { Database }
+import ./link { Link }
+import ./log { Mark }
+import ./page { PageNumber }
+import ./replica { Replica }
+
+type Request = describe | count_unshared(List<Mark>) | pages_touched_since(Mark)
+
+type Reply = description(Control) | count(Size) | page_numbers(List<PageNumber>)
+
+Request is Bytes
+Reply is Bytes
+
+pub type Remote { pub readonly link: Link, source: Database }
+
+// A damaged source is refused now, before anything has been overwritten with its pages.
+pub fn connect(folder: Path, name: Str, take link: Link) -> Remote {
+  source = database.open(folder, name, :to_read)
+  source.replica.check_pages()
+  Remote { link, source }
+}
+
+pub fn Remote.name(self) -> Str { @source.replica.name() }
+
+// Returns the control file that a copy of the source would have.
+pub fn Remote.describe(edit self) -> Control {
+  :description(found) = @ask(:describe) else panic("each request has its own kind of reply")
+  found
+}
+
+// Returns how many of the marks come before the first one that the source's log has.
+pub fn Remote.count_unshared(edit self, take marks: List<Mark>) -> Size {
+  :count(count) = @ask(:count_unshared(marks)) else panic("each request has its own kind of reply")
+  count
+}
+
+// Fails if any of the source's log after the mark is missing or damaged.
+pub fn Remote.pages_touched_since(edit self, mark: Mark) -> BitSet {
+  :page_numbers(numbers) =
+    @ask(:pages_touched_since(mark)) else panic("each request has its own kind of reply")
+  BitSet.of(numbers.map(number => Size(number)))
+}
+
+fn Remote.ask(edit self, request: Request) -> Reply {
+  reply = @link.exchange(bytes.encode(request), received => {
+    decoded = bytes.try_decode<Request>(received) else panic("the link doesn't change a message")
+    bytes.encode(answer(@source.replica, decoded))
+  })
+
+  bytes.try_decode<Reply>(reply) else panic("the link doesn't change a message")
+}
+
+// This is the part that runs at the source.
+fn answer(source: Replica, request: Request) -> Reply {
+  match request {
+    :describe => :description(Control { ..source.control, state: :settled })
+    :count_unshared(marks) =>
+      :count(marks.find_where(mark => source.has_mark(mark)) else marks.size)
+    :pages_touched_since(mark) => {
+      :page_numbers(source.pages_touched_since(mark).list().map(number => u32(number)))
+    }
+  }
+}
