@@ -4,8 +4,13 @@ import io
 import system
 import ./database
 import ./edits
+import ./link { Conditions, Link }
 import ./log { Stamp }
+import ./plan
 import ./problem { Outcome, Problem }
+import ./remote
+import ./replica
+import ./report
 
 // Brings a diverged copy of a database back in line with its source.
 type Command =
@@ -14,9 +19,14 @@ type Command =
   | show(disk: cli.File)                      // print the rows
   | clone(disk: cli.File, standby: cli.File)  // make an identical copy in a new folder
   | trim(disk: cli.File, Trim)                // drop old records from the log
+  | compare(disk: cli.File, Compare)          // say what a rewind would do, and change nothing
 
 data Trim {
   keep: Size,  // how many of the newest records to keep
+}
+
+data Compare {
+  from: cli.File,  // the source
 }
 
 Command is cli.Cli { change as "edit" }
@@ -47,6 +57,13 @@ fn trim(disk: cli.File, options: Trim) {
   Console.print("Dropped {opened.trim(options.keep).with_noun("record", "records")}.")
 }
 
+fn compare(disk: cli.File, options: Compare) {
+  target = replica.open(disk.path(), disk.text(), :to_read)
+  link = Link(Conditions { kilobits_per_second: 256, round_trip: 600ms })
+  var source = remote.connect(options.from.path(), options.from.text(), link)
+  Console.print(report.comparison(plan.make(target, edit source), target.name(), source.name()))
+}
+
 fn perform(command: Command) {
   match command {
     :create(disk) => create(disk)
@@ -54,6 +71,7 @@ fn perform(command: Command) {
     :show(disk) => show(disk)
     :clone(disk, standby) => clone(disk, standby)
     :trim(disk, options) => trim(disk, options)
+    :compare(disk, options) => compare(disk, options)
   }
 }
 

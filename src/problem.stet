@@ -3,6 +3,8 @@ pub type Problem =
   | not_a_database(Text)
   | not_empty(Text)
   | bad_edit(line: Size, reason: Text)
+  | unrelated(target: Text, source: Text)
+  | log_trimmed(name: Text, dropped: Size)
   | log_cut_short(Text)
   | in_use(Text)
   | link_dropped(after_bytes: Size)
@@ -22,6 +24,11 @@ pub fn Problem.explain(self) -> (Outcome, Text) {
     :not_a_database(name) => (:refused, "{name} isn't a database")
     :not_empty(name) => (:refused, "{name} isn't empty")
     :bad_edit(line, reason) => (:refused, "line {line}: {reason}, so no edit was made")
+    :unrelated(target, source) => (:refused, "{target} and {source} have no shared history")
+    :log_trimmed(name, dropped) => {
+      records = "records 1 to {dropped.with_commas()}"
+      (:refused, "missing log: {name} has dropped {records}, and no later one is shared")
+    }
     :log_cut_short(name) => (:refused, "missing log: {name}'s log file is gone or cut short")
     :in_use(name) => (:try_again, "{name} is in use by another command")
     :link_dropped(bytes) => {

@@ -82,6 +82,11 @@ pub fn Replica.check_pages(self) {
   if digest != @control.digest { fail Problem.wrong_pages(@name()) }
 }
 
+pub fn Replica.has_whole_log(self) -> Bool {
+  Control { base, head, .. } = @control
+  base == head or [base.end, head.end].all(at => @disk.read_log(at, at) is not none)
+}
+
 pub fn Replica.read_log(self, from: Size, to: Size) -> List<u8> {
   @disk.read_log(from, to) else fail Problem.log_cut_short(@name())
 }

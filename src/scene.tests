@@ -34,3 +34,13 @@ pub fn flip_bit(path: Str, at: Int) {
   bytes[at] ^= 1
   write_file(path, bytes)
 }
+
+// Makes office and hq, which share 12 records. Then office makes three changes, and hq makes four,
+// one of which splits a page.
+pub fn diverge() {
+  _ = run("create office")
+  _ = run("edit office", large_rows(0, 11, "a") + "set tents 12")
+  _ = run("clone office hq")
+  _ = run("edit office", "set tents 7, sent to Azraq\nset blankets ٣٠٠\ndelete tents")
+  _ = run("edit hq", large_rows(4, 5, "b") + large_rows(11, 13, "b") + "set tents 40")
+}

@@ -1,0 +1,85 @@
+import server/scenarios { remove_file, run_command, write_file }
+import ./scene { contents, diverge, failure, files, flip_bit, large_rows, play, run }
+
+with scenarios
+
+fn expect_refusal(exit_code: Int, message: Str) {
+  before = (files("office"), files("hq"))
+  expect run_command("compare office --from hq") == failure(exit_code, message)
+  expect (files("office"), files("hq")) == before
+}
+
+test "compare finds the fork, and the pages that each copy has touched since" {
+  play(() => {
+    diverge()
+    expect run("compare office --from hq") == """
+      The last shared record is number 12. Since then:
+        office has made 3 changes to 2 pages
+        hq has made 4 changes to 4 pages
+      office needs 5 of 7 pages.
+
+      """
+  })
+}
+
+test "the same change, made on both copies at the same moment, isn't shared" {
+  play(() => {
+    _ = run("create office")
+    _ = run("clone office hq")
+    for disk in ["office", "hq"] { _ = run("edit {disk}", "set tents 11") }
+    expect run("compare office --from hq").starts_with("The last shared record is number 0.")
+  })
+}
+
+test "the fork is found on either side of each step of the search" {
+  play(() => {
+    _ = run("create office")
+    _ = run("edit office", large_rows(0, 3, "a"))
+    _ = run("clone office hq")
+    var lines = ""
+    for i in 0..each(0, 1, 15, 16, 17, 255, 256, 257) { lines.add("set tents {i}\n") }
+    _ = run("edit office", lines)
+    _ = run("edit hq", large_rows(0, each(0, 9), "b"))
+    expect run("compare office --from hq").starts_with("The last shared record is number 3.")
+  })
+}
+
+test "copies with no shared history are refused, even if their rows are the same" {
+  play(() => {
+    for disk in ["office", "hq"] {
+      _ = run("create {disk}")
+      _ = run("edit {disk}", "set tents 12")
+    }
+
+    expect_refusal(1, "office and hq have no shared history")
+  })
+}
+
+test "a log may be trimmed up to the fork, but not past it" {
+  play(() => {
+    diverge()
+    (disk, changes) = each(("office", 3), ("hq", 4))
+    untrimmed = run("compare office --from hq")
+    _ = run("trim {disk} --keep {changes}")
+    expect run("compare office --from hq") == untrimmed
+
+    _ = run("trim {disk} --keep {changes - 1}")
+    expect_refusal(1, "missing log: {disk} has dropped records 1 to 13, and no later one is shared")
+  })
+}
+
+test "a log that's damaged, cut short or gone is refused" {
+  play(() => {
+    diverge()
+    (disk, last_record) = each(("office", 15), ("hq", 16))
+    log = contents("{disk}/log")
+    flip_bit("{disk}/log", log.size - 20)
+    expect_refusal(4, "record {last_record} of {disk}'s log is damaged")
+
+    missing = "missing log: {disk}'s log file is gone or cut short"
+    write_file("{disk}/log", log[..log.size - 1])
+    expect_refusal(1, missing)
+    remove_file("{disk}/log")
+    expect run_command("compare office --from hq") == failure(1, missing)
+  })
+}
