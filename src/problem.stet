@@ -6,6 +6,7 @@ pub type Problem =
   | unrelated(target: Text, source: Text)
   | log_trimmed(name: Text, dropped: Size)
   | log_cut_short(Text)
+  | export_exists(Text)
   | in_use(Text)
   | link_dropped(after_bytes: Size)
   | damaged_control(Text)
@@ -30,6 +31,7 @@ pub fn Problem.explain(self) -> (Outcome, Text) {
       (:refused, "missing log: {name} has dropped {records}, and no later one is shared")
     }
     :log_cut_short(name) => (:refused, "missing log: {name}'s log file is gone or cut short")
+    :export_exists(name) => (:refused, "{name} already holds something else. Export to a new file")
     :in_use(name) => (:try_again, "{name} is in use by another command")
     :link_dropped(bytes) => {
       (:try_again, "the link dropped after {bytes.with_commas()} bytes. Run this again to resume")
