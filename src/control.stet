@@ -1,4 +1,5 @@
 // The control file says what a copy holds. Saving it is the one step that makes any change count.
+import bitset { BitSet }
 import bytes { Bytes }
 import xxh
 import ./disk { PageBatch }
@@ -22,6 +23,8 @@ pub type State =
   | settled
   // An edit has been made, but these pages of it may not be in place yet.
   | committed(pages: PageBatch, old_page_count: Size)
+  // A rewind hasn't finished. The page count and the digest are already the source's.
+  | rewinding(stale: BitSet)
 
 Control is Bytes { is_saved = true }
 
@@ -39,7 +42,17 @@ pub fn decode(saved: [u8]) -> Control? {
   bytes.try_decode<Control>(try checked.strip_prefix(magic))
 }
 
-test "a control file reads back, unless a byte has changed" (control: Control, at: u16, flip: u8) {
+test "a control file reads back, unless a byte has changed" (
+  generated: Control,
+  stale: List<u8>?,
+  at: u16,
+  flip: u8,
+) {
+  var control = copy generated
+  if stale is some(pages) {
+    control.state = :rewinding(BitSet.of(pages.map(page => Size(page))))
+  }
+
   var saved = encode(control)
   saved[Int(at) % saved.size] ^= flip
   expect decode(saved) == if flip == 0 { control } else { none }

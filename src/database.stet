@@ -10,9 +10,13 @@ import ./replica { Replica }
 import ./tree { DamagedPage, Tree }
 
 pub type Database { pub readonly replica: Replica }
+  // A half-rewound copy is never open.
+  claim @replica.control.state is not :rewinding(_)
 
 pub fn open(folder: Path, name: Str, access: Access) -> Database {
-  Database { replica: replica.open(folder, name, access) }
+  opened = replica.open(folder, name, access)
+  if opened.control.state is :rewinding(_) { fail Problem.half_rewound(name) }
+  Database { replica: opened }
 }
 
 pub fn create(folder: Path, name: Str, id: u64) {

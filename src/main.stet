@@ -11,15 +11,17 @@ import ./problem { Outcome, Problem }
 import ./remote
 import ./replica
 import ./report
+import ./rewind
 
 // Brings a diverged copy of a database back in line with its source.
 type Command =
-  | create(disk: cli.File)                    // make an empty database in a new folder
+  | create(disk: cli.File)  // make an empty database in a new folder
   | change(disk: cli.File, edits: cli.File?)  // apply lines of `set KEY VALUE` and `delete KEY`
-  | show(disk: cli.File)                      // print the rows
+  | show(disk: cli.File)  // print the rows
   | clone(disk: cli.File, standby: cli.File)  // make an identical copy in a new folder
-  | trim(disk: cli.File, Trim)                // drop old records from the log
-  | compare(disk: cli.File, Compare)          // say what a rewind would do, and change nothing
+  | trim(disk: cli.File, Trim)  // drop old records from the log
+  | compare(disk: cli.File, Compare)  // say what a rewind would do, and change nothing
+  | run(disk: cli.File, Run)  // rewind a copy to match its source, or resume doing so
 
 data Trim {
   keep: Size,  // how many of the newest records to keep
@@ -28,6 +30,19 @@ data Trim {
 data Compare {
   from: cli.File,  // the source
 }
+
+data Run {
+  from: cli.File,                      // the source, which is only read
+  export: cli.File,                    // a new CSV file for the stranded changes
+  rate: link.Rate = default_rate,      // the link's speed, in kilobits a second
+  latency: Latency = default_latency,  // the time for a round trip
+}
+
+type Latency = Duration where it >= 0s, "can't be negative"
+
+// These are typical of a satellite link.
+const default_rate = 256
+const default_latency = 600ms
 
 Command is cli.Cli { change as "edit" }
 
@@ -59,9 +74,31 @@ fn trim(disk: cli.File, options: Trim) {
 
 fn compare(disk: cli.File, options: Compare) {
   target = replica.open(disk.path(), disk.text(), :to_read)
-  link = Link(Conditions { kilobits_per_second: 256, round_trip: 600ms })
-  var source = remote.connect(options.from.path(), options.from.text(), link)
+  conditions = Conditions { kilobits_per_second: default_rate, round_trip: default_latency }
+  var source = remote.connect(options.from.path(), options.from.text(), Link(conditions))
   Console.print(report.comparison(plan.make(target, edit source), target.name(), source.name()))
+}
+
+fn run_rewind(disk: cli.File, options: Run) {
+  if io.is_same_file(disk.path(), options.from.path()) {
+    fail Problem.same_copy(disk.text(), options.from.text())
+  }
+
+  for folder in [disk, options.from] {
+    if io.is_within(options.export.path(), folder.path()) {
+      fail Problem.export_inside(folder.text())
+    }
+  }
+
+  var target = replica.open(disk.path(), disk.text(), :to_write)
+  conditions = Conditions { kilobits_per_second: options.rate, round_trip: options.latency }
+  var source = remote.connect(options.from.path(), options.from.text(), Link(conditions))
+  planned = plan.make(target, edit source)
+  Console.print(report.comparison(planned, target.name(), source.name()))
+
+  rewind.run(edit target, edit source, planned, options.export.path(), options.export.text())
+  Console.print("{target.name()} is now identical to {source.name()}.")
+  Console.print(report.cost(source.link, planned.goal))
 }
 
 fn perform(command: Command) {
@@ -72,6 +109,7 @@ fn perform(command: Command) {
     :clone(disk, standby) => clone(disk, standby)
     :trim(disk, options) => trim(disk, options)
     :compare(disk, options) => compare(disk, options)
+    :run(disk, options) => run_rewind(disk, options)
   }
 }
 

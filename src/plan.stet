@@ -42,7 +42,9 @@ pub fn make(target: Replica, edit source: Remote) -> Plan {
     pages: source.pages_touched_since(shared),
   }
 
-  needed = pages_to_fetch(target_changes.pages, source_changes.pages, goal.page_count)
+  var changed_here = copy target_changes.pages
+  if target.control.state is :rewinding(stale) { changed_here.add_all(stale) }
+  needed = pages_to_fetch(changed_here, source_changes.pages, goal.page_count)
   Plan { goal, fork: shared, target_changes, source_changes, needed }
 }
 

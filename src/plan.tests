@@ -1,4 +1,4 @@
-import server/scenarios { remove_file, run_command, write_file }
+import server/scenarios { read_file, remove_file, run_command, write_file }
 import ./scene { contents, diverge, failure, files, flip_bit, large_rows, play, run }
 
 with scenarios
@@ -6,7 +6,8 @@ with scenarios
 fn expect_refusal(exit_code: Int, message: Str) {
   before = (files("office"), files("hq"))
   expect run_command("compare office --from hq") == failure(exit_code, message)
-  expect (files("office"), files("hq")) == before
+  expect run_command("run office --from hq --export out.csv") == failure(exit_code, message)
+  expect (files("office"), files("hq")) == before and read_file("out.csv") is none
 }
 
 test "compare finds the fork, and the pages that each copy has touched since" {

@@ -3,6 +3,9 @@ pub type Problem =
   | not_a_database(Text)
   | not_empty(Text)
   | bad_edit(line: Size, reason: Text)
+  | half_rewound(Text)
+  | same_copy(target: Text, source: Text)
+  | export_inside(Text)
   | unrelated(target: Text, source: Text)
   | log_trimmed(name: Text, dropped: Size)
   | log_cut_short(Text)
@@ -25,6 +28,9 @@ pub fn Problem.explain(self) -> (Outcome, Text) {
     :not_a_database(name) => (:refused, "{name} isn't a database")
     :not_empty(name) => (:refused, "{name} isn't empty")
     :bad_edit(line, reason) => (:refused, "line {line}: {reason}, so no edit was made")
+    :half_rewound(name) => (:refused, "{name} is half-rewound. Run its rewind again to finish it")
+    :same_copy(target, source) => (:refused, "{target} and {source} are the same copy")
+    :export_inside(name) => (:refused, "the export can't go inside {name}")
     :unrelated(target, source) => (:refused, "{target} and {source} have no shared history")
     :log_trimmed(name, dropped) => {
       records = "records 1 to {dropped.with_commas()}"

@@ -4,14 +4,24 @@ import bitset { BitSet }
 import bytes { Bytes }
 import ./control { Control }
 import ./database { Database }
+import ./disk { PageBatch }
 import ./link { Link }
 import ./log { Mark }
 import ./page { PageNumber }
 import ./replica { Replica }
 
-type Request = describe | count_unshared(List<Mark>) | pages_touched_since(Mark)
+type Request =
+  | describe
+  | count_unshared(List<Mark>)
+  | pages_touched_since(Mark)
+  | read_log(from: Size, to: Size)
+  | read_pages(List<PageNumber>)
 
-type Reply = description(Control) | count(Size) | page_numbers(List<PageNumber>)
+type Reply =
+  | description(Control)
+  | count(Size)
+  | page_numbers(List<PageNumber>)
+  | contents(List<u8>)
 
 Request is Bytes
 Reply is Bytes
@@ -29,22 +39,33 @@ pub fn Remote.name(self) -> Str { @source.replica.name() }
 
 // Returns the control file that a copy of the source would have.
 pub fn Remote.describe(edit self) -> Control {
-  :description(found) = @ask(:describe) else panic("each request has its own kind of reply")
+  :description(found) = @ask(:describe) else wrong_reply()
   found
 }
 
 // Returns how many of the marks come before the first one that the source's log has.
 pub fn Remote.count_unshared(edit self, take marks: List<Mark>) -> Size {
-  :count(count) = @ask(:count_unshared(marks)) else panic("each request has its own kind of reply")
+  :count(count) = @ask(:count_unshared(marks)) else wrong_reply()
   count
 }
 
 // Fails if any of the source's log after the mark is missing or damaged.
 pub fn Remote.pages_touched_since(edit self, mark: Mark) -> BitSet {
-  :page_numbers(numbers) =
-    @ask(:pages_touched_since(mark)) else panic("each request has its own kind of reply")
+  :page_numbers(numbers) = @ask(:pages_touched_since(mark)) else wrong_reply()
   BitSet.of(numbers.map(number => Size(number)))
 }
+
+pub fn Remote.read_log(edit self, from: Size, to: Size) -> List<u8> {
+  :contents(records) = @ask(:read_log(from, to)) else wrong_reply()
+  records
+}
+
+pub fn Remote.read_pages(edit self, numbers: [PageNumber]) -> PageBatch {
+  :contents(images) = @ask(:read_pages(copy numbers)) else wrong_reply()
+  PageBatch { numbers: copy numbers, images }
+}
+
+fn wrong_reply() -> never { panic("each request has its own kind of reply") }
 
 fn Remote.ask(edit self, request: Request) -> Reply {
   reply = @link.exchange(bytes.encode(request), received => {
@@ -64,5 +85,7 @@ fn answer(source: Replica, request: Request) -> Reply {
     :pages_touched_since(mark) => {
       :page_numbers(source.pages_touched_since(mark).list().map(number => u32(number)))
     }
+    :read_log(from, to) => :contents(source.read_log(from, to))
+    :read_pages(numbers) => :contents(source.read_pages(numbers).images)
   }
 }

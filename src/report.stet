@@ -1,4 +1,7 @@
 // What the compare and run commands print.
+import ./control { Control }
+import ./link { Link, Traffic }
+import ./page { page_size }
 import ./plan { Changes, Plan }
 
 fn counted(count: Int, noun: Str) -> Text {
@@ -17,3 +20,38 @@ pub fn comparison(plan: Plan, target: Str, source: Str) -> Text {
 fn summary(changes: Changes) -> Text {
   "{counted(changes.records, "change")} to {counted(changes.pages.count(), "page")}"
 }
+
+pub fn exported(count: Size, file: Str) -> Text {
+  if count == 0 { return "Nothing to export." }
+  "Exported {counted(count, "stranded change")} to {file}."
+}
+
+// Sets what this run sent against a full copy of the source's pages and log, sent in one go.
+pub fn cost(link: Link, source: Control) -> Text {
+  (page_bytes, log_bytes) = (source.page_count * page_size, source.head.end - source.base.end)
+  full = Traffic { bytes: page_bytes + log_bytes, round_trips: 1 }
+  parts = "{page_bytes.with_commas()} of pages and {log_bytes.with_commas()} of log"
+  percent = 100.0 * F64(link.traffic.bytes) / F64(full.bytes)
+  """
+    This run sent {amount(link, link.traffic)}: {percent.to_fixed(2)}% of a full copy.
+    A full copy would send {amount(link, full)}: {parts}.
+    """
+}
+
+fn amount(link: Link, traffic: Traffic) -> Text {
+  "{counted(traffic.bytes, "byte")} in {time_text(link.conditions.time_for(traffic))}"
+}
+
+fn time_text(time: Duration) -> Text {
+  seconds = time.seconds()
+  if time < 1m {
+    "{seconds}.{time.ms() % 1000 / 100} s"
+  } else if time < 1h {
+    "{seconds / 60} min {seconds % 60} s"
+  } else {
+    "{(seconds / 3600).with_commas()} h {seconds / 60 % 60} min"
+  }
+}
+
+expect [59_999ms, 1m, 3599s, 3661s].map(time_text)
+  == ["59.9 s", "1 min 0 s", "59 min 59 s", "1 h 1 min"]

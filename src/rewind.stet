@@ -1,0 +1,85 @@
+// Carries out a plan.
+//
+// A half-rewound copy has a valid log that its source once had too, and a set of stale pages. Every
+// other page is as the log says it should be. Each step keeps that true and then saves it in the
+// control file, so resuming takes nothing more than a new plan.
+import bitset { BitSet }
+import ./control { Control }
+import ./export
+import ./log { DamagedRecord }
+import ./page { page_size }
+import ./plan { Plan }
+import ./problem { Problem }
+import ./remote { Remote }
+import ./replica { Replica }
+import ./report
+
+// Each request asks for twice as much as the last. Starting small lets a link that keeps dropping
+// make progress, and growing keeps round trips and syncs from taking over on one that doesn't.
+const first_request_size = max(page_size, log.max_record_size)
+const max_request_size = 1 << 20
+
+fn next_request_size(size: Int) -> Int { min(2 * size, max_request_size) }
+
+pub fn run(
+  edit target: Replica,
+  edit source: Remote,
+  plan: Plan,
+  export_to: Path,
+  export_name: Str,
+) {
+  stranded = plan.target_changes.records
+  if stranded > 0 {
+    export.save(export_to, export_name, export.changes_since(target, plan.fork))
+  }
+
+  Console.print(report.exported(stranded, export_name))
+  overwrite(edit target, edit source, plan)
+}
+
+fn overwrite(edit target: Replica, edit source: Remote, plan: Plan) {
+  target.settle()
+  base = target.control.base
+  target.save(Control { ..plan.goal, base, head: plan.fork, state: :rewinding(plan.needed) })
+
+  // The log comes first, since it has to list every change that's in a page that isn't stale.
+  fetch_log(edit target, edit source, plan.goal.head)
+  fetch_pages(edit target, edit source, plan.needed)
+  target.check_pages()
+  target.save(Control { ..target.control, state: :settled })
+}
+
+fn fetch_log(edit target: Replica, edit source: Remote, goal: log.Mark) {
+  target.write_records([])  // This drops the stranded records, even if there are none to fetch.
+  var size = first_request_size, bytes = List<u8>()  // A reply may end partway through a record.
+  while target.control.head.end < goal.end {
+    from = target.control.head
+    bytes.append(source.read_log(from.end + bytes.size, min(from.end + size, goal.end)))
+    head = log.scan(bytes, from, (_, _) => {}) catch DamagedRecord { number } {
+      fail Problem.damaged_record(source.name(), number)
+    }
+
+    target.write_records(bytes[..head.end - from.end])
+    bytes.remove_range(0, head.end - from.end)
+    target.save(Control { ..target.control, head })
+    size = next_request_size(size)
+  }
+}
+
+fn fetch_pages(edit target: Replica, edit source: Remote, take stale: BitSet) {
+  // Any stale pages at the end are cut off too, since a failed sync may have spoiled their blocks.
+  var kept: Size = target.control.page_count
+  while kept > 0 and stale.has(kept - 1) { kept -= 1 }
+  target.disk.cut_pages(kept)
+
+  numbers = stale.list().map(number => u32(number))
+  var done = 0, size = first_request_size
+  while done < numbers.size {
+    wanted = numbers[done..].first_items(size / page_size)
+    target.disk.write_pages(source.read_pages(wanted))
+    for number in wanted { stale.remove(number) }
+    target.save(Control { ..target.control, state: :rewinding(stale) })
+    done += wanted.size
+    size = next_request_size(size)
+  }
+}
