@@ -42,17 +42,10 @@ pub fn decode(saved: [u8]) -> Control? {
   bytes.try_decode<Control>(try checked.strip_prefix(magic))
 }
 
-test "a control file reads back, unless a byte has changed" (
-  generated: Control,
-  stale: List<u8>?,
-  at: u16,
-  flip: u8,
-) {
-  var control = copy generated
-  if stale is some(pages) {
-    control.state = :rewinding(BitSet.of(pages.map(page => Size(page))))
-  }
-
+test "a control file reads back, unless a byte has changed" (head: Mark, at: u16, flip: u8) {
+  pages = PageBatch { numbers: [1], images: List.filled(4096, u8(7)) }
+  state = each(State.settled, :committed(pages, 1), :rewinding(BitSet.of([0, 70])))
+  control = Control { id: 1, base: head, head, page_count: 71, digest: 2, state }
   var saved = encode(control)
   saved[Int(at) % saved.size] ^= flip
   expect decode(saved) == if flip == 0 { control } else { none }

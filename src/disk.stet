@@ -15,7 +15,13 @@ const copy_size = 1 << 20
 pub type Access = to_read | to_write
 
 // Holds the folder's lock, which readers share and a writer doesn't.
-pub type Disk { pub readonly name: Text, folder: Path, lock: io.Lock, pages: io.File }
+pub type Disk {
+  pub readonly name: Text,
+  pub writes_until_power_cut: Size? = none,
+  folder: Path,
+  lock: io.Lock,
+  pages: io.File,
+}
 
 // The images of some pages, one after another. The numbers rise.
 pub data PageBatch { numbers: List<PageNumber>, images: List<u8> }
@@ -41,8 +47,9 @@ pub fn open(folder: Path, name: Str, access: Access) -> Disk {
   if not io.exists("{folder}/control") { fail Problem.not_a_database(name) }
   lock = take_lock(folder, name, access)
 
-  // The last writer may have been killed before its control file's name was durable.
-  if access is :to_write { io.sync(folder) }
+  // The last writer may have been killed before its control file's name was durable. Nobody may
+  // build on that file, or be shown it, while a power cut could still undo it.
+  io.sync(folder)
   Disk { name, folder, lock, pages: io.open("{folder}/pages") }
 }
 
@@ -62,7 +69,26 @@ fn take_lock(folder: Path, name: Str, access: Access) -> io.Lock {
 
 pub fn Disk.read_control(self) -> List<u8> { io.read("{@folder}/control") }
 
-pub fn Disk.write_control(edit self, bytes: [u8]) { io.save("{@folder}/control", bytes) }
+pub fn Disk.write_control(edit self, bytes: [u8]) {
+  if not @use_power() { fail Problem.power_cut(@name) }
+  io.save("{@folder}/control", bytes)
+}
+
+// Counts a write, and returns false if it's the one that the simulated power cut interrupts.
+fn Disk.use_power(edit self) -> Bool {
+  left = @writes_until_power_cut else return true
+  if left > 0 { @writes_until_power_cut = left - 1 }
+  left > 0
+}
+
+fn Disk.write_in_place(edit self, file: io.File, at: Int, bytes: [u8]) {
+  if not @use_power() {
+    file.write_at(at, bytes[..bytes.size / 3])  // The write is torn.
+    fail Problem.power_cut(@name)
+  }
+
+  file.write_at(at, bytes)
+}
 
 // Fills `images` with the pages from `first` on. What's past the end of the file reads as zeros.
 pub fn Disk.read_pages(self, first: PageNumber, edit images: [u8]) {
@@ -74,7 +100,7 @@ pub fn Disk.write_pages(edit self, batch: PageBatch) {
   file = io.open_to_write("{@folder}/pages", create: false)
   each_run(batch.numbers, (start, end) => {
     images = batch.images[start * page_size..end * page_size]
-    file.write_at(Int(batch.numbers[start]) * page_size, images)
+    @write_in_place(file, Int(batch.numbers[start]) * page_size, images)
   })
 
   file.sync()
@@ -99,7 +125,7 @@ pub fn Disk.write_log(edit self, at: Size, bytes: [u8]) {
   file = io.open_to_write("{@folder}/log", create: false)
   position = position_in_log(file, at) else fail Problem.log_cut_short(@name)
   file.resize(position)
-  file.write_at(position, bytes)
+  @write_in_place(file, position, bytes)
   file.sync()
 }
 

@@ -36,6 +36,8 @@ data Run {
   export: cli.File,                    // a new CSV file for the stranded changes
   rate: link.Rate = default_rate,      // the link's speed, in kilobits a second
   latency: Latency = default_latency,  // the time for a round trip
+  drop_after: Size?,                   // drop the link after this many bytes
+  cut_power_after: Size?,              // cut the disk's power after this many writes
 }
 
 type Latency = Duration where it >= 0s, "can't be negative"
@@ -91,7 +93,13 @@ fn run_rewind(disk: cli.File, options: Run) {
   }
 
   var target = replica.open(disk.path(), disk.text(), :to_write)
-  conditions = Conditions { kilobits_per_second: options.rate, round_trip: options.latency }
+  target.disk.writes_until_power_cut = options.cut_power_after
+  conditions = Conditions {
+    kilobits_per_second: options.rate,
+    round_trip: options.latency,
+    drops_after: options.drop_after,
+  }
+
   var source = remote.connect(options.from.path(), options.from.text(), Link(conditions))
   planned = plan.make(target, edit source)
   Console.print(report.comparison(planned, target.name(), source.name()))

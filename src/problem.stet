@@ -12,6 +12,7 @@ pub type Problem =
   | export_exists(Text)
   | in_use(Text)
   | link_dropped(after_bytes: Size)
+  | power_cut(Text)
   | damaged_control(Text)
   | damaged_page(name: Text, number: Size)
   | damaged_record(name: Text, number: Size)
@@ -42,6 +43,7 @@ pub fn Problem.explain(self) -> (Outcome, Text) {
     :link_dropped(bytes) => {
       (:try_again, "the link dropped after {bytes.with_commas()} bytes. Run this again to resume")
     }
+    :power_cut(name) => (:try_again, "{name} lost power. Run this again to resume")
     :damaged_control(name) => (:broken, "{name}'s control file is damaged")
     :damaged_page(name, number) => (:broken, "page {number} of {name} is damaged")
     :damaged_record(name, number) => (:broken, "record {number} of {name}'s log is damaged")

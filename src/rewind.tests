@@ -1,5 +1,5 @@
 import csv
-import server/scenarios { read_file, run_command, write_file }
+import server/scenarios { check_concurrent, power_loss, read_file, run_command, write_file }
 import ./scene { contents, diverge, failure, files, large_rows, play }
 
 with scenarios
@@ -107,5 +107,132 @@ test "a copy isn't rewound to itself" {
     diverge()
     expect run_command("run office --from ./office --export out.csv")
       == failure(1, "office and ./office are the same copy")
+  })
+}
+
+const half_rewound = "office is half-rewound. Run its rewind again to finish it"
+
+// Checks an interrupted rewind, and then finishes it. `before` is office's files at the start.
+fn check_and_resume(before: List<List<u8>>, rows_before: Str) {
+  if files("office") != before { expect exported("out.csv") == stranded }
+  shown = run_command("show office")
+  expect shown == failure(1, half_rewound) or shown.exit_code == 0
+  if shown.exit_code == 0 {
+    expect (files("office") == before and shown.stdout == rows_before)
+      or files("office") == files("hq")
+  }
+
+  _ = scene.run(rewind_office)
+  power_loss()
+  expect files("office") == files("hq") and exported("out.csv") == stranded
+}
+
+test "a half-rewound copy refuses every other command" {
+  play(() => {
+    diverge()
+    result = run_command("{rewind_office} --drop-after 12000")
+    expect result.exit_code == 3
+    expect result.stderr
+      == "rewind: the link dropped after 12,000 bytes. Run this again to resume\n"
+
+    before = files("office")
+    for command in [
+      "show office",
+      "edit office",
+      "trim office --keep 0",
+      "clone office depot",
+      "run hq --from office --export hq.csv",
+    ] {
+      expect run_command(command, input: "set a 1") == failure(1, half_rewound)
+    }
+
+    expect files("office") == before
+    expect scene.run(rewind_office).contains("office needs 4 of 7 pages.")
+  })
+}
+
+test "a rewind resumes wherever the link drops" {
+  play(() => {
+    diverge()
+    (before, rows) = (files("office"), scene.run("show office"))
+    bytes = each(0, 200, 400, 1000, 4700, 5000, 9000, 17_000, 25_000)
+    expect run_command("{rewind_office} --drop-after {bytes}").exit_code == 3
+    check_and_resume(before, rows)
+  })
+}
+
+test "a rewind resumes whichever write the simulated power cut tears" {
+  play(() => {
+    diverge()
+    (before, rows) = (files("office"), scene.run("show office"))
+    writes = each(0..=13)
+    result = run_command("{rewind_office} --cut-power-after {writes}")
+    if writes == 13 {
+      expect result.exit_code == 0  // So no write was left out.
+    } else {
+      expect result.exit_code == 3
+      expect result.stderr == "rewind: office lost power. Run this again to resume\n"
+    }
+
+    check_and_resume(before, rows)
+  })
+}
+
+test "a rewind resumes after a kill, a power loss or a failing disk at any file operation" {
+  play(() => {
+    diverge()
+    (before, rows, source) = (files("office"), scene.run("show office"), files("hq"))
+    result = simulate(() => run_command(rewind_office))
+    if result.exit_code == 0 { expect files("office") == source }
+    if each(false, true) { power_loss() }
+    check_and_resume(before, rows)
+    expect files("hq") == source
+  })
+}
+
+test "a link that only ever carries one page gets there in the end" {
+  play(() => {
+    diverge()
+    var attempts = 1
+    while run_command("{rewind_office} --drop-after 4700").exit_code == 3 {
+      attempts += 1
+      expect attempts <= 7
+    }
+
+    expect files("office") == files("hq") and exported("out.csv") == stranded
+  })
+}
+
+test "a rewind resumes after the source has moved on" {
+  play(() => {
+    diverge()
+    expect run_command("{rewind_office} --drop-after {each(1000, 18_000)}").exit_code == 3
+    _ = scene.run("edit hq", large_rows(0, 20, "c"))
+    _ = scene.run(rewind_office)
+    expect files("office") == files("hq") and exported("out.csv") == stranded
+  })
+}
+
+test "resuming from another source strands more changes, which need their own export" {
+  play(() => {
+    diverge()
+    _ = scene.run("clone office depot")
+    expect run_command("{rewind_office} --drop-after 18000").exit_code == 3
+    expect run_command("run office --from depot --export out.csv").exit_code == 1
+    _ = scene.run("run office --from depot --export more.csv")
+    expect files("office") == files("depot")
+    expect exported("out.csv") == stranded and exported("more.csv").size == 4
+  })
+}
+
+test "a rewind and another command at once act as if one ran after the other" {
+  play(() => {
+    diverge()
+    check_concurrent(
+      rewind_office,
+      each("show office", "trim hq --keep 0", rewind_office),
+      reads: ["show office", "show hq"],
+      busy: ["in use"],
+    )
   })
 }
