@@ -1,6 +1,6 @@
 // Works out what a rewind has to do. Nothing here writes.
 import bitset { BitSet }
-import ./control { Control }
+import ./control { Control, PageCount }
 import ./fork
 import ./log { Mark }
 import ./problem { Problem }
@@ -8,8 +8,10 @@ import ./remote { Remote }
 import ./replica { Replica }
 
 pub data Plan {
-  goal: Control,            // the source's
-  fork: Mark,               // the last record that both copies have
+  goal: Control,  // the source's
+  is_resuming: Bool,
+  fork: Mark?,  // the last record that both copies have, if their logs still show it
+  stranded_after: Mark,
   target_changes: Changes,  // these are the stranded ones
   source_changes: Changes,
   needed: BitSet,  // the pages to fetch
@@ -21,22 +23,38 @@ pub data Changes { records: Size, pages: BitSet }
 pub fn make(target: Replica, edit source: Remote) -> Plan {
   claim never uses files except [files.read]
 
+  // There's no plan for another database, and only a rewind that has begun can do without a fork.
+  claim if succeeds { result.goal.id == target.control.id }
+  claim if succeeds and result.fork is none { target.control.state is :rewinding(_) }
+
+  // Every record after `stranded_after` is counted as stranded, and that's the fork if there's one.
+  claim if succeeds {
+    result.target_changes.records == target.control.head.number - result.stranded_after.number
+  }
+
+  claim if succeeds and result.fork is some(shared) { result.stranded_after == shared }
+
   goal = source.describe()
   if goal.id != target.control.id { fail Problem.unrelated(target.name(), source.name()) }
-  if not target.has_whole_log() { fail Problem.log_cut_short(target.name()) }
-  shared = fork.find(target, edit source, goal.base) else {
-    fail if goal.base.end > target.control.base.end {
-      Problem.log_trimmed(source.name(), goal.base.number)
-    } else {
-      Problem.log_trimmed(target.name(), target.control.base.number)
-    }
+  has_log = target.has_whole_log()
+  if has_log and fork.find(target, edit source, goal.base) is some(shared) {
+    return from_fork(target, edit source, goal, shared)
   }
 
-  target_changes = Changes {
-    records: target.control.head.number - shared.number,
-    pages: target.pages_touched_since(shared),
+  if target.control.state is :rewinding(_) {
+    return without_fork(target, edit source, goal, has_log)
   }
 
+  if not has_log { fail Problem.log_cut_short(target.name()) }
+  if goal.base.end > target.control.base.end {
+    fail Problem.log_trimmed(source.name(), goal.base.number)
+  }
+
+  fail Problem.log_trimmed(target.name(), target.control.base.number)
+}
+
+fn from_fork(target: Replica, edit source: Remote, take goal: Control, shared: Mark) -> Plan {
+  target_changes = changes_since(target, shared)
   source_changes = Changes {
     records: goal.head.number - shared.number,
     pages: source.pages_touched_since(shared),
@@ -45,7 +63,58 @@ pub fn make(target: Replica, edit source: Remote) -> Plan {
   var changed_here = copy target_changes.pages
   if target.control.state is :rewinding(stale) { changed_here.add_all(stale) }
   needed = pages_to_fetch(changed_here, source_changes.pages, goal.page_count)
-  Plan { goal, fork: shared, target_changes, source_changes, needed }
+  is_resuming = target.control.state is :rewinding(_)
+  Plan {
+    goal,
+    is_resuming,
+    fork: shared,
+    stranded_after: shared,
+    target_changes,
+    source_changes,
+    needed,
+  }
+}
+
+// A half-rewound copy can't go back, so it has to be able to finish even though log has gone.
+fn without_fork(target: Replica, edit source: Remote, take goal: Control, has_log: Bool) -> Plan {
+  // Its own changes have been exported, and the source that it began with had the rest. But if this
+  // source's log overlaps them and still shares none, any of them may be stranded.
+  Control { base, head, .. } = target.control
+  stranded_after = if has_log and head.end >= goal.base.end { base } else { head }
+  source_changes = Changes {
+    records: goal.head.number - goal.base.number,
+    pages: source.pages_touched_since(goal.base),
+  }
+
+  target_changes = changes_since(target, stranded_after)
+  needed = differing_pages(target, edit source, goal.page_count)
+  Plan {
+    goal,
+    is_resuming: true,
+    fork: none,
+    stranded_after,
+    target_changes,
+    source_changes,
+    needed,
+  }
+}
+
+fn changes_since(target: Replica, mark: Mark) -> Changes {
+  Changes {
+    records: target.control.head.number - mark.number,
+    pages: target.pages_touched_since(mark),
+  }
+}
+
+// Finds the pages to fetch with no help from a log, for 8 bytes of the link for each page.
+pub fn differing_pages(target: Replica, edit source: Remote, page_count: PageCount) -> BitSet {
+  (here, there) = (target.checksums(page_count), source.checksums())
+  var pages = BitSet.new()
+  for number, checksum in here {
+    if checksum != there[number] { pages.add(number) }
+  }
+
+  pages
 }
 
 // A page past the source's end isn't fetched, since it's cut off.

@@ -16,12 +16,14 @@ type Request =
   | pages_touched_since(Mark)
   | read_log(from: Size, to: Size)
   | read_pages(List<PageNumber>)
+  | checksums
 
 type Reply =
   | description(Control)
   | count(Size)
   | page_numbers(List<PageNumber>)
   | contents(List<u8>)
+  | checksums(List<u64>)
 
 Request is Bytes
 Reply is Bytes
@@ -65,6 +67,11 @@ pub fn Remote.read_pages(edit self, numbers: [PageNumber]) -> PageBatch {
   PageBatch { numbers: copy numbers, images }
 }
 
+pub fn Remote.checksums(edit self) -> List<u64> {
+  :checksums(checksums) = @ask(:checksums) else wrong_reply()
+  checksums
+}
+
 fn wrong_reply() -> never { panic("each request has its own kind of reply") }
 
 fn Remote.ask(edit self, request: Request) -> Reply {
@@ -87,5 +94,6 @@ fn answer(source: Replica, request: Request) -> Reply {
     }
     :read_log(from, to) => :contents(source.read_log(from, to))
     :read_pages(numbers) => :contents(source.read_pages(numbers).images)
+    :checksums => :checksums(source.intact_checksums())
   }
 }

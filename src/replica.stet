@@ -72,13 +72,18 @@ pub fn Replica.checksums(self, count: PageCount) -> List<u64?> {
   checksums
 }
 
+// Fails if any page is damaged.
+pub fn Replica.intact_checksums(self) -> List<u64> {
+  checksums = @checksums(@control.page_count)
+  List.filled_by(checksums.size, number => {
+    checksums[number] else fail Problem.damaged_page(@name(), number)
+  })
+}
+
 // Fails unless the pages are intact, and are the ones that the control file describes.
 pub fn Replica.check_pages(self) {
   var digest = u64(0)
-  for number, checksum in @checksums(@control.page_count) {
-    digest +%= (checksum else fail Problem.damaged_page(@name(), number))
-  }
-
+  for checksum in @intact_checksums() { digest +%= checksum }
   if digest != @control.digest { fail Problem.wrong_pages(@name()) }
 }
 

@@ -9,21 +9,36 @@ fn counted(count: Int, noun: Str) -> Text {
 }
 
 pub fn comparison(plan: Plan, target: Str, source: Str) -> Text {
-  """
-    The last shared record is number {plan.fork.number.with_commas()}. Since then:
-      {target} has made {summary(plan.target_changes)}
-      {source} has made {summary(plan.source_changes)}
-    {target} needs {plan.needed.count().with_commas()} of {counted(plan.goal.page_count, "page")}.
-    """
+  var lines = List<Text>()
+  if plan.is_resuming { lines.push("{target} is half-rewound.") }
+  if plan.fork is some(shared) {
+    lines.push("The last shared record is number {shared.number.with_commas()}. Since then:")
+    lines.push("  {target} has made {summary(plan.target_changes)}")
+    lines.push("  {source} has made {summary(plan.source_changes)}")
+  } else {
+    lines.push("The logs no longer meet, so the pages' checksums were compared.")
+  }
+
+  needed = plan.needed.count().with_commas()
+  lines.push("{target} needs {needed} of {counted(plan.goal.page_count, "page")}.")
+  lines.join("\n")
 }
 
 fn summary(changes: Changes) -> Text {
   "{counted(changes.records, "change")} to {counted(changes.pages.count(), "page")}"
 }
 
-pub fn exported(count: Size, file: Str) -> Text {
-  if count == 0 { return "Nothing to export." }
-  "Exported {counted(count, "stranded change")} to {file}."
+pub fn exported(plan: Plan, file: Str) -> Text {
+  count = plan.target_changes.records
+  if count > 0 {
+    return "Exported {counted(count, "stranded change")} to {file}."
+  }
+
+  if plan.is_resuming { "Nothing more to export." } else { "Nothing to export." }
+}
+
+pub fn repaired(count: Size) -> Text {
+  "Also fetched {counted(count, "page")} whose checksum was wrong."
 }
 
 // Sets what this run sent against a full copy of the source's pages and log, sent in one go.

@@ -8,7 +8,7 @@ import ./control { Control }
 import ./export
 import ./log { DamagedRecord }
 import ./page { page_size }
-import ./plan { Plan }
+import ./plan { Plan, differing_pages }
 import ./problem { Problem }
 import ./remote { Remote }
 import ./replica { Replica }
@@ -28,25 +28,40 @@ pub fn run(
   export_to: Path,
   export_name: Str,
 ) {
-  stranded = plan.target_changes.records
-  if stranded > 0 {
-    export.save(export_to, export_name, export.changes_since(target, plan.fork))
+  if plan.target_changes.records > 0 {
+    export.save(export_to, export_name, export.changes_since(target, plan.stranded_after))
   }
 
-  Console.print(report.exported(stranded, export_name))
+  Console.print(report.exported(plan, export_name))
   overwrite(edit target, edit source, plan)
 }
 
 fn overwrite(edit target: Replica, edit source: Remote, plan: Plan) {
   target.settle()
-  base = target.control.base
-  target.save(Control { ..plan.goal, base, head: plan.fork, state: :rewinding(plan.needed) })
+  (base, head) = match plan.fork {
+    some(shared) => (target.control.base, shared)
+    none => (plan.goal.base, plan.goal.base)
+  }
+
+  target.save(Control { ..plan.goal, base, head, state: :rewinding(plan.needed) })
 
   // The log comes first, since it has to list every change that's in a page that isn't stale.
   fetch_log(edit target, edit source, plan.goal.head)
   fetch_pages(edit target, edit source, plan.needed)
-  target.check_pages()
+  target.check_pages() catch Problem(_) {
+    repair(edit target, edit source)
+    target.check_pages()
+  }
+
   target.save(Control { ..target.control, state: :settled })
+}
+
+// Fetches the pages that differ although neither log says so, as after damage to the disk.
+fn repair(edit target: Replica, edit source: Remote) {
+  wrong = differing_pages(target, edit source, target.control.page_count)
+  target.save(Control { ..target.control, state: :rewinding(wrong) })
+  fetch_pages(edit target, edit source, wrong)
+  Console.print(report.repaired(wrong.count()))
 }
 
 fn fetch_log(edit target: Replica, edit source: Remote, goal: log.Mark) {

@@ -1,6 +1,8 @@
 import csv
-import server/scenarios { check_concurrent, power_loss, read_file, run_command, write_file }
-import ./scene { contents, diverge, failure, files, large_rows, play }
+import server/scenarios {
+  check_concurrent, power_loss, read_file, remove_file, run_command, write_file,
+}
+import ./scene { contents, diverge, failure, files, flip_bit, large_rows, play }
 
 with scenarios
 
@@ -234,5 +236,67 @@ test "a rewind and another command at once act as if one ran after the other" {
       reads: ["show office", "show hq"],
       busy: ["in use"],
     )
+  })
+}
+
+test "a page that neither copy changed is fetched too if it's damaged" {
+  play(() => {
+    diverge()
+    flip_bit("office/pages", 4096 + 100)
+    expect scene.run(rewind_office).contains("Also fetched 1 page whose checksum was wrong.")
+    expect files("office") == files("hq")
+  })
+}
+
+test "an intact page from an old backup doesn't pass for the source's" {
+  play(() => {
+    _ = scene.run("create hq")
+    backup = contents("hq/pages")
+    _ = scene.run("edit hq", "set tents 12")
+    _ = scene.run("clone hq office")
+    write_file("office/pages", backup)
+    expect scene.run(rewind_office).contains("Also fetched 1 page")
+    expect files("office") == files("hq")
+  })
+}
+
+test "whatever fails, a rewind resumes after the source has trimmed the log that it needed" {
+  play(() => {
+    diverge()
+    expect run_command("{rewind_office} --drop-after 1000").exit_code == 3
+    _ = scene.run("edit hq", large_rows(13, 18, "c"))
+    _ = scene.run("trim hq --keep 1")
+    expect scene.run("compare office --from hq") == """
+      office is half-rewound.
+      The logs no longer meet, so the pages' checksums were compared.
+      office needs 7 of 9 pages.
+
+      """
+
+    _ = simulate(() => run_command(rewind_office))
+    _ = scene.run(rewind_office)
+    power_loss()
+    expect files("office") == files("hq") and exported("out.csv") == stranded
+  })
+}
+
+test "a rewind resumes after the copy has lost its own log" {
+  play(() => {
+    diverge()
+    expect run_command("{rewind_office} --drop-after 12000").exit_code == 3
+    remove_file("office/log")
+    expect scene.run(rewind_office).contains("Nothing more to export.")
+    expect files("office") == files("hq")
+  })
+}
+
+test "resuming from a source that shares none of the log exports all of it" {
+  play(() => {
+    diverge()
+    _ = scene.run("clone office depot")
+    _ = scene.run("trim depot --keep 1")
+    expect run_command("{rewind_office} --drop-after 12000").exit_code == 3
+    _ = scene.run("run office --from depot --export more.csv")
+    expect files("office") == files("depot") and exported("more.csv").size == 16
   })
 }
