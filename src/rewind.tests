@@ -1,18 +1,11 @@
-import csv
 import server/scenarios {
   check_concurrent, power_loss, read_file, remove_file, run_command, write_file,
 }
-import ./scene { contents, diverge, failure, files, flip_bit, large_rows, play }
+import ./scene { contents, diverge, exported, failure, files, flip_bit, large_rows, play }
 
 with scenarios
 
 const rewind_office = "run office --from hq --export out.csv"
-
-// Returns the change, key and values of each row of an export.
-fn exported(path: Str) -> List<Text> {
-  text = read_file(path) else return []
-  csv.rows(text, ',')[1..].map(row => row[2..].join("|"))
-}
 
 fn bytes_sent(report: Str) -> Int {
   (_, some(rest)) = report.cut_text("This run sent ") else panic("there's no cost in the report")

@@ -1,5 +1,6 @@
 // Helpers for the tests that run the real main on a simulated machine.
-import server/scenarios { CommandResult, read_file_bytes, run_command, write_file }
+import csv
+import server/scenarios { CommandResult, read_file, read_file_bytes, run_command, write_file }
 import ./main
 
 pub fn play(scene: fn()) { scenarios.run(main.main, autostart: false, scene) }
@@ -43,4 +44,10 @@ pub fn diverge() {
   _ = run("clone office hq")
   _ = run("edit office", "set tents 7, sent to Azraq\nset blankets ٣٠٠\ndelete tents")
   _ = run("edit hq", large_rows(4, 5, "b") + large_rows(11, 13, "b") + "set tents 40")
+}
+
+// Returns the change, key and values of each row of an export.
+pub fn exported(path: Str) -> List<Text> {
+  text = read_file(path) else return []
+  csv.rows(text, ',')[1..].map(row => row[2..].join("|"))
 }

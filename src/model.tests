@@ -1,0 +1,102 @@
+// Three copies are edited, trimmed and rewound to one another at random, beside a model that keeps
+// each one's history as a list. The model learns which pages an edit changed by comparing the
+// files, so it doesn't depend on the log.
+import random
+import server/scenarios { run_command }
+import ./scene { contents, exported, files, play, run }
+
+with scenarios
+
+const names: List<Text> = ["office", "hq", "depot"]
+
+data Event { id: Int, exported_as: Text, pages: List<Int> }
+data Site { history: List<Event> = [], dropped: Int = 0, rows: Map<Text, Text> = Map() }
+type World { sites: List<Site>, rng: random.Rng, next_id: Int = 0 }
+
+fn pages_of(name: Str) -> List<List<u8>> {
+  contents("{name}/pages").chunks(4096).map(page => copy page)
+}
+
+fn World.change_row(edit self, at: Int) {
+  @next_id += 1
+  key = "item-{@rng.below(14)}"
+  before = copy @sites[at].rows.get(key) else ""
+  is_delete = before != "" and @rng.chance(0.2)
+  after = if is_delete { "" } else { "v{@next_id}".pad_end(@rng.between(700, 1000), 'v') }
+
+  old_pages = pages_of(names[at])
+  _ = run("edit {names[at]}", if is_delete { "delete {key}" } else { "set {key} {after}" })
+  var pages = List<Int>()
+  for number, page in pages_of(names[at]) {
+    if old_pages.get(number) != page { pages.push(number) }
+  }
+
+  kind = if is_delete { "delete" } else if before == "" { "insert" } else { "update" }
+  edit site = @sites[at]
+  site.history.push(Event { id: @next_id, exported_as: "{kind}|{key}|{before}|{after}", pages })
+  if is_delete { _ = site.rows.swap_remove(key) } else { site.rows[key] = after }
+}
+
+fn World.trim(edit self, at: Int) {
+  keep = @rng.below(12)
+  _ = run("trim {names[at]} --keep {keep}")
+  @sites[at].dropped = max(@sites[at].dropped, @sites[at].history.size - keep)
+}
+
+fn World.rewind(edit self, at: Int, from: Int) {
+  @next_id += 1
+  (target, source) = (copy @sites[at], copy @sites[from])
+  (target_files, source_files) = (files(names[at]), files(names[from]))
+  command = "run {names[at]} --from {names[from]} --export {@next_id}.csv"
+  fault = match @rng.below(3) {
+    0 => "--drop-after {@rng.below(20_000)}"
+    1 => "--cut-power-after {@rng.below(12)}"
+    else => ""
+  }
+
+  shared = target.history.common_prefix(source.history).size
+  if shared < max(target.dropped, source.dropped) {
+    refusal = run_command(command)
+    expect refusal.exit_code == 1 and refusal.stderr.starts_with("rewind: missing log")
+    expect files(names[at]) == target_files and files(names[from]) == source_files
+    return
+  }
+
+  page_count = pages_of(names[from]).size
+  changed =
+    Set.of((target.history[shared..] + source.history[shared..]).flat_map(event => event.pages))
+  comparison = run("compare {names[at]} --from {names[from]}")
+  expect comparison.starts_with("The last shared record is number {shared}.")
+  expect comparison.contains(
+    "needs {changed.count(page => page < page_count)} of {page_count} page"
+  )
+
+  // A page that the plan missed would be found by its checksum, and reported.
+  first = run_command("{command} {fault}")
+  expect first.exit_code == 0 or (first.exit_code == 3 and fault != "")
+  report = if first.exit_code == 0 { first.stdout } else { run(command) }
+  expect not report.contains("checksum")
+
+  expect exported("{@next_id}.csv") == target.history[shared..].map(event => event.exported_as)
+  expect pages_of(names[at]) == pages_of(names[from]) and files(names[from]) == source_files
+  if target.dropped == source.dropped { expect files(names[at]) == source_files }
+  expect run("show {names[at]}")
+    == source.rows.keys().sorted().map(key => "{key} {source.rows[key]}\n").join("")
+  @sites[at] = Site { ..source, dropped: target.dropped }
+}
+
+test "any history of edits, trims and rewinds matches the model" {
+  play(() => {
+    _ = run("create office")
+    for name in names[1..] { _ = run("clone office {name}") }
+    var world = World { sites: List.filled(3, Site {}), rng: random.new(each(0..24)) }
+    for _ in 0..80 {
+      at = world.rng.below(3)
+      match world.rng.below(20) {
+        0 => world.trim(at)
+        1..=3 => world.rewind(at, from: (at + world.rng.between(1, 2)) % 3)
+        else => world.change_row(at)
+      }
+    }
+  })
+}
