@@ -85,6 +85,8 @@ fn Remote.ask(edit self, request: Request) -> Reply {
 
 // This is the part that runs at the source.
 fn answer(source: Replica, request: Request) -> Reply {
+  claim never uses files except [files.read]
+
   match request {
     :describe => :description(Control { ..source.control, state: :settled })
     :count_unshared(marks) =>

@@ -20,6 +20,9 @@ pub fn open(folder: Path, name: Str, access: Access) -> Replica {
 pub fn Replica.name(self) -> Str { @disk.name }
 
 pub fn Replica.save(edit self, take changed: Control) {
+  // What's in memory never gets ahead of what's on the disk.
+  claim if succeeds { Disk.write_control returned _ } else { identical(@control, old @control) }
+
   @disk.write_control(control.encode(changed))
   @control = changed
 }

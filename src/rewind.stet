@@ -28,16 +28,36 @@ pub fn run(
   export_to: Path,
   export_name: Str,
 ) {
+  // Nothing is written to a copy until the stranded changes are durably in the export.
+  claim never uses files except [files.read, export.save, Replica.settle, overwrite]
+  claim before Replica.settle(_) {
+    plan.target_changes.records == 0 or any export.changes_since(_, from) returned contents {
+      from == plan.stranded_after and export.save(export_to, _, contents) returned _
+    }
+  }
+
+  claim before overwrite(_, _, _) { Replica.settle returned _ }
+
   if plan.target_changes.records > 0 {
     export.save(export_to, export_name, export.changes_since(target, plan.stranded_after))
   }
 
   Console.print(report.exported(plan, export_name))
+  target.settle()
   overwrite(edit target, edit source, plan)
 }
 
+// The pages and the log are only overwritten while the saved control file says this.
+spec fn is_marked(control: Control) -> Bool { control.state is :rewinding(_) }
+
 fn overwrite(edit target: Replica, edit source: Remote, plan: Plan) {
-  target.settle()
+  claim never uses files except [files.read, Replica.save, fetch_log, fetch_pages]
+
+  // The copy stays half-rewound until its pages have been checked against the source's digest.
+  claim before Replica.save(_, saved) {
+    saved.digest == plan.goal.digest and (is_marked(saved) or last Replica.check_pages returned _)
+  }
+
   (base, head) = match plan.fork {
     some(shared) => (target.control.base, shared)
     none => (plan.goal.base, plan.goal.base)
@@ -65,6 +85,10 @@ fn repair(edit target: Replica, edit source: Remote) {
 }
 
 fn fetch_log(edit target: Replica, edit source: Remote, goal: log.Mark) {
+  proved require is_marked(target.control)
+  claim is_marked(target.control)
+  claim before Replica.write_records(written, _) { is_marked(written.control) }
+
   target.write_records([])  // This drops the stranded records, even if there are none to fetch.
   var size = first_request_size, bytes = List<u8>()  // A reply may end partway through a record.
   while target.control.head.end < goal.end {
@@ -82,6 +106,9 @@ fn fetch_log(edit target: Replica, edit source: Remote, goal: log.Mark) {
 }
 
 fn fetch_pages(edit target: Replica, edit source: Remote, take stale: BitSet) {
+  proved require is_marked(target.control)
+  claim before Replica.save(_, saved) { is_marked(saved) }
+
   // Any stale pages at the end are cut off too, since a failed sync may have spoiled their blocks.
   var kept: Size = target.control.page_count
   while kept > 0 and stale.has(kept - 1) { kept -= 1 }
