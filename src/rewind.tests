@@ -293,3 +293,21 @@ test "resuming from a source that shares none of the log exports all of it" {
     expect files("office") == files("depot") and exported("more.csv").size == 16
   })
 }
+
+// A crash can leave records that don't count, or an edit that counts but whose pages aren't in
+// place.
+test "either copy may have crashed during its last edit" {
+  play(() => {
+    diverge()
+    crashed = each("office", "hq")
+    _ = simulate(() => run_command("edit {crashed}", input: large_rows(20, 23, "z")))
+    was_made = scene.run("show {crashed}").contains("item-020")
+    source = files("hq")
+
+    _ = scene.run(rewind_office)
+    expect files("hq") == source
+    expect exported("out.csv").size == if was_made and crashed == "office" { 6 } else { 3 }
+    _ = scene.run("clone hq settled")
+    expect files("office") == files("settled")
+  })
+}
