@@ -16,3 +16,27 @@
 4. A rewound copy is identical to its source, and the source is left as it was.
 5. Copies with no shared history, or with log missing since they parted, are refused untouched.
 6. Only pages that one of the copies changed cross the link, and the report counts every byte sent.
+
+## Other rules
+- Any copy accepts edits. Promoting a standby is just starting to edit it.
+- The same change, made separately on both copies, isn't shared, so it's exported too.
+- A log may be trimmed up to the last shared record, but not past it.
+- With nothing stranded, no export file is written. An export can't go inside either copy. If its
+  file exists with other contents, the rewind is refused.
+- The export is for a spreadsheet, so a cell that one would run or convert starts with `'`.
+- A rewind can resume from a source that has moved on, or from another copy of the same database. If
+  that strands more changes, they need a new export file.
+- If the logs no longer meet on resuming, the copy takes the source's log in place of its own. Its
+  own is exported whole if the two overlap. If not, its records are taken to be safe, since the
+  source that it began with had them.
+- The one exception to rule 6 is a page that's damaged, or isn't what the log says. It's fetched
+  too, and reported. A source with such a page is refused.
+- A link that keeps dropping still makes progress if each try carries one page and the opening
+  questions. Those include a list of the changed pages, or of all checksums if those are needed.
+- The bytes reported are this run's, in both directions, and include the source's newer log. A full
+  copy is the source's pages and all the log that it has kept.
+- A command never waits for another. It exits with 3 if a copy is in use.
+- A key has no spaces and at most 255 bytes, and a value has 1 to 1,000, so that rows fit in pages.
+  Both are UTF-8 with no ASCII control characters. Deleting a missing row refuses the whole edit.
+- An edit that fails with a disk error may still have been made, but never in part.
+- `create` and `clone` need a new or empty folder. If one is interrupted, delete what it left.

@@ -302,12 +302,15 @@ test "either copy may have crashed during its last edit" {
     crashed = each("office", "hq")
     _ = simulate(() => run_command("edit {crashed}", input: large_rows(20, 23, "z")))
     was_made = scene.run("show {crashed}").contains("item-020")
-    source = files("hq")
 
+    // A later power cut may undo the crashed edit's unsynced writes, which its control file makes
+    // up for. So the source is compared through clones, which have the edit's pages in place.
+    control = contents("hq/control")
+    _ = scene.run("clone hq before")
     _ = scene.run(rewind_office)
-    expect files("hq") == source
+    _ = scene.run("clone hq after")
+    expect contents("hq/control") == control and files("after") == files("before")
+    expect files("office") == files("before")
     expect exported("out.csv").size == if was_made and crashed == "office" { 6 } else { 3 }
-    _ = scene.run("clone hq settled")
-    expect files("office") == files("settled")
   })
 }
