@@ -30,7 +30,8 @@
   own is exported whole if the two overlap. If not, its records are taken to be safe, since the
   source that it began with had them.
 - The one exception to rule 6 is a page that's damaged, or isn't what the log says. It's fetched
-  too, and reported. A source with such a page is refused.
+  too, and reported. So are pages that are lost because their file is gone or cut short. A source
+  with such a page is refused.
 - A link that keeps dropping still makes progress if each try carries one page and the opening
   questions. Those include a list of the changed pages, or of all checksums if those are needed.
 - The bytes reported are this run's, in both directions, and include the source's newer log. A full

@@ -20,7 +20,7 @@ pub type Disk {
   pub writes_until_power_cut: Size? = none,
   folder: Path,
   lock: io.Lock,
-  pages: io.File,
+  pages: io.File?,  // none if the file has been lost, which is like losing every page in it
 }
 
 // The images of some pages, one after another. The numbers rise.
@@ -50,7 +50,11 @@ pub fn open(folder: Path, name: Str, access: Access) -> Disk {
   // The last writer may have been killed before its control file's name was durable. Nobody may
   // build on that file, or be shown it, while a power cut could still undo it.
   io.sync(folder)
-  Disk { name, folder, lock, pages: io.open("{folder}/pages") }
+  Disk { name, folder, lock, pages: open_unless_missing("{folder}/pages") }
+}
+
+fn open_unless_missing(path: Path) -> io.File? {
+  io.open(path) catch io.Error { reason: :missing, .. } { none }
 }
 
 // Makes a blank disk, which isn't a database until it has a control file.
@@ -90,9 +94,14 @@ fn Disk.write_in_place(edit self, file: io.File, at: Int, bytes: [u8]) {
   file.write_at(at, bytes)
 }
 
+// Returns how many whole pages the file holds.
+pub fn Disk.page_count(self) -> Size {
+  if @pages is some(file) { file.size() / page_size } else { 0 }
+}
+
 // Fills `images` with the pages from `first` on. What's past the end of the file reads as zeros.
 pub fn Disk.read_pages(self, first: PageNumber, edit images: [u8]) {
-  size = @pages.read_at(Int(first) * page_size, edit images)
+  size = if @pages is some(file) { file.read_at(Int(first) * page_size, edit images) } else { 0 }
   images[size..].fill(0)
 }
 
@@ -109,6 +118,7 @@ pub fn Disk.write_pages(edit self, batch: PageBatch) {
 // Drops any pages from `count` on. Do that before adding pages again after a failure: a block that
 // was new when a sync failed may never reach the disk, however often it's written.
 pub fn Disk.cut_pages(edit self, count: Size) {
+  if @pages is none { @pages = io.open_to_write("{@folder}/pages") }
   file = io.open_to_write("{@folder}/pages", create: false)
   if file.size() > count * page_size { file.resize(count * page_size) }
   file.sync()
@@ -116,7 +126,7 @@ pub fn Disk.cut_pages(edit self, count: Size) {
 
 // Returns the log between two offsets, or none if the file doesn't hold all of that.
 pub fn Disk.read_log(self, from: Size, to: Size) -> List<u8>? {
-  file = io.open("{@folder}/log") catch io.Error { reason: :missing, .. } { return none }
+  file = try open_unless_missing("{@folder}/log")
   file.read_exact(try position_in_log(file, from), to - from)
 }
 

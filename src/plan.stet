@@ -60,8 +60,10 @@ fn from_fork(target: Replica, edit source: Remote, take goal: Control, shared: M
     pages: source.pages_touched_since(shared),
   }
 
-  var changed_here = copy target_changes.pages
-  if target.control.state is :rewinding(stale) { changed_here.add_all(stale) }
+  // Lost pages can't be left for a repair to find. Writing past them would leave holes in the file,
+  // and a hole that's being filled when a sync fails may never reach the disk.
+  var changed_here = target.stale_pages()
+  changed_here.add_all(target_changes.pages)
   needed = pages_to_fetch(changed_here, source_changes.pages, goal.page_count)
   is_resuming = target.control.state is :rewinding(_)
   Plan {

@@ -283,6 +283,37 @@ test "a rewind resumes after the copy has lost its own log" {
   })
 }
 
+test "a rewind resumes after the copy has lost its pages, whatever else fails" {
+  play(() => {
+    diverge()
+    expect run_command("{rewind_office} --drop-after 12000").exit_code == 3
+    if each(false, true) {
+      remove_file("office/pages")
+    } else {
+      write_file("office/pages", contents("office/pages")[..5000])
+    }
+
+    expect run_command("show office") == failure(1, half_rewound)
+
+    _ = simulate(() => run_command(rewind_office))
+    _ = scene.run(rewind_office)
+    power_loss()
+    expect files("office") == files("hq") and exported("out.csv") == stranded
+  })
+}
+
+test "pages that are past the end of the file are planned for, and only those" {
+  play(() => {
+    _ = scene.run("create hq")
+    _ = scene.run("edit hq", large_rows(0, 11, "a"))
+    _ = scene.run("clone hq office")
+    (size, needed) = each((0, "6 of 6"), (2 * 4096, "4 of 6"), (6 * 4096 - 1, "1 of 6"))
+    write_file("office/pages", contents("office/pages")[..size])
+    expect scene.run(rewind_office).contains("office needs {needed} pages.")
+    expect files("office") == files("hq")
+  })
+}
+
 test "resuming from a source that shares none of the log exports all of it" {
   play(() => {
     diverge()
