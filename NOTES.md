@@ -4,6 +4,10 @@
 - **"Can always resume", but "missing log is refused".** The two clash if the source trims its log
   while a copy is half-rewound. Resuming wins: the copy finds the pages that it needs by their
   checksums. A copy that hasn't begun to be rewound is refused.
+- **"Can always resume", but not before the export.** If a half-rewound copy's log is damaged, and
+  it's resumed from a source that lacks some of its records, they may be unreadable. Then the export
+  wins, and the run is refused. It still resumes from the source that it began with. A copy whose
+  control file is gone or damaged can't resume, since nothing then says what was exported.
 - **Does "identical" include old log?** Here it means the same pages, byte for byte, and the same
   history. Each copy keeps as much of the log from before they parted as it had, since sending it
   would waste the link. If neither has been trimmed, all their files are the same.
@@ -29,6 +33,8 @@
 - If the logs no longer meet on resuming, the copy takes the source's log in place of its own. Its
   own is exported whole if the two overlap. If not, its records are taken to be safe, since the
   source that it began with had them.
+- Log that was fetched and then damaged is fetched again, and reported. If the source has trimmed
+  it, the copy takes the source's log in place of its own.
 - The one exception to rule 6 is a page that's damaged, or isn't what the log says. It's fetched
   too, and reported. So are pages that are lost because their file is gone or cut short. A source
   with such a page is refused.

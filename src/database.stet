@@ -11,11 +11,11 @@ import ./tree { DamagedPage, Tree }
 
 pub type Database { pub readonly replica: Replica }
   // A half-rewound copy is never open.
-  claim @replica.control.state is not :rewinding(_)
+  claim @replica.control.state is :settled | :committed(_, _)
 
 pub fn open(folder: Path, name: Str, access: Access) -> Database {
   opened = replica.open(folder, name, access)
-  if opened.control.state is :rewinding(_) { fail Problem.half_rewound(name) }
+  if opened.control.state is not :settled | :committed(_, _) { fail Problem.half_rewound(name) }
   Database { replica: opened }
 }
 

@@ -12,6 +12,9 @@ pub fn find(target: Replica, edit source: Remote, source_base: Mark) -> Mark? {
   // These are the target's marks, newest first. The first `unshared` are known not to be shared.
   var marks: List<Mark> = [target.control.head], unshared = 0
   while source.count_unshared([marks[marks.size - 1]]) == 1 {
+    // No older mark can be shared, so the log isn't read, and damage to it doesn't matter.
+    if marks[marks.size - 1].end <= source_base.end { return none }
+
     unshared = marks.size
     target.walk_back(copy marks[unshared - 1], mark => {
       // The source would deny an older mark even if it had once been shared.

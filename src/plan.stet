@@ -15,7 +15,13 @@ pub data Plan {
   target_changes: Changes,  // these are the stranded ones
   source_changes: Changes,
   needed: BitSet,  // the pages to fetch
+  kept: KeptLog,
 }
+
+// The part of the copy's log that stays. The source's records go after it.
+pub data KeptLog { base: Mark, fetched_after: Mark, head: Mark, was_damaged: Bool = false }
+
+fn KeptLog.empty(at: Mark) -> KeptLog { KeptLog { base: at, fetched_after: at, head: at } }
 
 // What one copy has done since the fork.
 pub data Changes { records: Size, pages: BitSet }
@@ -25,7 +31,7 @@ pub fn make(target: Replica, edit source: Remote) -> Plan {
 
   // There's no plan for another database, and only a rewind that has begun can do without a fork.
   claim if succeeds { result.goal.id == target.control.id }
-  claim if succeeds and result.fork is none { target.control.state is :rewinding(_) }
+  claim if succeeds and result.fork is none { target.control.state is :half_rewound(_, _) }
 
   // Every record after `stranded_after` is counted as stranded, and that's the fork if there's one.
   claim if succeeds {
@@ -41,7 +47,7 @@ pub fn make(target: Replica, edit source: Remote) -> Plan {
     return from_fork(target, edit source, goal, shared)
   }
 
-  if target.control.state is :rewinding(_) {
+  if target.control.state is :half_rewound(_, _) {
     return without_fork(target, edit source, goal, has_log)
   }
 
@@ -65,7 +71,8 @@ fn from_fork(target: Replica, edit source: Remote, take goal: Control, shared: M
   var changed_here = target.stale_pages()
   changed_here.add_all(target_changes.pages)
   needed = pages_to_fetch(changed_here, source_changes.pages, goal.page_count)
-  is_resuming = target.control.state is :rewinding(_)
+  kept = log_to_keep(target, edit source, goal.base, shared)
+  is_resuming = target.control.state is :half_rewound(_, _)
   Plan {
     goal,
     is_resuming,
@@ -74,7 +81,30 @@ fn from_fork(target: Replica, edit source: Remote, take goal: Control, shared: M
     target_changes,
     source_changes,
     needed,
+    kept,
   }
+}
+
+// Keeps the log up to the fork. But what an earlier run fetched may have been damaged since, so
+// that's checked again, and only kept as far as it's intact.
+fn log_to_keep(target: Replica, edit source: Remote, source_base: Mark, shared: Mark) -> KeptLog {
+  base = target.control.base
+  fetched_after = if target.control.state is :half_rewound(_, saved) { saved } else { shared }
+  if fetched_after.end >= shared.end {
+    return KeptLog { base, fetched_after: shared, head: shared }
+  }
+
+  var intact = fetched_after
+  target.scan_log(fetched_after, (mark, _) => { intact = mark }) catch Problem(_) {
+    // The source may have trimmed these marks, and intact records may be another history's.
+    marks: List<Mark> = [intact, fetched_after]
+    head = marks.get(source.count_unshared(marks))
+      else return KeptLog { ..KeptLog.empty(source_base), was_damaged: true }
+
+    return KeptLog { base, fetched_after, head, was_damaged: true }
+  }
+
+  KeptLog { base, fetched_after, head: shared }
 }
 
 // A half-rewound copy can't go back, so it has to be able to finish even though log has gone.
@@ -90,6 +120,7 @@ fn without_fork(target: Replica, edit source: Remote, take goal: Control, has_lo
 
   target_changes = changes_since(target, stranded_after)
   needed = differing_pages(target, edit source, goal.page_count)
+  kept = KeptLog.empty(goal.base)
   Plan {
     goal,
     is_resuming: true,
@@ -98,6 +129,7 @@ fn without_fork(target: Replica, edit source: Remote, take goal: Control, has_lo
     target_changes,
     source_changes,
     needed,
+    kept,
   }
 }
 

@@ -19,6 +19,11 @@ pub fn comparison(plan: Plan, target: Str, source: Str) -> Text {
     lines.push("The logs no longer meet, so the pages' checksums were compared.")
   }
 
+  if plan.kept.was_damaged {
+    number = plan.kept.head.number.with_commas()
+    lines.push("{target}'s log is damaged, so it needs {source}'s after record {number}.")
+  }
+
   needed = plan.needed.count().with_commas()
   lines.push("{target} needs {needed} of {counted(plan.goal.page_count, "page")}.")
   lines.join("\n")

@@ -8,7 +8,7 @@ import ./control { Control }
 import ./export
 import ./log { DamagedRecord }
 import ./page { page_size }
-import ./plan { Plan, differing_pages }
+import ./plan { KeptLog, Plan, differing_pages }
 import ./problem { Problem }
 import ./remote { Remote }
 import ./replica { Replica }
@@ -48,7 +48,7 @@ pub fn run(
 }
 
 // The pages and the log are only overwritten while the saved control file says this.
-spec fn is_marked(control: Control) -> Bool { control.state is :rewinding(_) }
+spec fn is_marked(control: Control) -> Bool { control.state is :half_rewound(_, _) }
 
 fn overwrite(edit target: Replica, edit source: Remote, plan: Plan) {
   claim never uses files except [files.read, Replica.save, fetch_log, fetch_pages]
@@ -58,12 +58,8 @@ fn overwrite(edit target: Replica, edit source: Remote, plan: Plan) {
     saved.digest == plan.goal.digest and (is_marked(saved) or last Replica.check_pages returned _)
   }
 
-  (base, head) = match plan.fork {
-    some(shared) => (target.control.base, shared)
-    none => (plan.goal.base, plan.goal.base)
-  }
-
-  target.save(Control { ..plan.goal, base, head, state: :rewinding(plan.needed) })
+  KeptLog { base, fetched_after, head, .. } = plan.kept
+  target.save(Control { ..plan.goal, base, head, state: :half_rewound(plan.needed, fetched_after) })
 
   // The log comes first, since it has to list every change that's in a page that isn't stale.
   fetch_log(edit target, edit source, plan.goal.head)
@@ -79,7 +75,7 @@ fn overwrite(edit target: Replica, edit source: Remote, plan: Plan) {
 // Fetches the pages that differ although neither log says so, as after damage to the disk.
 fn repair(edit target: Replica, edit source: Remote) {
   wrong = differing_pages(target, edit source, target.control.page_count)
-  target.save(Control { ..target.control, state: :rewinding(wrong) })
+  target.save(target.control.with_stale(wrong))
   fetch_pages(edit target, edit source, wrong)
   Console.print(report.repaired(wrong.count()))
 }
@@ -120,7 +116,7 @@ fn fetch_pages(edit target: Replica, edit source: Remote, take stale: BitSet) {
     wanted = numbers[done..].first_items(size / page_size)
     target.disk.write_pages(source.read_pages(wanted))
     for number in wanted { stale.remove(number) }
-    target.save(Control { ..target.control, state: :rewinding(stale) })
+    target.save(target.control.with_stale(stale))
     done += wanted.size
     size = next_request_size(size)
   }

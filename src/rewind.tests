@@ -283,6 +283,96 @@ test "a rewind resumes after the copy has lost its own log" {
   })
 }
 
+// Stops office's rewind once it has all of hq's log, and returns where records 13 to 16 start in
+// it.
+fn stop_after_the_log() -> Int {
+  fetched_from = contents("office/log").common_prefix(contents("hq/log")).size
+  expect run_command("{rewind_office} --drop-after 12000").exit_code == 3
+  expect contents("office/log") == contents("hq/log")
+  fetched_from
+}
+
+test "a fetched record that's damaged before the rewind resumes is fetched again" {
+  play(() => {
+    diverge()
+    start = stop_after_the_log()
+    end = contents("office/log").size
+    (at, last_intact) = each((start, 12), (start + 2100, 13), (end - 20, 15), (end - 1, 15))
+
+    // A second interrupted run mustn't forget where the fetched log starts.
+    expect run_command("{rewind_office} --drop-after 4700").exit_code == 3
+    flip_bit("office/log", at)
+    if each(false, true) { _ = scene.run("edit hq", "set rice 9") }
+    expect scene.run(rewind_office)
+      .contains("office's log is damaged, so it needs hq's after record {last_intact}.")
+    expect files("office") == files("hq") and exported("out.csv") == stranded
+    _ = scene.run("clone office depot")
+  })
+}
+
+test "whatever fails, a damaged record is fetched again" {
+  play(() => {
+    diverge()
+    flip_bit("office/log", stop_after_the_log() + 2100)
+    _ = simulate(() => run_command(rewind_office))
+    _ = scene.run(rewind_office)
+    power_loss()
+    expect files("office") == files("hq") and exported("out.csv") == stranded
+  })
+}
+
+test "if the source has trimmed the damaged record, the copy takes the log that's left" {
+  play(() => {
+    diverge()
+    _ = stop_after_the_log()
+    flip_bit("office/log", contents("office/log").size - 20)
+    _ = scene.run("edit hq", "set rice 9\nset rice 8")
+    _ = scene.run("trim hq --keep {each(1, 2)}")
+    _ = scene.run(rewind_office)
+    expect files("office") == files("hq") and exported("out.csv") == stranded
+  })
+}
+
+test "a log from an old backup doesn't pass for the one that was fetched" {
+  play(() => {
+    diverge()
+    _ = scene.run("edit office", large_rows(20, 25, "z"))
+    backup = contents("office/log")
+    _ = stop_after_the_log()
+    write_file("office/log", backup)
+    expect scene.run(rewind_office).contains("it needs hq's after record 12.")
+    expect files("office") == files("hq") and exported("out.csv").size == 8
+  })
+}
+
+test "a damaged record that another source would strand is refused, since it can't be exported" {
+  play(() => {
+    diverge()
+    _ = scene.run("clone office depot")
+    flip_bit("office/log", stop_after_the_log() + 2100)
+    before = files("office")
+    expect run_command("run office --from depot --export more.csv")
+      == failure(4, "record 14 of office's log is damaged")
+    expect files("office") == before
+    _ = scene.run(rewind_office)
+    expect files("office") == files("hq")
+  })
+}
+
+test "a copy that an older build left half-rewound has all of its log checked" {
+  play(() => {
+    diverge()
+    _ = stop_after_the_log()
+    saved = control.decode(contents("office/control")) else panic("it has just been saved")
+    :half_rewound(stale, _) = saved.state else panic("the rewind was stopped")
+    write_file("office/control", control.encode(Control { ..saved, state: :rewinding(stale) }))
+    expect run_command("show office") == failure(1, half_rewound)
+    flip_bit("office/log", 100)
+    _ = scene.run(rewind_office)
+    expect files("office") == files("hq")
+  })
+}
+
 test "a rewind resumes after the copy has lost its pages, whatever else fails" {
   play(() => {
     diverge()
