@@ -84,3 +84,19 @@ test "a log that's damaged, cut short or gone is refused" {
     expect run_command("compare office --from hq") == failure(1, missing)
   })
 }
+
+// Each record in such a log matches its hash, so only the control file can tell. If it passed, the
+// source would seem to share office's change, which would be overwritten and never exported.
+test "a source with another copy's log, of the same size, is refused" {
+  play(() => {
+    _ = run("create office")
+    _ = run("clone office hq")
+    _ = run("edit office", "set tents 12")
+    _ = run("edit hq", "set tents 40")
+    write_file("hq/log", contents("office/log"))
+
+    damaged = "record 1 of hq's log is damaged"
+    expect_refusal(4, damaged)
+    expect run_command("clone hq depot") == failure(4, damaged)
+  })
+}

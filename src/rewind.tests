@@ -198,6 +198,33 @@ test "a link that only ever carries one page gets there in the end" {
   })
 }
 
+fn pages_needed() -> Int {
+  (_, some(rest)) = scene.run("compare office --from hq").cut_text("office needs ") else {
+    panic("there's no count in the report")
+  }
+
+  rest.cut(' ').0.to_int() else panic("the count isn't a number")
+}
+
+test "on a larger database too, each try gets as many pages as the link carries" {
+  play(() => {
+    _ = scene.run("create office")
+    _ = scene.run("edit office", large_rows(0, 300, "a"))
+    _ = scene.run("clone office hq")
+    _ = scene.run("edit office", large_rows(0, 300, "b"))
+    expect pages_needed() == 149
+
+    // That's enough for the questions and for requests of 1, 2 and 4 pages, but not for 8 more.
+    for tries in 0..21 {
+      expect run_command("{rewind_office} --drop-after 32000").exit_code == 3
+      expect pages_needed() == 149 - 7 * (tries + 1)
+    }
+
+    _ = scene.run("{rewind_office} --drop-after 32000")
+    expect files("office") == files("hq") and exported("out.csv").size == 300
+  })
+}
+
 test "a rewind resumes after the source has moved on" {
   play(() => {
     diverge()
@@ -412,6 +439,24 @@ test "resuming from a source that shares none of the log exports all of it" {
     expect run_command("{rewind_office} --drop-after 12000").exit_code == 3
     _ = scene.run("run office --from depot --export more.csv")
     expect files("office") == files("depot") and exported("more.csv").size == 16
+  })
+}
+
+test "a log that ends just where another source's starts is exported, and an earlier one isn't" {
+  play(() => {
+    _ = scene.run("create office")
+    for name in ["hq", "depot"] { _ = scene.run("clone office {name}") }
+    _ = scene.run("edit hq", "set tents 12")
+    expect run_command("{rewind_office} --drop-after 1000").exit_code == 3
+    expect contents("office/log") == contents("hq/log")
+
+    // The size of depot's record decides where its log starts once it's trimmed.
+    (value, is_exported) = each(("7", true), ("40", true), ("300", false))
+    _ = scene.run("edit depot", "set tents {value}")
+    _ = scene.run("trim depot --keep 0")
+    _ = scene.run("run office --from depot --export more.csv")
+    expect files("office") == files("depot")
+    expect exported("more.csv").join("") == if is_exported { "insert|tents||12" } else { "" }
   })
 }
 

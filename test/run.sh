@@ -52,3 +52,15 @@ kill -9 $! 2> err || true  # On a fast machine, it may have finished.
 wait
 expect_exit 0 run office --from hq --export many.csv
 expect_rewound many.csv 200000
+
+# A link that keeps dropping gets there in the end. About 40 MB are needed, and each try gets just
+# over 1 MB.
+edits 100000 5 Irbid | expect_exit 0 edit office
+edits 20000 25 Nairobi | expect_exit 0 edit hq
+tries=1
+until "$PROGRAM" run office --from hq --export flaky.csv --drop-after 1200000 > out 2> err; do
+  expect_text err 'the link dropped'
+  tries=$((tries + 1))
+  [ "$tries" -le 40 ] || { echo "still not done after 40 tries: $(cat out)"; exit 1; }
+done
+expect_rewound flaky.csv 100000
