@@ -107,13 +107,12 @@ pub fn Database.clone(self, folder: Path, name: Str) {
 // Drops all but the newest records from the log, and returns how many it dropped.
 pub fn Database.trim(edit self, keep: Size) -> Int {
   (old_base, head) = (@replica.control.base, @replica.control.head)
-  var base = head
-  if keep > 0 {
-    @replica.walk_back(head, mark => {
-      base = mark
-      head.number - mark.number < keep
-    })
+  var walk = @replica.walk_from_head()
+  while walk.mark.end > old_base.end and head.number - walk.mark.number < keep {
+    @replica.walk_back(edit walk)
   }
+
+  base = walk.mark
 
   // The file may start before the base but never after it, so the base moves first.
   @replica.save(Control { ..@replica.control, base })

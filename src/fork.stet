@@ -1,63 +1,104 @@
 // Finds the last record that two logs share. Both the reading and the round trips depend on how far
 // back that is, and not on how long the logs are.
 import ./log { Mark }
-import ./remote { Remote }
+import ./remote { Remote, is_shared, is_unshared }
 import ./replica { Replica }
 
 // A round trip costs far more than a mark does, so each one asks about this many.
 const fan_out = 16
 
-// Returns none if the logs share no mark, because one of them has been trimmed past the fork.
-pub fn find(target: Replica, edit source: Remote, source_base: Mark) -> Mark? {
-  // These are the target's marks, newest first. The first `unshared` are known not to be shared.
-  var marks: List<Mark> = [target.control.head], unshared = 0
-  while source.count_unshared([marks[marks.size - 1]]) == 1 {
-    // No older mark can be shared, so the log isn't read, and damage to it doesn't matter.
-    if marks[marks.size - 1].end <= source_base.end { return none }
-
-    unshared = marks.size
-    target.walk_back(copy marks[unshared - 1], mark => {
-      // The source would deny an older mark even if it had once been shared.
-      if mark.end < source_base.end { return false }
-      marks.push(mark)
-      marks.size < unshared * fan_out
-    })
-
-    if marks.size == unshared { return none }
-  }
-
-  position = first_shared(unshared, marks.size - 1, positions => {
-    source.count_unshared(positions.map(at => marks[at]))
-  })
-
-  marks[position]
+// Whether the source has this mark, and the target has no next one that the source has too.
+pub spec fn is_last_shared(mark: Mark, head: Mark) -> Bool {
+  is_shared(mark)
+    and (mark == head
+      or any log.step_back(_, next, _) returned previous { previous == mark and is_unshared(next) })
 }
 
-// Returns the first shared position, given that none before `first` is shared and that `last` is.
-// `count_unshared` says how many of the positions that it's given come before the first shared one.
-fn first_shared<E>(first: Int, last: Int, count_unshared: fn([Int]) -> Size fails E) -> Int {
-  var low = first, high = last
-  while low < high {
-    stride = (high - low).ceil_div(fan_out)
-    positions = List.filled_by((high - low).ceil_div(stride), i => low + i * stride)
-    count = count_unshared(positions)
-    if count > 0 { low = positions[count - 1] + 1 }
-    if count < positions.size { high = positions[count] }
+// Whether the source has denied a mark so old that one of the logs has none before it.
+pub spec fn is_out_of_reach(target_base: Mark, source_base: Mark) -> Bool {
+  any Replica.has_mark(_, mark) returned false { mark.end <= max(target_base.end, source_base.end) }
+}
+
+// Returns none if the logs share no mark, because one of them has been trimmed past the fork.
+pub fn find(target: Replica, edit source: Remote, source_base: Mark) -> Mark? {
+  claim never uses Replica.has_mark except [Remote.count_unshared]
+  claim if succeeds {
+    match result {
+      some(found) => is_last_shared(found, target.control.head)
+      none => is_out_of_reach(target.control.base, source_base)
+    }
   }
 
-  high
+  // The source would deny an older mark even if it had once been shared.
+  oldest = max(target.control.base.end, source_base.end)
+
+  // These are the target's marks, newest first. The first `unshared` are known not to be shared.
+  var walk = target.walk_from_head(), marks: List<Mark> = [walk.mark], unshared = 0
+  while source.count_unshared([walk.mark]) == 1 {
+    invariant 0 <= unshared < marks.size and is_walked(marks, target.control.head, walk.mark)
+    invariant unshared == 0 or is_unshared(marks[unshared - 1])
+
+    if walk.mark.end <= oldest { return none }
+    unshared = marks.size
+    while walk.mark.end > oldest and marks.size < unshared * fan_out {
+      invariant unshared <= marks.size and is_walked(marks, target.control.head, walk.mark)
+      invariant unshared < marks.size or walk.mark.end > oldest
+
+      target.walk_back(edit walk)
+      marks.push(walk.mark)
+    }
+  }
+
+  var span = Span { low: unshared, high: marks.size - 1 }
+  while span.low < span.high {
+    invariant 0 <= span.low <= span.high < marks.size and is_shared(marks[span.high])
+    invariant span.low == 0 or is_unshared(marks[span.low - 1])
+
+    probes = span.probes()
+    span.narrow(probes, source.count_unshared(probes.map(at => marks[at])))
+  }
+
+  marks[span.high]
+}
+
+// Whether the marks were read back one by one, from `newest` to `oldest`.
+spec fn is_walked(marks: [Mark], newest: Mark, oldest: Mark) -> Bool {
+  marks.first() == newest
+    and marks.last() == oldest
+    and every i in 1..marks.size { log.is_stepped(marks[i - 1], marks[i]) }
+}
+
+// The positions that could be the first shared one. None before `low` is shared, and `high` is.
+data Span { low: Int, high: Int }
+
+// Returns evenly spaced positions to ask about.
+fn Span.probes(self) -> List<Int> {
+  require 0 <= @low < @high
+  claim result.size > 0
+  claim every at in result { @low <= at < @high }
+  claim every i in 1..result.size { result[i - 1] < result[i] }
+
+  stride = (@high - @low).ceil_div(fan_out)
+  List.filled_by((@high - @low).ceil_div(stride), i => @low + i * stride)
+}
+
+// `count` is how many of the probes come before the first shared one.
+fn Span.narrow(edit self, probes: [Int], count: Size) {
+  if count > 0 { @low = probes[count - 1] + 1 }
+  if count < probes.size { @high = probes[count] }
 }
 
 test "every fork among 256 marks is found in two round trips" {
   for last in 1..=256 {
     for fork in 1..=last {
-      var round_trips = 0
-      found = first_shared(1, last, positions => {
+      var span = Span { low: 1, high: last }, round_trips = 0
+      while span.low < span.high {
         round_trips += 1
-        positions.count(position => position < fork)
-      })
+        probes = span.probes()
+        span.narrow(probes, probes.count(position => position < fork))
+      }
 
-      expect found == fork and round_trips <= 2
+      expect span.high == fork and round_trips <= 2
     }
   }
 }

@@ -35,6 +35,15 @@ pub data Record { stamp: Stamp, pages: List<PageNumber>, key: Str, before: Str?,
 // The record with this number doesn't match its hash, or is cut short.
 pub data DamagedRecord { number: Size }
 
+// Whether these bytes are the one record that takes a history from one mark to the next.
+pub spec fn leads(frame: [u8], from: Mark, to: Mark) -> Bool {
+  frame.size >= min_record_size
+    and to.number == from.number + 1
+    and to.end == from.end + frame.size
+    and to.hash == xxh.xxh64_spec(frame[..frame.size - hash_size], from.hash)
+    and to.hash == frame.le64(frame.size - hash_size)
+}
+
 // Adds the record that follows `previous` to the output, and returns its mark.
 pub fn append(edit output: List<u8>, previous: Mark, record: Record) -> Mark {
   start = output.size
@@ -84,6 +93,11 @@ pub fn scan<E>(bytes: [u8], from: Mark, visit: fn(Mark, Record) fails E | Damage
 // Returns the mark before `mark`, in a log that starts at `base`. The bytes end at `mark`, and
 // reach back either to the base or past a record of the largest size and the hash before it.
 pub fn step_back(bytes: [u8], mark: Mark, base: Mark) -> Mark {
+  claim if succeeds {
+    size = mark.end - result.end
+    0 < size <= bytes.size and leads(bytes[bytes.size - size..], result, mark)
+  }
+
   damaged = DamagedRecord { number: mark.number }
   size = bytes.le16(bytes.size - trailer_size) else fail damaged
   start = bytes.size - size
@@ -93,6 +107,9 @@ pub fn step_back(bytes: [u8], mark: Mark, base: Mark) -> Mark {
   if verified_hash(frame, hash) != mark.hash { fail damaged }
   Mark { number: Size.of(mark.number - 1) else fail damaged, end, hash }
 }
+
+// Whether a log has been read back from one mark to the one before it.
+pub spec fn is_stepped(from: Mark, to: Mark) -> Bool { step_back(_, from, _) returned to }
 
 fn verified_hash(frame: [u8], previous_hash: u64) -> u64? {
   claim never panics

@@ -39,6 +39,9 @@ pub fn make(target: Replica, edit source: Remote) -> Plan {
   }
 
   claim if succeeds and result.fork is some(shared) { result.stranded_after == shared }
+  claim if succeeds and result.fork is some(shared) {
+    fork.is_last_shared(shared, target.control.head)
+  }
 
   goal = source.describe()
   if goal.id != target.control.id { fail Problem.unrelated(target.name(), source.name()) }

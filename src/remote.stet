@@ -2,7 +2,7 @@
 // all that's asked or answered is encoded and sent over the link, so no byte goes uncounted.
 import bitset { BitSet }
 import bytes { Bytes }
-import ./control { Control }
+import ./control { Control, PageCount }
 import ./database { Database }
 import ./disk { PageBatch }
 import ./link { Link }
@@ -19,11 +19,14 @@ type Request =
   | checksums
 
 type Reply =
-  | description(Control)
+  | description(Description)
   | count(Size)
   | page_numbers(List<PageNumber>)
   | contents(List<u8>)
   | checksums(List<u64>)
+
+// A control file, less its state.
+data Description { id: u64, base: Mark, head: Mark, page_count: PageCount, digest: u64 }
 
 Request is Bytes
 Reply is Bytes
@@ -41,13 +44,32 @@ pub fn Remote.name(self) -> Str { @source.replica.name() }
 
 // Returns the control file that a copy of the source would have.
 pub fn Remote.describe(edit self) -> Control {
-  :description(found) = @ask(:describe) else wrong_reply()
-  found
+  claim if succeeds {
+    identical(result, Control { ..@source.replica.control, state: :settled })
+  }
+
+  :description(Description { id, base, head, page_count, digest }) = @ask(:describe) else {
+    wrong_reply()
+  }
+
+  Control { id, base, head, page_count, digest, state: :settled }
+}
+
+// Whether the source has looked for this mark in its log, and found it or not.
+pub spec fn is_shared(mark: Mark) -> Bool { Replica.has_mark(_, mark) returned true }
+pub spec fn is_unshared(mark: Mark) -> Bool { Replica.has_mark(_, mark) returned false }
+
+pub spec fn is_counted(marks: [Mark], count: Int) -> Bool {
+  0 <= count <= marks.size
+    and (count == 0 or is_unshared(marks[count - 1]))
+    and (count == marks.size or is_shared(marks[count]))
 }
 
 // Returns how many of the marks come before the first one that the source's log has.
-pub fn Remote.count_unshared(edit self, take marks: List<Mark>) -> Size {
-  :count(count) = @ask(:count_unshared(marks)) else wrong_reply()
+pub fn Remote.count_unshared(edit self, marks: [Mark]) -> Size {
+  claim if succeeds { is_counted(marks, result) }
+
+  :count(count) = @ask(:count_unshared(copy marks)) else wrong_reply()
   count
 }
 
@@ -75,6 +97,8 @@ pub fn Remote.checksums(edit self) -> List<u64> {
 fn wrong_reply() -> never { panic("each request has its own kind of reply") }
 
 fn Remote.ask(edit self, request: Request) -> Reply {
+  claim if succeeds { answer(@source.replica, request) returned result }
+
   reply = @link.exchange(bytes.encode(request), received => {
     decoded = bytes.try_decode<Request>(received) else panic("the link doesn't change a message")
     bytes.encode(answer(@source.replica, decoded))
@@ -86,9 +110,15 @@ fn Remote.ask(edit self, request: Request) -> Reply {
 // This is the part that runs at the source.
 fn answer(source: Replica, request: Request) -> Reply {
   claim never uses files except [files.read]
+  claim if succeeds and request is :count_unshared(marks) {
+    result is :count(count) and is_counted(marks, count)
+  }
 
   match request {
-    :describe => :description(Control { ..source.control, state: :settled })
+    :describe => {
+      Control { id, base, head, page_count, digest, .. } = source.control
+      :description(Description { id, base, head, page_count, digest })
+    }
     :count_unshared(marks) =>
       :count(marks.find_where(mark => source.has_mark(mark)) else marks.size)
     :pages_touched_since(mark) => {

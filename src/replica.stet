@@ -134,21 +134,28 @@ pub fn Replica.has_mark(self, mark: Mark) -> Bool {
   @read_log(mark.end - log.hash_size, mark.end).le64(0) == mark.hash
 }
 
-// Visits the marks before `from`, newest first, until visit returns false or the log runs out.
-pub fn Replica.walk_back(self, from: Mark, visit: fn(Mark) -> Bool) {
-  base = @control.base
-  var mark = from, start = from.end, bytes = List<u8>()
-  while mark.end > base.end {
-    if start > base.end and mark.end - start < log.max_record_size + log.hash_size {
-      start = max(base.end, mark.end - chunk_size)
-      bytes = @read_log(start, mark.end)
-    }
+// A mark in the log, and the bytes from `start` that have been read to get to the ones before it.
+pub type Walk { pub readonly mark: Mark, start: Size, bytes: List<u8> }
 
-    mark = log.step_back(bytes[..mark.end - start], mark, base) catch DamagedRecord { number } {
-      fail Problem.damaged_record(@name(), number)
-    }
+pub fn Replica.walk_from_head(self) -> Walk {
+  Walk { mark: @control.head, start: @control.head.end, bytes: [] }
+}
 
-    if not visit(mark) { return }
+// Moves a walk to the mark before the one that it's at.
+pub fn Replica.walk_back(self, edit walk: Walk) {
+  require walk.mark.end > @control.base.end
+  claim if succeeds { log.is_stepped(old walk.mark, walk.mark) }
+  claim if succeeds { walk.mark.end < old walk.mark.end }
+
+  (base, end) = (@control.base, walk.mark.end)
+  if walk.start > base.end and end - walk.start < log.max_record_size + log.hash_size {
+    walk.start = max(base.end, end - chunk_size)
+    walk.bytes = @read_log(walk.start, end)
+  }
+
+  bytes = walk.bytes[..end - walk.start]
+  walk.mark = log.step_back(bytes, walk.mark, base) catch DamagedRecord { number } {
+    fail Problem.damaged_record(@name(), number)
   }
 }
 
