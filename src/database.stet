@@ -6,7 +6,7 @@ import ./edits { Edit }
 import ./log { Mark, Record, Stamp }
 import ./page { Page, PageNumber, page_size }
 import ./problem { Problem }
-import ./replica { Replica }
+import ./replica { Replica, Scan }
 import ./tree { DamagedPage, Tree }
 
 pub type Database { pub readonly replica: Replica }
@@ -96,7 +96,8 @@ fn Database.prepare(self, edits: [Edit], stamp: Stamp) -> (List<u8>, Control) {
 pub fn Database.clone(self, folder: Path, name: Str) {
   Control { base, head, page_count, .. } = @replica.control
   @replica.check_pages()
-  @replica.scan_log(base, (_, _) => {})
+  var scan = Scan(base)
+  @replica.scan_to_head(edit scan)
 
   var blank = disk.create(folder, name)
   @replica.each_batch(page_count, batch => blank.write_pages(batch))

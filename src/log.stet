@@ -46,6 +46,8 @@ pub spec fn leads(frame: [u8], from: Mark, to: Mark) -> Bool {
 
 // Adds the record that follows `previous` to the output, and returns its mark.
 pub fn append(edit output: List<u8>, previous: Mark, record: Record) -> Mark {
+  claim output.starts_with(old output) and leads(output[old output.size..], previous, result)
+
   start = output.size
   output.put_le16(0)
   output.put_le_i64(record.stamp.time.ms())
@@ -71,24 +73,45 @@ fn put_value(edit output: List<u8>, value: Str?) {
   output.extend(text)
 }
 
-// Visits each whole record in bytes that start at `from`, and returns the last one's mark. The
+// Checks each whole record in bytes that start at `from`, and returns the last one's mark. The
 // bytes may stop partway through a record, but not through the first.
-pub fn scan<E>(bytes: [u8], from: Mark, visit: fn(Mark, Record) fails E | DamagedRecord) -> Mark {
+pub fn scan(bytes: [u8], from: Mark) -> Mark {
   claim if succeeds { result.end > from.end }
 
-  var mark = from, at = 0
-  while bytes.le16(at) is some(size) and bytes.slice(at, at + size) is some(frame) {
-    number = mark.number + 1
-    hash = verified_hash(frame, mark.hash) else fail DamagedRecord { number }
-    record = decode(frame) else fail DamagedRecord { number }
-    mark = Mark { number, end: mark.end + size, hash }
-    visit(mark, record)
-    at += size
+  var mark = read_record(bytes, from).0
+  while first_frame(bytes[mark.end - from.end..]) is not none {
+    mark = read_record(bytes[mark.end - from.end..], mark).0
   }
 
-  if at == 0 { fail DamagedRecord { number: from.number + 1 } }
   mark
 }
+
+// Returns the mark and the contents of the record that follows `previous`, and starts the bytes.
+pub fn read_record(bytes: [u8], previous: Mark) -> (Mark, Record) {
+  claim if succeeds {
+    size = result.0.end - previous.end
+    0 < size <= bytes.size
+      and leads(bytes[..size], previous, result.0)
+      and decode(bytes[..size]) == result.1
+  }
+
+  number = previous.number + 1
+  frame = first_frame(bytes) else fail DamagedRecord { number }
+  hash = verified_hash(frame, previous.hash) else fail DamagedRecord { number }
+  record = decode(frame) else fail DamagedRecord { number }
+  (Mark { number, end: previous.end + frame.size, hash }, record)
+}
+
+// Whether the records that have been read since `from` end at this mark.
+pub spec fn is_read_up_to(from: Mark, mark: Mark) -> Bool {
+  if read_record called {
+    last read_record returned found and found.0 == mark
+  } else {
+    mark == from
+  }
+}
+
+fn first_frame(bytes: [u8]) -> [u8]? { bytes.slice(0, try bytes.le16(0)) }
 
 // Returns the mark before `mark`, in a log that starts at `base`. The bytes end at `mark`, and
 // reach back either to the base or past a record of the largest size and the hash before it.

@@ -26,12 +26,10 @@ test "the format, worked by hand" {
 
 test "a log reads back, forward and backward" {
   (bytes, marks) = sample_log()
-  last = scan(bytes, origin, (mark, record) => {
-    expect mark == marks[mark.number] and record == sample_records()[mark.number - 1]
-  })
-
-  expect last == marks[3]
+  expect scan(bytes, origin) == marks[3]
   for i in 1..=3 {
+    expect read_record(bytes[marks[i - 1].end..], marks[i - 1])
+      == (marks[i], sample_records()[i - 1])
     expect step_back(bytes[..marks[i].end], marks[i], origin) == marks[i - 1]
   }
 }
@@ -40,9 +38,9 @@ test "a scan stops before a record that's cut short" {
   (bytes, marks) = sample_log()
   for size in 0..bytes.size {
     if size < marks[1].end {
-      expect scan(bytes[..size], origin, (_, _) => {}) fails DamagedRecord { number: 1 }
+      expect scan(bytes[..size], origin) fails DamagedRecord { number: 1 }
     } else {
-      expect scan(bytes[..size], origin, (_, _) => {}) == marks.last_where(m => m.end <= size)
+      expect scan(bytes[..size], origin) == marks.last_where(m => m.end <= size)
     }
   }
 }
@@ -53,14 +51,14 @@ test "a record with a changed byte is refused in both directions" {
   for at in marks[1].end..marks[2].end {
     var bytes = copy intact
     bytes[at] ^= flip
-    expect scan(bytes[marks[1].end..], marks[1], (_, _) => {}) fails DamagedRecord { number: 2 }
+    expect scan(bytes[marks[1].end..], marks[1]) fails DamagedRecord { number: 2 }
     expect step_back(bytes[..marks[2].end], marks[2], origin) fails DamagedRecord { number: 2 }
   }
 }
 
 test "a record doesn't follow on from another history" {
   (bytes, _) = sample_log()
-  expect scan(bytes, Mark { ..origin, hash: 78 }, (_, _) => {}) fails DamagedRecord { number: 1 }
+  expect scan(bytes, Mark { ..origin, hash: 78 }) fails DamagedRecord { number: 1 }
 }
 
 test "the largest record is within the limit" {

@@ -5,7 +5,7 @@ import ./fork
 import ./log { Mark }
 import ./problem { Problem }
 import ./remote { Remote }
-import ./replica { Replica }
+import ./replica { Replica, Scan }
 
 pub data Plan {
   goal: Control,  // the source's
@@ -41,6 +41,14 @@ pub fn make(target: Replica, edit source: Remote) -> Plan {
   claim if succeeds and result.fork is some(shared) { result.stranded_after == shared }
   claim if succeeds and result.fork is some(shared) {
     fork.is_last_shared(shared, target.control.head)
+  }
+
+  // With no fork, the copy's whole log is stranded, unless it's lost or ends before the source's.
+  claim if succeeds and result.fork is none {
+    Replica.has_whole_log returned false
+      or (fork.is_out_of_reach(target.control.base, result.goal.base)
+        and (result.stranded_after == target.control.base
+          or target.control.head.end < result.goal.base.end))
   }
 
   goal = source.describe()
@@ -97,10 +105,10 @@ fn log_to_keep(target: Replica, edit source: Remote, source_base: Mark, shared: 
     return KeptLog { base, fetched_after: shared, head: shared }
   }
 
-  var intact = fetched_after
-  target.scan_log(fetched_after, (mark, _) => { intact = mark }) catch Problem(_) {
+  var scan = Scan(fetched_after)
+  target.scan_to_head(edit scan) catch Problem(_) {
     // The source may have trimmed these marks, and intact records may be another history's.
-    marks: List<Mark> = [intact, fetched_after]
+    marks: List<Mark> = [scan.mark, fetched_after]
     head = marks.get(source.count_unshared(marks))
       else return KeptLog { ..KeptLog.empty(source_base), was_damaged: true }
 

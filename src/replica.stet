@@ -108,23 +108,69 @@ pub fn Replica.read_log(self, from: Size, to: Size) -> List<u8> {
   @disk.read_log(from, to) else fail Problem.log_cut_short(@name())
 }
 
-// Visits each record after `from`, which has to be one of the log's marks.
-pub fn Replica.scan_log<E>(self, from: Mark, visit: fn(Mark, Record) fails E) {
-  var mark = from
-  while mark.end < @control.head.end {
-    bytes = @read_log(mark.end, min(mark.end + chunk_size, @control.head.end))
-    mark = log.scan(bytes, mark, visit) catch DamagedRecord { number } {
-      fail Problem.damaged_record(@name(), number)
-    }
+// A mark in the log, and the bytes that have been read to get to later ones. It's `at` in those.
+pub type Scan { pub readonly mark: Mark, bytes: List<u8> = [], at: Size = 0 }
+
+// `mark` has to be one of the log's.
+pub fn Scan.new(mark: Mark) -> Scan { Scan { mark } }
+
+// Visits the next record and moves the scan past it, or returns false at the end of the log. The
+// log only ends at its head, so its hashes tie every record to the control file.
+pub fn Replica.visit_next(self, edit scan: Scan, visit: fn(Mark, Record)) -> Bool {
+  (from, head) = (scan.mark, @control.head)
+  if from == head { return false }
+  if from.end >= head.end { fail Problem.damaged_record(@name(), head.number) }
+  if scan.bytes.size - scan.at < min(log.max_record_size, head.end - from.end) {
+    scan.bytes = @read_log(from.end, min(from.end + chunk_size, head.end))
+    scan.at = 0
   }
 
-  if mark != @control.head { fail Problem.damaged_record(@name(), @control.head.number) }
+  (mark, record) = log.read_record(scan.bytes[scan.at..], from) catch DamagedRecord { number } {
+    fail Problem.damaged_record(@name(), number)
+  }
+
+  visit(mark, record)
+  scan.at += mark.end - from.end
+  scan.mark = mark
+  true
+}
+
+// Fails at a damaged record, and leaves the scan just before it.
+pub fn Replica.scan_to_head(self, edit scan: Scan) {
+  claim if succeeds { scan.mark == @control.head }
+
+  while @visit_next(edit scan, (_, _) => {}) {}
 }
 
 pub fn Replica.pages_touched_since(self, from: Mark) -> BitSet {
-  var touched = BitSet.new()
-  @scan_log(from, (_, record) => for number in record.pages { touched.add(number) })
+  // It reads every record up to the head, and returns just the pages that they name.
+  claim if succeeds {
+    log.read_record.calls.size == @control.head.number - from.number
+  }
+
+  claim if succeeds { is_every_page_read(result) }
+
+  var touched = BitSet.new(), scan = Scan(from)
+  while @visit_next(edit scan, (_, record) => add_pages(edit touched, record.pages)) {
+    invariant log.read_record.calls.size == scan.mark.number - from.number
+    invariant is_every_page_read(touched)
+  }
+
   touched
+}
+
+fn add_pages(edit pages: BitSet, numbers: [PageNumber]) {
+  claim every page: PageNumber {
+    pages.has(page) == ((old pages).has(page) or numbers.has(page))
+  }
+
+  for number in numbers { pages.add(number) }
+}
+
+spec fn is_every_page_read(pages: BitSet) -> Bool {
+  every page: PageNumber {
+    pages.has(page) == any log.read_record returned found { found.1.pages.has(page) }
+  }
 }
 
 // A record ends with its hash, so this needs no search.

@@ -90,7 +90,7 @@ fn fetch_log(edit target: Replica, edit source: Remote, goal: log.Mark) {
   while target.control.head.end < goal.end {
     from = target.control.head
     bytes.append(source.read_log(from.end + bytes.size, min(from.end + size, goal.end)))
-    head = log.scan(bytes, from, (_, _) => {}) catch DamagedRecord { number } {
+    head = log.scan(bytes, from) catch DamagedRecord { number } {
       fail Problem.damaged_record(source.name(), number)
     }
 
