@@ -44,16 +44,35 @@ pub spec fn leads(frame: [u8], from: Mark, to: Mark) -> Bool {
     and to.hash == frame.le64(frame.size - hash_size)
 }
 
+// Whether the bytes have this record's fields, where the table above puts them.
+spec fn spells(frame: [u8], record: Record) -> Bool {
+  (before, after) = (record.before else "", record.after else "")
+  key_at = 15 + 4 * record.pages.size
+  before_at = key_at + 1 + record.key.size
+  after_at = before_at + 2 + before.size
+  frame.size == after_at + 2 + after.size + trailer_size
+    and Int.wrap(frame.load_le64(2)) == record.stamp.time.ms()
+    and frame.load_le32(10) == record.stamp.edit_id
+    and frame[14] == record.pages.size
+    and (every i, number in record.pages { frame.load_le32(15 + 4 * i) == number })
+    and frame[key_at] == record.key.size
+    and frame[key_at + 1..before_at] == record.key.bytes
+    and frame.load_le16(before_at) == before.size
+    and frame[before_at + 2..after_at] == before.bytes
+    and frame.load_le16(after_at) == after.size
+    and frame[after_at + 2..frame.size - trailer_size] == after.bytes
+}
+
 // Adds the record that follows `previous` to the output, and returns its mark.
 pub fn append(edit output: List<u8>, previous: Mark, record: Record) -> Mark {
   claim output.starts_with(old output) and leads(output[old output.size..], previous, result)
+  claim spells(output[old output.size..], record)
 
   start = output.size
   output.put_le16(0)
   output.put_le_i64(record.stamp.time.ms())
   output.put_le32(record.stamp.edit_id)
-  output.push(u8(record.pages.size))
-  for number in record.pages { output.put_le32(number) }
+  put_pages(edit output, record.pages)
   output.push(u8(record.key.size))
   output.extend(record.key)
   put_value(edit output, record.before)
@@ -65,6 +84,21 @@ pub fn append(edit output: List<u8>, previous: Mark, record: Record) -> Mark {
   hash = xxh.xxh64(output[start..], previous.hash)
   output.put_le64(hash)
   Mark { number: previous.number + 1, end: previous.end + size, hash }
+}
+
+fn put_pages(edit output: List<u8>, pages: [PageNumber]) {
+  claim output.starts_with(old output) and output.size == old output.size + 1 + 4 * pages.size
+  claim output[old output.size] == pages.size
+  claim every i, number in pages { output.load_le32(old output.size + 1 + 4 * i) == number }
+
+  output.push(u8(pages.size))
+  for done, number in pages {
+    invariant output.starts_with(old output) and output.size == old output.size + 1 + 4 * done
+    invariant output[old output.size] == pages.size
+    invariant every i in 0..done { output.load_le32(old output.size + 1 + 4 * i) == pages[i] }
+
+    output.put_le32(number)
+  }
 }
 
 fn put_value(edit output: List<u8>, value: Str?) {
@@ -144,6 +178,16 @@ fn verified_hash(frame: [u8], previous_hash: u64) -> u64? {
 }
 
 fn decode(frame: [u8]) -> Record? {
+  // What `append` wrote reads back, with its time to the millisecond.
+  claim every record: Record {
+    if spells(frame, record) and record.before != "" and record.after != "" {
+      result is some(found)
+        and found.stamp.time.ms() == record.stamp.time.ms()
+        and found.pages == record.pages
+        and (found.key, found.before, found.after) == (record.key, record.before, record.after)
+    }
+  }
+
   var input = cursor.new(frame)
   {
     _size = input.le16()
