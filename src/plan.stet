@@ -71,6 +71,21 @@ pub fn make(target: Replica, edit source: Remote) -> Plan {
 }
 
 fn from_fork(target: Replica, edit source: Remote, take goal: Control, shared: Mark) -> Plan {
+  // It needs just the source's pages that are stale here, or that either copy has touched since.
+  claim if succeeds {
+    Replica.pages_touched_since(_, shared) returned result.target_changes.pages
+      and Remote.pages_touched_since(_, shared) returned result.source_changes.pages
+      and any Replica.stale_pages returned stale {
+        every page: Size {
+          result.needed.has(page)
+            == (page < result.goal.page_count
+              and (stale.has(page)
+                or result.target_changes.pages.has(page)
+                or result.source_changes.pages.has(page)))
+        }
+      }
+  }
+
   target_changes = changes_since(target, shared)
   source_changes = Changes {
     records: goal.head.number - shared.number,
@@ -99,6 +114,13 @@ fn from_fork(target: Replica, edit source: Remote, take goal: Control, shared: M
 // Keeps the log up to the fork. But what an earlier run fetched may have been damaged since, so
 // that's checked again, and only kept as far as it's intact.
 fn log_to_keep(target: Replica, edit source: Remote, source_base: Mark, shared: Mark) -> KeptLog {
+  claim if succeeds and not result.was_damaged { result.head == shared }
+  claim if succeeds
+      and target.control.state is :half_rewound(_, fetched)
+      and fetched.end < shared.end {
+    Scan.new(fetched) called and result.was_damaged == (not Replica.scan_to_head returned _)
+  }
+
   base = target.control.base
   fetched_after = if target.control.state is :half_rewound(_, saved) { saved } else { shared }
   if fetched_after.end >= shared.end {

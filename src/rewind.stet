@@ -5,9 +5,10 @@
 // control file, so resuming takes nothing more than a new plan.
 import bitset { BitSet }
 import ./control { Control }
+import ./disk { Disk }
 import ./export
 import ./log { DamagedRecord }
-import ./page { page_size }
+import ./page { PageNumber, page_size }
 import ./plan { KeptLog, Plan, differing_pages }
 import ./problem { Problem }
 import ./remote { Remote }
@@ -58,6 +59,16 @@ fn overwrite(edit target: Replica, edit source: Remote, plan: Plan) {
     saved.digest == plan.goal.digest and (is_marked(saved) or last Replica.check_pages returned _)
   }
 
+  // No page but the plan's crosses the link, unless the pages have failed their check.
+  claim before Remote.read_pages(_, wanted) {
+    Replica.check_pages failed _ or every page in wanted { plan.needed.has(page) }
+  }
+
+  // It ends with the source's control file, apart from where its log starts.
+  claim if succeeds {
+    identical(target.control, Control { ..plan.goal, base: plan.kept.base, state: :settled })
+  }
+
   KeptLog { base, fetched_after, head, .. } = plan.kept
   target.save(Control { ..plan.goal, base, head, state: :half_rewound(plan.needed, fetched_after) })
 
@@ -84,10 +95,24 @@ fn fetch_log(edit target: Replica, edit source: Remote, goal: log.Mark) {
   proved require is_marked(target.control)
   claim is_marked(target.control)
   claim before Replica.write_records(written, _) { is_marked(written.control) }
+  claim if succeeds {
+    identical(target.control, Control { ..old target.control, head: goal })
+  }
+
+  // Each reply moves the head on, and that's saved before the next request. So they come to an end.
+  claim before Remote.read_log(_, _, _) { Replica.save.calls.size == Remote.read_log.calls.size }
+  claim before Replica.save(replica, saved) { saved.head.end > replica.control.head.end }
+  claim before Remote.read_log(_, _, _) {
+    Remote.read_log.calls.size < goal.end - old target.control.head.end
+  }
 
   target.write_records([])  // This drops the stranded records, even if there are none to fetch.
   var size = first_request_size, bytes = List<u8>()  // A reply may end partway through a record.
   while target.control.head.end < goal.end {
+    invariant identical(target.control, Control { ..old target.control, head: target.control.head })
+    invariant Replica.save.calls.size == Remote.read_log.calls.size
+    invariant Remote.read_log.calls.size <= target.control.head.end - old target.control.head.end
+
     from = target.control.head
     bytes.append(source.read_log(from.end + bytes.size, min(from.end + size, goal.end)))
     head = log.scan(bytes, from) catch DamagedRecord { number } {
@@ -99,11 +124,42 @@ fn fetch_log(edit target: Replica, edit source: Remote, goal: log.Mark) {
     target.save(Control { ..target.control, head })
     size = next_request_size(size)
   }
+
+  if target.control.head != goal { fail Problem.damaged_record(source.name(), goal.number) }
 }
 
-fn fetch_pages(edit target: Replica, edit source: Remote, take stale: BitSet) {
+spec fn is_written(page: PageNumber) -> Bool {
+  any Disk.write_pages(_, batch) returned _ { batch.numbers.has(page) }
+}
+
+// Whether `left` has just the pages of `stale` that haven't been written.
+spec fn is_left_to_fetch(left: BitSet, stale: BitSet) -> Bool {
+  every page: PageNumber { left.has(page) == (stale.has(page) and not is_written(page)) }
+}
+
+fn fetch_pages(edit target: Replica, edit source: Remote, stale: BitSet) {
   proved require is_marked(target.control)
   claim before Replica.save(_, saved) { is_marked(saved) }
+  claim identical(target.control, Control { ..old target.control, state: target.control.state })
+
+  // It asks only for stale pages, none twice, and writes what it's sent.
+  claim before Remote.read_pages(_, wanted) {
+    wanted.size > 0 and every page in wanted { stale.has(page) and not is_written(page) }
+  }
+
+  claim before Disk.write_pages(_, batch) { last Remote.read_pages returned batch }
+
+  // Before each request, the control file lists just the pages that are left, so no try is wasted.
+  claim before Remote.read_pages(_, _) { Replica.save.calls.size == Remote.read_pages.calls.size }
+  claim before Replica.save(_, saved) {
+    saved.state is :half_rewound(left, _) and is_left_to_fetch(left, stale)
+  }
+
+  // The requests come to an end, and then every page has been written.
+  claim before Remote.read_pages(_, _) { Remote.read_pages.calls.size < stale.list().size }
+  claim if succeeds {
+    every page: PageNumber { not stale.has(page) or is_written(page) }
+  }
 
   // Any stale pages at the end are cut off too, since a failed sync may have spoiled their blocks.
   var kept: Size = target.control.page_count
@@ -111,13 +167,31 @@ fn fetch_pages(edit target: Replica, edit source: Remote, take stale: BitSet) {
   target.disk.cut_pages(kept)
 
   numbers = stale.list().map(number => u32(number))
-  var done = 0, size = first_request_size
+  var left = copy stale, done = 0, size = first_request_size
   while done < numbers.size {
+    invariant size >= page_size and 0 <= done <= numbers.size and is_marked(target.control)
+    invariant identical(target.control, Control {
+      ..old target.control,
+      state: target.control.state,
+    })
+
+    invariant Replica.save.calls.size == Remote.read_pages.calls.size <= done
+    invariant every page: PageNumber { is_written(page) == numbers[..done].has(page) }
+    invariant is_left_to_fetch(left, stale)
+
     wanted = numbers[done..].first_items(size / page_size)
     target.disk.write_pages(source.read_pages(wanted))
-    for number in wanted { stale.remove(number) }
-    target.save(target.control.with_stale(stale))
+    remove_pages(edit left, wanted)
+    target.save(target.control.with_stale(left))
     done += wanted.size
     size = next_request_size(size)
   }
+}
+
+fn remove_pages(edit pages: BitSet, numbers: [PageNumber]) {
+  claim every page: PageNumber {
+    pages.has(page) == ((old pages).has(page) and not numbers.has(page))
+  }
+
+  for number in numbers { pages.remove(number) }
 }
