@@ -35,12 +35,16 @@ pub fn find(target: Replica, edit source: Remote, source_base: Mark) -> Mark? {
   // These are the target's marks, newest first. The first `unshared` are known not to be shared.
   var walk = target.walk_from_head(), marks: List<Mark> = [walk.mark], unshared = 0
   while source.count_unshared([walk.mark]) == 1 {
+    decreases walk.mark.end
     invariant 0 <= unshared < marks.size and is_walked(marks, target.control.head, walk.mark)
     invariant unshared == 0 or is_unshared(marks[unshared - 1])
 
     if walk.mark.end <= oldest { return none }
     unshared = marks.size
+    spec denied = walk.mark
     while walk.mark.end > oldest and marks.size < unshared * fan_out {
+      decreases walk.mark.end
+      invariant unshared == marks.size or walk.mark.end < denied.end
       invariant unshared <= marks.size and is_walked(marks, target.control.head, walk.mark)
       invariant unshared < marks.size or walk.mark.end > oldest
 
@@ -51,6 +55,7 @@ pub fn find(target: Replica, edit source: Remote, source_base: Mark) -> Mark? {
 
   var span = Span { low: unshared, high: marks.size - 1 }
   while span.low < span.high {
+    decreases span.high - span.low
     invariant 0 <= span.low <= span.high < marks.size and is_shared(marks[span.high])
     invariant span.low == 0 or is_unshared(marks[span.low - 1])
 

@@ -1,4 +1,9 @@
 // The command line. README.md describes each command.
+
+// Each loop is proved to end. One that waits, as a save does, is only covered if it has a
+// `decreases`.
+must terminate
+
 import cli
 import io
 import system

@@ -139,7 +139,7 @@ pub fn Replica.visit_next(self, edit scan: Scan, visit: fn(Mark, Record)) -> Boo
 pub fn Replica.scan_to_head(self, edit scan: Scan) {
   claim if succeeds { scan.mark == @control.head }
 
-  while @visit_next(edit scan, (_, _) => {}) {}
+  while @visit_next(edit scan, (_, _) => {}) { decreases @control.head.end - scan.mark.end }
 }
 
 pub fn Replica.pages_touched_since(self, from: Mark) -> BitSet {
@@ -152,6 +152,7 @@ pub fn Replica.pages_touched_since(self, from: Mark) -> BitSet {
 
   var touched = BitSet.new(), scan = Scan(from)
   while @visit_next(edit scan, (_, record) => add_pages(edit touched, record.pages)) {
+    decreases @control.head.end - scan.mark.end
     invariant log.read_record.calls.size == scan.mark.number - from.number
     invariant is_every_page_read(touched)
   }

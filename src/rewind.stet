@@ -109,6 +109,7 @@ fn fetch_log(edit target: Replica, edit source: Remote, goal: log.Mark) {
   target.write_records([])  // This drops the stranded records, even if there are none to fetch.
   var size = first_request_size, bytes = List<u8>()  // A reply may end partway through a record.
   while target.control.head.end < goal.end {
+    decreases goal.end - target.control.head.end
     invariant identical(target.control, Control { ..old target.control, head: target.control.head })
     invariant Replica.save.calls.size == Remote.read_log.calls.size
     invariant Remote.read_log.calls.size <= target.control.head.end - old target.control.head.end
@@ -169,6 +170,7 @@ fn fetch_pages(edit target: Replica, edit source: Remote, stale: BitSet) {
   numbers = stale.list().map(number => u32(number))
   var left = copy stale, done = 0, size = first_request_size
   while done < numbers.size {
+    decreases numbers.size - done
     invariant size >= page_size and 0 <= done <= numbers.size and is_marked(target.control)
     invariant identical(target.control, Control {
       ..old target.control,

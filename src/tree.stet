@@ -35,18 +35,17 @@ pub fn Tree.change<E>(
   if value is some(bytes) { @pages[number].put(key, bytes) } else { @pages[number].remove(key) }
   var touched: List<PageNumber> = [number]
   while @pages[number].is_overfull() {
+    decreases path.size
+
     (first_key, upper) = @pages[number].split()
     upper_number = @add_page(upper)
     touched.push(upper_number)
 
-    if path.pop() is some(parent) {
-      number = parent
-      touched.push(parent)
-    } else {
-      touched.push(@lower_the_root())
-    }
-
+    parent = path.pop()
+    touched.push(parent else @lower_the_root())
+    number = parent else root
     @pages[number].put(first_key, upper_number.le_bytes())
+    if parent is none { break }  // A new root has only two children.
   }
 
   Effect { before, touched }
