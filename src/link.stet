@@ -25,6 +25,13 @@ pub fn Link.exchange<E>(
   request: [u8],
   other_end: fn([u8]) -> List<u8> fails E | Problem,
 ) -> List<u8> {
+  // Both messages are counted, each with its size in 4 bytes.
+  claim if succeeds {
+    @traffic.bytes == old @traffic.bytes + 4 + request.size + 4 + result.size
+  }
+
+  claim if succeeds { @traffic.round_trips == old @traffic.round_trips + 1 }
+
   @carry(request)
   reply = other_end(request)
   @carry(reply)

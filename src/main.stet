@@ -13,10 +13,27 @@ import ./link { Conditions, Link }
 import ./log { Stamp }
 import ./plan
 import ./problem { Outcome, Problem }
-import ./remote
+import ./remote { Remote }
 import ./replica
 import ./report
 import ./rewind
+
+// Only a rewind and its dry run can get at a half-rewound copy.
+claim never uses replica.open except [database.open, compare, run_rewind]
+
+// The source only answers over the link, and there's one link, so its count is the whole run's.
+claim never uses remote.answer except [Remote.ask]
+claim never uses Link.exchange except [Remote.ask]
+claim before Link.new(_) { Link.new never called }
+
+claim before report.cost(link, _) {
+  any rewind.run(_, source, _, _, _) returned _ { link.traffic == source.link.traffic }
+}
+
+// A rewind carries out the plan that was made.
+claim before rewind.run(_, _, planned, _, _) {
+  last plan.make returned made and identical(made, planned)
+}
 
 // Brings a diverged copy of a database back in line with its source.
 type Command =
@@ -80,6 +97,8 @@ fn trim(disk: cli.File, options: Trim) {
 }
 
 fn compare(disk: cli.File, options: Compare) {
+  claim never uses files except [files.read, replica.open]
+
   target = replica.open(disk.path(), disk.text(), :to_read)
   conditions = Conditions { kilobits_per_second: default_rate, round_trip: default_latency }
   var source = remote.connect(options.from.path(), options.from.text(), Link(conditions))
@@ -87,6 +106,8 @@ fn compare(disk: cli.File, options: Compare) {
 }
 
 fn run_rewind(disk: cli.File, options: Run) {
+  claim never uses files except [files.read, replica.open, rewind.run]
+
   if io.is_same_file(disk.path(), options.from.path()) {
     fail Problem.same_copy(disk.text(), options.from.text())
   }

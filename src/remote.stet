@@ -44,6 +44,7 @@ pub fn Remote.name(self) -> Str { @source.replica.name() }
 
 // Returns the control file that a copy of the source would have.
 pub fn Remote.describe(edit self) -> Control {
+  claim never uses files except [Remote.ask]
   claim if succeeds {
     identical(result, Control { ..@source.replica.control, state: :settled })
   }
@@ -67,6 +68,7 @@ pub spec fn is_counted(marks: [Mark], count: Int) -> Bool {
 
 // Returns how many of the marks come before the first one that the source's log has.
 pub fn Remote.count_unshared(edit self, marks: [Mark]) -> Size {
+  claim never uses files except [Remote.ask]
   claim if succeeds { is_counted(marks, result) }
 
   :count(count) = @ask(:count_unshared(copy marks)) else wrong_reply()
@@ -75,21 +77,29 @@ pub fn Remote.count_unshared(edit self, marks: [Mark]) -> Size {
 
 // Fails if any of the source's log after the mark is missing or damaged.
 pub fn Remote.pages_touched_since(edit self, mark: Mark) -> BitSet {
+  claim never uses files except [Remote.ask]
+
   :page_numbers(numbers) = @ask(:pages_touched_since(mark)) else wrong_reply()
   BitSet.of(numbers.map(number => Size(number)))
 }
 
 pub fn Remote.read_log(edit self, from: Size, to: Size) -> List<u8> {
+  claim never uses files except [Remote.ask]
+
   :contents(records) = @ask(:read_log(from, to)) else wrong_reply()
   records
 }
 
 pub fn Remote.read_pages(edit self, numbers: [PageNumber]) -> PageBatch {
+  claim never uses files except [Remote.ask]
+
   :contents(images) = @ask(:read_pages(copy numbers)) else wrong_reply()
   PageBatch { numbers: copy numbers, images }
 }
 
 pub fn Remote.checksums(edit self) -> List<u64> {
+  claim never uses files except [Remote.ask]
+
   :checksums(checksums) = @ask(:checksums) else wrong_reply()
   checksums
 }
@@ -97,7 +107,12 @@ pub fn Remote.checksums(edit self) -> List<u64> {
 fn wrong_reply() -> never { panic("each request has its own kind of reply") }
 
 fn Remote.ask(edit self, request: Request) -> Reply {
+  claim never uses files except [answer]
   claim if succeeds { answer(@source.replica, request) returned result }
+  claim if succeeds {
+    @link.traffic.bytes
+      == old @link.traffic.bytes + 8 + bytes.encode(request).size + bytes.encode(result).size
+  }
 
   reply = @link.exchange(bytes.encode(request), received => {
     decoded = bytes.try_decode<Request>(received) else panic("the link doesn't change a message")

@@ -1,5 +1,6 @@
 // One copy of a database, in whatever state it's in: a disk, and what its control file says.
 import bitset { BitSet }
+import io
 import ./control { Control, PageCount }
 import ./disk { Access, Disk, PageBatch }
 import ./log { DamagedRecord, Mark, Record }
@@ -12,6 +13,8 @@ const chunk_size = 256 * 1024
 pub type Replica { pub disk: Disk, pub readonly control: Control }
 
 pub fn open(folder: Path, name: Str, access: Access) -> Replica {
+  claim never uses files except [files.read, io.lock, io.sync]
+
   opened = disk.open(folder, name, access)
   saved = control.decode(opened.read_control()) else fail Problem.damaged_control(name)
   Replica { disk: opened, control: saved }
