@@ -2,15 +2,23 @@
 // each one's history as a list. The model learns which pages an edit changed by comparing the
 // files, so it doesn't depend on the log.
 import random
-import server/scenarios { run_command }
-import ./scene { contents, exported, files, play, run }
+import server/scenarios { run_command, write_file }
+import ./control { Control }
+import ./scene { contents, exported, files, flip_bit, play, run }
 
 with scenarios
 
 const names: List<Text> = ["office", "hq", "depot"]
 
 data Event { id: Int, exported_as: Text, pages: List<Int> }
-data Site { history: List<Event> = [], dropped: Int = 0, rows: Map<Text, Text> = Map() }
+
+data Site {
+  history: List<Event> = [],
+  dropped: Int = 0,
+  rows: Map<Text, Text> = Map(),
+  is_half_rewound: Bool = false,
+}
+
 type World { sites: List<Site>, rng: random.Rng, next_id: Int = 0 }
 
 fn pages_of(name: Str) -> List<List<u8>> {
@@ -96,6 +104,99 @@ test "any history of edits, trims and rewinds matches the model" {
         0 => world.trim(at)
         1..=3 => world.rewind(at, from: (at + world.rng.between(1, 2)) % 3)
         else => world.change_row(at)
+      }
+    }
+  })
+}
+
+fn control_of(name: Str) -> Control {
+  control.decode(contents("{name}/control")) else panic("no test damages a control file")
+}
+
+// Runs a rewind that's often interrupted, and then leaves it unfinished for later steps to meet.
+fn World.try_rewind(edit self, at: Int, from: Int) {
+  @next_id += 1
+  (target, source) = (copy @sites[at], copy @sites[from])
+  (before, goal, source_files) =
+    (control_of(names[at]), control_of(names[from]), files(names[from]))
+  fault = match @rng.below(3) {
+    0 => "--drop-after {@rng.below(20_000)}"
+    1 => "--cut-power-after {@rng.below(12)}"
+    else => ""
+  }
+
+  result = run_command("run {names[at]} --from {names[from]} --export {@next_id}.csv {fault}")
+  expect files(names[from]) == source_files
+  shared = target.history.common_prefix(source.history).size
+  do_logs_meet = shared >= max(target.dropped, source.dropped)
+  if source.is_half_rewound or not (do_logs_meet or target.is_half_rewound) {
+    expect result.exit_code == 1 or (result.exit_code == 3 and fault.starts_with("--drop"))
+    expect control_of(names[at]) == before
+    return
+  }
+
+  expect result.exit_code == 0 or (result.exit_code == 3 and fault != "")
+  after = control_of(names[at])
+  if result.exit_code == 3 and after == before { return }
+
+  stranded = if do_logs_meet {
+    target.history[shared..]
+  } else if before.head.end >= goal.base.end {
+    target.history[target.dropped..]
+  } else {
+    target.history[..0]
+  }
+
+  expect exported("{@next_id}.csv") == stranded.map(event => event.exported_as)
+  dropped = if do_logs_meet { target.dropped } else { source.dropped }
+  if result.exit_code == 3 {
+    @sites[at] = Site {
+      history: copy source.history[..after.head.number],
+      dropped,
+      is_half_rewound: true,
+    }
+
+    return
+  }
+
+  // A clone checks all of the log, and not just what was fetched.
+  expect pages_of(names[at]) == pages_of(names[from]) and after.head == goal.head
+  _ = run("clone {names[at]} check-{@next_id}")
+  if dropped == source.dropped { expect files(names[at]) == source_files }
+  @sites[at] = Site { ..source, dropped }
+}
+
+fn World.damage_pages(edit self, at: Int) {
+  path = "{names[at]}/pages"
+  size = contents(path).size
+  if size > 0 and @rng.chance(0.5) {
+    flip_bit(path, @rng.below(size))
+  } else {
+    write_file(path, contents(path)[..@rng.below(size + 1)])
+  }
+}
+
+test "an unfinished rewind can resume from any copy, whatever has happened since" {
+  play(() => {
+    _ = run("create office")
+    for name in names[1..] { _ = run("clone office {name}") }
+    var world = World { sites: List.filled(3, Site {}), rng: random.new(each(0..40)) }
+    for _ in 0..100 {
+      at = world.rng.below(3)
+      from = (at + world.rng.between(1, 2)) % 3
+      if world.sites[at].is_half_rewound {
+        expect run_command("show {names[at]}").exit_code == 1
+        match world.rng.below(8) {
+          0 => world.damage_pages(at)
+          1 | 2 => world.try_rewind(at, from)
+          else => {}
+        }
+      } else {
+        match world.rng.below(10) {
+          0 | 1 => world.trim(at)
+          2 | 3 => world.try_rewind(at, from)
+          else => world.change_row(at)
+        }
       }
     }
   })
