@@ -100,3 +100,47 @@ test "a source with another copy's log, of the same size, is refused" {
     expect run_command("clone hq depot") == failure(4, damaged)
   })
 }
+
+test "a log file that has lost its start is refused" {
+  play(() => {
+    diverge()
+    control = contents("office/control")
+    _ = run("trim office --keep 2")
+    write_file("office/control", control)
+    expect_refusal(1, "missing log: office's log file is gone or cut short")
+  })
+}
+
+test "a log that has no records isn't missed" {
+  play(() => {
+    _ = run("create office")
+    _ = run("clone office hq")
+    _ = run("edit hq", "set tents 12")
+    remove_file("office/log")
+    _ = run("run office --from hq --export out.csv")
+    expect files("office") == files("hq")
+  })
+}
+
+test "the largest records are read both ways across the end of a chunk" {
+  play(() => {
+    _ = run("create office")
+    _ = run("clone office hq")
+    key = "k".repeat(each(100, 150, 200, 255))
+    var lines = ""
+    for i in 0..300 { lines.add("set {key} {i.zero_pad(1000)}\n") }
+    _ = run("edit office", lines)
+    expect run("compare office --from hq").contains("office has made 300 changes to 1 page")
+  })
+}
+
+test "a shared edit whose pages aren't in place yet needs nothing from the source" {
+  play(() => {
+    _ = run("create office")
+    _ = simulate(() => run_command("edit office", input: large_rows(0, 6, "a")))
+    _ = run("clone office hq")
+    report = run("run office --from hq --export out.csv")
+    expect report.contains("office needs 0 of") and not report.contains("checksum")
+    expect files("office") == files("hq")
+  })
+}

@@ -78,6 +78,27 @@ test "trimmed copies end with the same pages, and each keeps its own old log" {
   })
 }
 
+test "a full copy only counts the log that the source has kept" {
+  play(() => {
+    diverge()
+    _ = scene.run("trim hq --keep 4")
+    log_size = contents("hq/log").size - 8
+    expect scene.run(rewind_office).contains("28,672 of pages and {log_size.with_commas()} of log.")
+  })
+}
+
+test "bytes past the last page are cut off for good, even if there's nothing to fetch" {
+  play(() => {
+    _ = scene.run("create hq")
+    _ = scene.run("clone hq office")
+    write_file("office/pages", concat([contents("office/pages"), "left over"]))
+    _ = simulate(() => run_command(rewind_office))
+    _ = scene.run(rewind_office)
+    power_loss()
+    expect files("office") == files("hq")
+  })
+}
+
 test "if the export can't be saved, nothing is overwritten" {
   play(() => {
     diverge()
@@ -300,11 +321,29 @@ test "whatever fails, a rewind resumes after the source has trimmed the log that
   })
 }
 
+test "a copy doesn't give up its log for a source's that's damaged" {
+  play(() => {
+    diverge()
+    _ = stop_after_the_log()
+    _ = scene.run("edit hq", "set rice 9\nset rice 8")
+    _ = scene.run("trim hq --keep 1")
+    flip_bit("hq/log", 20)
+    before = files("office")
+    expect run_command(rewind_office) == failure(4, "record 18 of hq's log is damaged")
+    expect files("office") == before
+  })
+}
+
 test "a rewind resumes after the copy has lost its own log" {
   play(() => {
     diverge()
     expect run_command("{rewind_office} --drop-after 12000").exit_code == 3
-    remove_file("office/log")
+    match each(0..3) {
+      0 => remove_file("office/log")
+      1 => write_file("office/log", contents("office/log")[..9000])
+      else => flip_bit("office/log", 0)  // Now the file says that it starts too late.
+    }
+
     expect scene.run(rewind_office).contains("Nothing more to export.")
     expect files("office") == files("hq")
   })
@@ -334,6 +373,37 @@ test "a fetched record that's damaged before the rewind resumes is fetched again
       .contains("office's log is damaged, so it needs hq's after record {last_intact}.")
     expect files("office") == files("hq") and exported("out.csv") == stranded
     _ = scene.run("clone office depot")
+  })
+}
+
+test "a record is checked again after a later one has been fetched again" {
+  play(() => {
+    diverge()
+    start = stop_after_the_log()
+    flip_bit("office/log", start + 2100)
+    expect run_command("{rewind_office} --drop-after 6000").exit_code == 3
+    flip_bit("office/log", start + 50)
+    expect scene.run(rewind_office).contains("it needs hq's after record 12.")
+    expect files("office") == files("hq")
+  })
+}
+
+test "log from a second source is checked again from where that source parted" {
+  play(() => {
+    _ = scene.run("create office")
+    _ = scene.run("edit office", "set soap 3")
+    _ = scene.run("clone office depot")
+    _ = scene.run("edit depot", "set rice 9\nset rice 8")
+    _ = scene.run("edit office", "set tents 12")
+    _ = scene.run("clone office hq")
+    _ = scene.run("edit hq", "set tents 40")
+    expect run_command("{rewind_office} --drop-after 2000").exit_code == 3
+
+    from_depot = "run office --from depot --export more.csv"
+    expect run_command("{from_depot} --drop-after 2000").exit_code == 3
+    flip_bit("office/log", 60)
+    expect scene.run(from_depot).contains("it needs depot's after record 1.")
+    expect files("office") == files("depot")
   })
 }
 
