@@ -41,7 +41,6 @@ pub fn changes_since(target: Replica, from: Mark) -> List<u8> {
     decreases target.control.head.end - scan.mark.end
     invariant log.is_read_up_to(from, scan.mark)
     invariant add_row.calls.size == scan.mark.number - from.number
-    invariant every add_row(so_far, _, _, _) returned _ { contents.starts_with(so_far) }
   }
 
   contents

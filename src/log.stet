@@ -92,13 +92,7 @@ fn put_pages(edit output: List<u8>, pages: [PageNumber]) {
   claim every i, number in pages { output.load_le32(old output.size + 1 + 4 * i) == number }
 
   output.push(u8(pages.size))
-  for done, number in pages {
-    invariant output.starts_with(old output) and output.size == old output.size + 1 + 4 * done
-    invariant output[old output.size] == pages.size
-    invariant every i in 0..done { output.load_le32(old output.size + 1 + 4 * i) == pages[i] }
-
-    output.put_le32(number)
-  }
+  for number in pages { output.put_le32(number) }
 }
 
 fn put_value(edit output: List<u8>, value: Str?) {

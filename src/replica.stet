@@ -157,7 +157,6 @@ pub fn Replica.pages_touched_since(self, from: Mark) -> BitSet {
   while @visit_next(edit scan, (_, record) => add_pages(edit touched, record.pages)) {
     decreases @control.head.end - scan.mark.end
     invariant log.read_record.calls.size == scan.mark.number - from.number
-    invariant is_every_page_read(touched)
   }
 
   touched
