@@ -25,6 +25,7 @@ pub fn Replica.name(self) -> Str { @disk.name }
 pub fn Replica.save(edit self, take changed: Control) {
   // What's in memory never gets ahead of what's on the disk.
   claim if succeeds { Disk.write_control returned _ } else { identical(@control, old @control) }
+  claim before Disk.write_control(_, bytes) { bytes == control.encode(changed) }
 
   @disk.write_control(control.encode(changed))
   @control = changed

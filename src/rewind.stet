@@ -152,6 +152,7 @@ fn fetch_pages(edit target: Replica, edit source: Remote, stale: BitSet) {
 
   // Before each request, the control file lists just the pages that are left, so no try is wasted.
   claim before Remote.read_pages(_, _) { Replica.save.calls.size == Remote.read_pages.calls.size }
+  claim before Replica.save(_, _) { Disk.write_pages.calls.size == Remote.read_pages.calls.size }
   claim before Replica.save(_, saved) {
     saved.state is :half_rewound(left, _) and is_left_to_fetch(left, stale)
   }
@@ -178,6 +179,7 @@ fn fetch_pages(edit target: Replica, edit source: Remote, stale: BitSet) {
     })
 
     invariant Replica.save.calls.size == Remote.read_pages.calls.size <= done
+    invariant Disk.write_pages.calls.size == Remote.read_pages.calls.size
     invariant every page: PageNumber { is_written(page) == numbers[..done].has(page) }
     invariant is_left_to_fetch(left, stale)
 
