@@ -31,13 +31,15 @@
 - A rewind can resume from a source that has moved on, or from another copy of the same database. If
   that strands more changes, they need a new export file.
 - If the logs no longer meet on resuming, the copy takes the source's log in place of its own. Its
-  own is exported whole if the two overlap. If not, its records are taken to be safe, since the
-  source that it began with had them.
+  own is exported whole unless it ends before the source's starts, or its file is gone or cut short.
+  Then its records are taken to be safe, since the source that it began with had them.
 - Log that was fetched and then damaged is fetched again, and reported. If the source has trimmed
   it, the copy takes the source's log in place of its own.
 - The one exception to rule 6 is a page that's damaged, or isn't what the log says. It's fetched
   too, and reported. So are pages that are lost because their file is gone or cut short. A source
   with such a page is refused.
+- A copy that an older build left half-rewound can be resumed, but an older build can't resume one
+  of this build's.
 - A link that keeps dropping still makes progress if each try carries one page and the opening
   questions. Those include a list of the changed pages, or of all checksums if those are needed.
 - The bytes reported are this run's, in both directions, and include the source's newer log. A full

@@ -20,7 +20,7 @@ The last command prints this, give or take a byte:
     office needs 3 of 737 pages.
     Exported 2 stranded changes to stranded.csv.
     office is now identical to hq.
-    This run sent 12,916 bytes in 5.2 s: 0.21% of a full copy.
+    This run sent 12,911 bytes in 5.2 s: 0.21% of a full copy.
     A full copy would send 6,113,626 bytes in 3 min 11 s: 3,018,752 of pages and 3,094,874 of log.
 
 stranded.csv has a row for each stranded change, with its time and its values before and after.
@@ -48,26 +48,50 @@ On a 620 MB database of 4 million rows, a rewind after 3,000 changes took 0.3 s 
 13 MB of memory, and sent 12.5 MB. After a million changes on each side, it took 2 s and 170 MB.
 
 ## How sure it is
+The proofs say what a run does if it succeeds, and what it never does. That it succeeds when it
+should, and what a crash leaves on the disk, are only tested.
+
 **Proved:**
-- If the plan has stranded changes, `run` writes nothing to a copy until their export has been saved
-  and synced. The export never replaces a file. What's in its rows is only tested.
-- A rewind only overwrites pages and log with the source's after the copy has been marked
-  half-rewound, and the mark stays until the pages have passed their check.
-- A copy with that mark can't be opened as a database. That each command opens it that way is only
-  tested, as is the check itself.
-- Planning, and answering questions at the source, only read files.
-- No plan is made for copies with different ids, or for an unmarked copy whose last shared record
-  wasn't found. Finding that record is only tested.
-- Given the pages that each side changed, the ones chosen are exactly those that the source has.
-  Gathering them from the logs is only tested.
+- **The last shared record.** The source has said that it has the record that's found, and that it
+  doesn't have the copy's next one, if there is one. The search only gives up once the source has
+  denied a point as old as the start of one of the logs. How the source looks in its log is only
+  tested. That equal hashes mean equal histories is assumed.
+- **The refusals.** No plan is made for copies with different ids, or for an unmarked copy whose
+  last shared record wasn't found.
+- **The export's rows.** Each record from the shared one's successor to the end of the log gets one
+  row, in order, from its number, time, key and values. Those fields read back from a record as they
+  were written. The word for the kind of change, the CSV's quoting, and that an edit logs the right
+  values are only tested. If a resumed rewind finds no shared record, the copy's whole log is
+  exported, unless its file is incomplete or it ends before the source's starts.
+- **The export comes first.** If the plan has stranded changes, `run` writes nothing to a copy until
+  their export has been saved and synced. The export never replaces a file.
+- **The mark.** A rewind only overwrites pages and log with the source's after the copy has been
+  marked half-rewound, and the mark stays until the pages have passed their check. Only `run` and
+  `compare` can open a copy with that mark. The check itself is only tested.
+- **The pages sent.** With a shared record, the plan has exactly those of the source's pages that
+  either log names since then, or that are stale or lost on the copy. No others are asked for unless
+  the check has failed. Listing the stale and lost ones, sending the source's list over the link,
+  and choosing pages by their checksums are only tested.
+- **Finishing.** Every loop of a rewind ends, as long as the disk answers. Each reply of log or pages
+  is saved as progress before the next request, and the control file then lists just the pages that
+  are left. A rewind that succeeds has written every planned page, and its control file is the
+  source's, apart from where the log starts. That enough tries add up to a whole rewind is only
+  tested.
+- **The bytes.** Once it has checked its own pages, the source's files are only reached by a request
+  over the one link. That counts each request and reply, with 4 bytes for each one's size, and the
+  report is given its final count. The printed text and the cost of a full copy are only tested.
+- **Only reading.** `compare`, planning and the source read, lock and sync files, and write none.
 
 **Checked on every run:** each page's checksum on both copies, their sum against the source's, and
-the hash of each record since the copies parted. The hashes are 64 bits, which catch accidents but
-not an attacker. Older log isn't checked.
+the hash of each record since the copies parted, including those that an interrupted run fetched.
+The hashes are 64 bits, which catch accidents but not an attacker. Older log is only checked where
+the search happens to pass over it.
 
 **Tested:** resuming after a kill, a power loss or a failing disk at each file operation, after a
-dropped link, and after the source has been edited or trimmed. Random histories of three copies are
-compared with a model, for the shared record, the export, the number of pages, the refusals for
-missing log and the final files. Other tests cover the byte counts, and commands that run at once.
+link that drops once or on every try, after the source has been edited or trimmed, and after the
+copy's pages or log have been damaged or lost. Random histories of three copies are compared with a
+model, for the shared record, the export, the number of pages, the refusals for missing log and the
+final files. Others leave rewinds unfinished, and resume them later from any copy. There are also
+tests of the byte counts, the B+tree and commands that run at once.
 
 NOTES.md has the open questions and the smaller rules.
