@@ -321,6 +321,19 @@ test "whatever fails, a rewind resumes after the source has trimmed the log that
   })
 }
 
+test "a page whose sync failed is fetched again, even if the logs no longer meet" {
+  play(() => {
+    diverge()
+    _ = stop_after_the_log()
+    expect scene.run_with_failing_syncs(rewind_office, after: 6).stderr.contains("office/pages")
+    _ = scene.run("edit hq", "set rice 9")
+    _ = scene.run("trim hq --keep 0")
+    _ = scene.run(rewind_office)
+    power_loss()
+    expect scene.run("show office") == scene.run("show hq")
+  })
+}
+
 test "a copy doesn't give up its log for a source's that's damaged" {
   play(() => {
     diverge()

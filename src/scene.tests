@@ -1,6 +1,8 @@
 // Helpers for the tests that run the real main on a simulated machine.
 import csv
-import server/scenarios { CommandResult, read_file, read_file_bytes, run_command, write_file }
+import server/scenarios {
+  CommandResult, main_host, read_file, read_file_bytes, run_command, write_file,
+}
 import ./main
 
 pub fn play(scene: fn()) { scenarios.run(main.main, autostart: false, scene) }
@@ -10,6 +12,15 @@ pub fn run(command: Str, input: Str = "") -> Text {
   result = run_command(command, input: input)
   expect result.stderr == "" and result.exit_code == 0
   result.stdout
+}
+
+// Runs a command on a disk whose syncs all fail after the first few. What they should have saved
+// still reads back until the power is lost.
+pub fn run_with_failing_syncs(command: Str, after: Int) -> CommandResult {
+  main_host().edit_disk(disk => { disk.syncs_before_failure = after })
+  result = run_command(command)
+  main_host().edit_disk(disk => { disk.syncs_before_failure = none })
+  result
 }
 
 pub fn failure(exit_code: Int, message: Str) -> CommandResult {
