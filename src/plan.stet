@@ -51,6 +51,11 @@ pub fn make(target: Replica, edit source: Remote) -> Plan {
           or target.control.head.end < result.goal.base.end))
   }
 
+  // A stale page may read back correctly and yet not be on the disk, so every plan fetches it.
+  claim if succeeds and target.control.state is :half_rewound(stale, _) {
+    every page in 0..result.goal.page_count { result.needed.has(page) or not stale.has(page) }
+  }
+
   goal = source.describe()
   if goal.id != target.control.id { fail Problem.unrelated(target.name(), source.name()) }
   has_log = target.has_whole_log()

@@ -1,0 +1,49 @@
+// Tries every combination of some faults. Whatever they are, a copy that's been called identical
+// has to be so, and has to stay so when the power is lost.
+import server/scenarios { power_loss, remove_file, run_command, write_file }
+import ./scene { contents, diverge, files, flip_bit, play, run, run_with_failing_syncs }
+
+with scenarios
+
+const rewind_office = "run office --from hq --export out.csv"
+
+fn expect_identical_for_good() {
+  power_loss()
+  expect files("office") == files("hq")
+}
+
+fn cut_short(path: Str, size: Int) { write_file(path, contents(path)[..size]) }
+
+// What may happen while a rewind waits to be resumed.
+type Mishap = nothing | source_edited | source_trimmed | log_lost | log_damaged | last_byte_lost
+
+fn Mishap.happen(self) {
+  match self {
+    :nothing => {}
+    :source_edited => _ = run("edit hq", "set rice 9")
+    :source_trimmed => {
+      _ = run("edit hq", "set rice 9")
+      _ = run("trim hq --keep 0")
+    }
+    :log_lost => remove_file("office/log")
+    :log_damaged => flip_bit("office/log", contents("office/log").size - 20)
+    :last_byte_lost => cut_short("office/pages", contents("office/pages").size - 1)
+  }
+}
+
+test "a rewind resumes after any sync has failed, whatever happens next" {
+  play(() => {
+    diverge()
+    expect run_command("{rewind_office} --drop-after 12000").exit_code == 3
+    syncs = each(0..=20)
+    _ = run_with_failing_syncs(rewind_office, after: syncs)
+    if run_command("show office").exit_code != 0 {
+      expect syncs < 20  // So no sync was left out.
+      each(Mishap.all).happen()
+      each(Mishap.nothing, :log_lost).happen()
+      _ = run(rewind_office)
+    }
+
+    expect_identical_for_good()
+  })
+}
