@@ -157,7 +157,8 @@ fn without_fork(target: Replica, edit source: Remote, take goal: Control, has_lo
   }
 
   target_changes = changes_since(target, stranded_after)
-  needed = differing_pages(target, edit source, goal.page_count)
+  differing = differing_pages(target, edit source, goal.page_count)
+  needed = pages_to_fetch(target.stale_pages(), differing, goal.page_count)
   kept = KeptLog.empty(goal.base)
   Plan {
     goal,

@@ -97,6 +97,10 @@ pub fn Replica.check_pages(self) {
 // Returns the pages that can't be trusted although the log may not say so: those that a rewind has
 // yet to fetch, and those that the file should reach and doesn't.
 pub fn Replica.stale_pages(self) -> BitSet {
+  claim if succeeds and @control.state is :half_rewound(stale, _) {
+    every page: Size { result.has(page) or not stale.has(page) }
+  }
+
   var pages = if @control.state is :half_rewound(stale, _) { copy stale } else { BitSet.new() }
   in_place = if @control.state is :committed(_, count) { count } else { @control.page_count }
   _ = pages.add_range(min(@disk.page_count(), in_place), in_place)
