@@ -502,6 +502,22 @@ test "a rewind resumes after the copy has lost its pages, whatever else fails" {
   })
 }
 
+test "lost pages are fetched for good, even if a later page's edit hadn't settled" {
+  play(() => {
+    _ = scene.run("create office")
+    _ = scene.run("edit office", large_rows(0, 11, "a"))
+    edited = scene.run_with_failing_syncs("edit office", after: 4, input: "set tents 1")
+    expect edited.stderr.contains("office/pages")
+    _ = scene.run("clone office hq")
+    write_file("office/pages", contents("office/pages")[..4096])
+
+    _ = scene.run_with_failing_syncs(rewind_office, after: 3)
+    _ = scene.run(rewind_office)
+    power_loss()
+    expect scene.run("show office") == scene.run("show hq")
+  })
+}
+
 test "pages that are past the end of the file are planned for, and only those" {
   play(() => {
     _ = scene.run("create hq")

@@ -16,9 +16,9 @@ pub fn run(command: Str, input: Str = "") -> Text {
 
 // Runs a command on a disk whose syncs all fail after the first few. What they should have saved
 // still reads back until the power is lost.
-pub fn run_with_failing_syncs(command: Str, after: Int) -> CommandResult {
+pub fn run_with_failing_syncs(command: Str, after: Int, input: Str = "") -> CommandResult {
   main_host().edit_disk(disk => { disk.syncs_before_failure = after })
-  result = run_command(command)
+  result = run_command(command, input: input)
   main_host().edit_disk(disk => { disk.syncs_before_failure = none })
   result
 }
