@@ -108,8 +108,10 @@ pub fn Disk.read_pages(self, first: PageNumber, edit images: [u8]) {
 pub fn Disk.write_pages(edit self, batch: PageBatch) {
   file = io.open_to_write("{@folder}/pages", create: false)
   each_run(batch.numbers, (start, end) => {
-    images = batch.images[start * page_size..end * page_size]
-    @write_in_place(file, Int(batch.numbers[start]) * page_size, images)
+    // If a sync failed while a hole was being filled, `cut_pages` wouldn't drop the spoiled block.
+    at = Int(batch.numbers[start]) * page_size
+    if at > file.size() { panic("pages are added in order, so the file has no holes") }
+    @write_in_place(file, at, batch.images[start * page_size..end * page_size])
   })
 
   file.sync()

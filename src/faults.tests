@@ -1,7 +1,7 @@
 // Tries every combination of some faults. Whatever they are, a copy that's been called identical
 // has to be so, and has to stay so when the power is lost.
 import server/scenarios { power_loss, remove_file, run_command, write_file }
-import ./scene { contents, diverge, files, flip_bit, play, run, run_with_failing_syncs }
+import ./scene { contents, diverge, files, flip_bit, large_rows, play, run, run_with_failing_syncs }
 
 with scenarios
 
@@ -44,6 +44,25 @@ test "a rewind resumes after any sync has failed, whatever happens next" {
       _ = run(rewind_office)
     }
 
+    expect_identical_for_good()
+  })
+}
+
+test "lost pages come back for good, wherever an edit stopped and whichever sync fails" {
+  play(() => {
+    diverge()
+    (pages_left, is_lost_first) = (each(1, 3, 5), each(false, true))
+    if is_lost_first { cut_short("office/pages", pages_left * 4096) }
+
+    // This splits page 2, so it adds one at the end. After four syncs it counts, but isn't settled.
+    lines = large_rows(0, 3, "z").replace("item", "a")
+    _ = run_with_failing_syncs("edit office", after: each(4, 99), input: lines)
+    if not is_lost_first { cut_short("office/pages", pages_left * 4096) }
+
+    syncs = each(0..=32)
+    result = run_with_failing_syncs(rewind_office, after: syncs)
+    expect result.exit_code == 0 or (result.exit_code == 4 and syncs < 32)
+    _ = run(rewind_office)
     expect_identical_for_good()
   })
 }
