@@ -50,6 +50,7 @@ pub fn Database.each_row<E>(self, visit: fn([u8], [u8]) fails E) {
 
 // Makes all of the edits or none, and returns how many of them changed a row.
 pub fn Database.apply(edit self, edits: [Edit], stamp: Stamp) -> Int {
+  if @replica.first_lost_page() is some(lost) { fail Problem.damaged_page(@replica.name(), lost) }
   @replica.settle()
   (records, committed) = @prepare(edits, stamp) catch DamagedPage { number } {
     fail Problem.damaged_page(@replica.name(), number)

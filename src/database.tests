@@ -52,6 +52,13 @@ test "an edit is all or nothing, wherever the power fails" {
   expect saved.digest == digest_of(PageBatch { numbers: [0, 1, 2], images: Fs.files["d/pages"] })
 }
 
+test "a copy that has lost pages can't be edited, even in those that are left" {
+  create("d", "d", 1)
+  _ = apply(large_rows())
+  Fs.files["d/pages"].truncate(2 * page_size)
+  expect apply("set e 1") fails Problem.damaged_page("d", 2)
+}
+
 test "a damaged page is reported" {
   create("d", "d", 1)
   _ = apply(large_rows())

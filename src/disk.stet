@@ -105,12 +105,13 @@ pub fn Disk.read_pages(self, first: PageNumber, edit images: [u8]) {
   images[size..].fill(0)
 }
 
+// Refuses to leave a hole where pages have been lost. If a sync failed while that was being filled,
+// `cut_pages` wouldn't drop the spoiled block.
 pub fn Disk.write_pages(edit self, batch: PageBatch) {
   file = io.open_to_write("{@folder}/pages", create: false)
   each_run(batch.numbers, (start, end) => {
-    // If a sync failed while a hole was being filled, `cut_pages` wouldn't drop the spoiled block.
     at = Int(batch.numbers[start]) * page_size
-    if at > file.size() { panic("pages are added in order, so the file has no holes") }
+    if at > file.size() { fail Problem.damaged_page(@name, @page_count()) }
     @write_in_place(file, at, batch.images[start * page_size..end * page_size])
   })
 

@@ -31,7 +31,7 @@ pub fn Replica.save(edit self, take changed: Control) {
   @control = changed
 }
 
-// Puts the pages of the last edit in place, if they aren't yet.
+// Puts the pages of the last edit in place, if they aren't yet. No page may be lost.
 pub fn Replica.settle(edit self) {
   :committed(pages, old_page_count) = @control.state else return
   @disk.cut_pages(old_page_count)
@@ -94,16 +94,24 @@ pub fn Replica.check_pages(self) {
   if digest != @control.digest { fail Problem.wrong_pages(@name()) }
 }
 
+// Returns the first page that the file should reach and doesn't.
+pub fn Replica.first_lost_page(self) -> Size? {
+  in_place = if @control.state is :committed(_, count) { count } else { @control.page_count }
+  in_file = @disk.page_count()
+  if in_file < in_place { in_file } else { none }
+}
+
 // Returns the pages that can't be trusted although the log may not say so: those that a rewind has
-// yet to fetch, and those that the file should reach and doesn't.
+// yet to fetch, those that are lost, and those of an edit that the loss keeps from settling.
 pub fn Replica.stale_pages(self) -> BitSet {
   claim if succeeds and @control.state is :half_rewound(stale, _) {
     every page: Size { result.has(page) or not stale.has(page) }
   }
 
   var pages = if @control.state is :half_rewound(stale, _) { copy stale } else { BitSet.new() }
-  in_place = if @control.state is :committed(_, count) { count } else { @control.page_count }
-  _ = pages.add_range(min(@disk.page_count(), in_place), in_place)
+  first_lost = @first_lost_page() else return pages
+  _ = pages.add_range(first_lost, @control.page_count)
+  if @control.state is :committed(unsettled, _) { add_pages(edit pages, unsettled.numbers) }
   pages
 }
 

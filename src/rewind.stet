@@ -31,21 +31,22 @@ pub fn run(
 ) {
   // Nothing is written to a copy until the stranded changes are durably in the export.
   claim never uses files except [files.read, export.save, Replica.settle, overwrite]
-  claim before Replica.settle(_) {
-    plan.target_changes.records == 0 or any export.changes_since(_, from) returned contents {
-      from == plan.stranded_after and export.save(export_to, _, contents) returned _
-    }
-  }
-
-  claim before overwrite(_, _, _) { Replica.settle returned _ }
+  claim before Replica.settle(_) { is_exported(plan, export_to) }
+  claim before overwrite(_, _, _) { is_exported(plan, export_to) }
 
   if plan.target_changes.records > 0 {
     export.save(export_to, export_name, export.changes_since(target, plan.stranded_after))
   }
 
   Console.print(report.exported(plan, export_name))
-  target.settle()
+  if target.first_lost_page() is none { target.settle() }
   overwrite(edit target, edit source, plan)
+}
+
+spec fn is_exported(plan: Plan, path: Path) -> Bool {
+  plan.target_changes.records == 0 or any export.changes_since(_, from) returned contents {
+    from == plan.stranded_after and export.save(path, _, contents) returned _
+  }
 }
 
 // The pages and the log are only overwritten while the saved control file says this.
