@@ -469,6 +469,16 @@ test "a damaged record that another source would strand is refused, since it can
   })
 }
 
+test "a copy whose log is damaged before the fork can be cloned once it's rewound" {
+  play(() => {
+    diverge()
+    if each(true, false) { _ = scene.run(rewind_office) }  // Then no search passes the damage.
+    flip_bit("office/log", 100)
+    _ = scene.run(rewind_office)
+    _ = scene.run("clone office depot")
+  })
+}
+
 test "a copy that an older build left half-rewound has all of its log checked" {
   play(() => {
     diverge()
