@@ -1,7 +1,10 @@
 // Tries every combination of some faults. Whatever they are, a copy that's been called identical
 // has to be so, and has to stay so when the power is lost.
 import server/scenarios { power_loss, remove_file, run_command, write_file }
-import ./scene { contents, diverge, files, flip_bit, large_rows, play, run, run_with_failing_syncs }
+import ./scene {
+  contents, diverge, exported, failure, files, flip_bit, large_rows, play, run,
+  run_with_failing_syncs,
+}
 
 with scenarios
 
@@ -64,5 +67,54 @@ test "lost pages come back for good, wherever an edit stopped and whichever sync
     expect result.exit_code == 0 or (result.exit_code == 4 and syncs < 32)
     _ = run(rewind_office)
     expect_identical_for_good()
+  })
+}
+
+// Returns where each record ends in an untrimmed log's file, after where the first one starts.
+fn record_ends(log: [u8]) -> List<Int> {
+  var ends: List<Int> = [8], at = 8
+  while at < log.size {
+    at += Int(log.load_le16(at))
+    ends.push(at)
+  }
+
+  ends
+}
+
+test "damage to the copy's log is only refused if it hides a stranded change, and is never kept" {
+  play(() => {
+    diverge()
+    is_resumed = each(false, true)
+    if is_resumed {
+      expect run_command("{rewind_office} --drop-after 12000").exit_code == 3
+    }
+
+    // These are in a record's size, its value, its second size and its hash.
+    (number, ends) = (each(1..=15), record_ends(contents("office/log")))
+    (start, end) = (ends[number - 1], ends[number])
+    at = each(start, end - 11, end - 10, end - 1)
+    flip_bit("office/log", at)
+
+    // A record can't be checked without the hash before it, unless the control file has that.
+    last_spoiled = if at == end - 1 and not (is_resumed and number == 12) {
+      number + 1
+    } else {
+      number
+    }
+
+    before = files("office")
+    result = run_command(rewind_office)
+    if last_spoiled > 12 and not is_resumed {
+      expect result == failure(4, "record {min(last_spoiled, 15)} of office's log is damaged")
+      expect files("office") == before
+      return
+    }
+
+    expect result.exit_code == 0 and exported("out.csv").size == 3
+    dropped = if number <= 12 { last_spoiled } else { 0 }
+    expect result.stdout.contains("only keeps what's after record {dropped}.") == (dropped > 0)
+    _ = run("clone office depot")
+    _ = run("trim hq --keep {16 - dropped}")
+    expect files("depot") == files("hq")
   })
 }
