@@ -6,7 +6,7 @@ import ./edits { Edit }
 import ./log { Mark, Record, Stamp }
 import ./page { Page, PageNumber, page_size }
 import ./problem { Problem }
-import ./replica { Replica, Scan }
+import ./replica { Replica, Scan, Walk }
 import ./tree { DamagedPage, Tree }
 
 pub type Database { pub readonly replica: Replica }
@@ -109,7 +109,7 @@ pub fn Database.clone(self, folder: Path, name: Str) {
 // Drops all but the newest records from the log, and returns how many it dropped.
 pub fn Database.trim(edit self, keep: Size) -> Int {
   (old_base, head) = (@replica.control.base, @replica.control.head)
-  var walk = @replica.walk_from_head()
+  var walk = Walk(head)
   while walk.mark.end > old_base.end and head.number - walk.mark.number < keep {
     @replica.walk_back(edit walk)
   }

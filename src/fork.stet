@@ -1,8 +1,9 @@
 // Finds the last record that two logs share. Both the reading and the round trips depend on how far
 // back that is, and not on how long the logs are.
 import ./log { Mark }
+import ./problem { Problem }
 import ./remote { Remote, is_shared, is_unshared }
-import ./replica { Replica }
+import ./replica { Replica, Walk }
 
 // A round trip costs far more than a mark does, so each one asks about this many.
 const fan_out = 16
@@ -33,7 +34,7 @@ pub fn find(target: Replica, edit source: Remote, source_base: Mark) -> Mark? {
   oldest = max(target.control.base.end, source_base.end)
 
   // These are the target's marks, newest first. The first `unshared` are known not to be shared.
-  var walk = target.walk_from_head(), marks: List<Mark> = [walk.mark], unshared = 0
+  var walk = Walk(target.control.head), marks: List<Mark> = [walk.mark], unshared = 0
   while source.count_unshared([walk.mark]) == 1 {
     decreases walk.mark.end
     invariant 0 <= unshared < marks.size and is_walked(marks, target.control.head, walk.mark)
@@ -48,7 +49,12 @@ pub fn find(target: Replica, edit source: Remote, source_base: Mark) -> Mark? {
       invariant unshared <= marks.size and is_walked(marks, target.control.head, walk.mark)
       invariant unshared < marks.size or walk.mark.end > oldest
 
-      target.walk_back(edit walk)
+      // Damage only matters once every mark after it has been denied.
+      target.walk_back(edit walk) catch Problem(problem) {
+        if marks.size == unshared or problem is not :damaged_record(_, _) { fail problem }
+        break
+      }
+
       marks.push(walk.mark)
     }
   }

@@ -19,7 +19,13 @@ pub data Plan {
 }
 
 // The part of the copy's log that stays. The source's records go after it.
-pub data KeptLog { base: Mark, fetched_after: Mark, head: Mark, was_damaged: Bool = false }
+pub data KeptLog {
+  base: Mark,
+  fetched_after: Mark,
+  head: Mark,
+  was_start_damaged: Bool = false,
+  was_end_damaged: Bool = false,
+}
 
 fn KeptLog.empty(at: Mark) -> KeptLog { KeptLog { base: at, fetched_after: at, head: at } }
 
@@ -116,33 +122,43 @@ fn from_fork(target: Replica, edit source: Remote, take goal: Control, shared: M
   }
 }
 
-// Keeps the log up to the fork. But what an earlier run fetched may have been damaged since, so
-// that's checked again, and only kept as far as it's intact.
+// Keeps the log up to the fork, as far as it's intact. Damage to what an earlier run fetched is
+// fetched again. Older damage is trimmed off, since a rewind that went back for it and was then
+// interrupted would need every page that has changed since.
 fn log_to_keep(target: Replica, edit source: Remote, source_base: Mark, shared: Mark) -> KeptLog {
-  claim if succeeds and not result.was_damaged { result.head == shared }
+  claim if succeeds and not result.was_end_damaged { result.head == shared }
   claim if succeeds
       and target.control.state is :half_rewound(_, fetched)
       and fetched.end < shared.end {
-    Scan.new(fetched) called and result.was_damaged == (not Replica.scan_to_head returned _)
+    Scan.new(fetched) called and result.was_end_damaged == (not Replica.scan_to_head returned _)
   }
 
-  base = target.control.base
-  fetched_after = if target.control.state is :half_rewound(_, saved) { saved } else { shared }
-  if fetched_after.end >= shared.end {
-    return KeptLog { base, fetched_after: shared, head: shared }
+  fetched_after = match target.control.state {
+    :half_rewound(_, saved) if saved.end < shared.end => saved
+    else => shared
   }
+
+  base = target.start_of_intact_log(up_to: fetched_after)
+  kept = KeptLog {
+    base,
+    fetched_after,
+    head: shared,
+    was_start_damaged: base != target.control.base,
+  }
+
+  if fetched_after == shared { return kept }
 
   var scan = Scan(fetched_after)
   target.scan_to_head(edit scan) catch Problem(_) {
     // The source may have trimmed these marks, and intact records may be another history's.
     marks: List<Mark> = [scan.mark, fetched_after]
     head = marks.get(source.count_unshared(marks))
-      else return KeptLog { ..KeptLog.empty(source_base), was_damaged: true }
+      else return KeptLog { ..KeptLog.empty(source_base), was_end_damaged: true }
 
-    return KeptLog { base, fetched_after, head, was_damaged: true }
+    return KeptLog { ..kept, head, was_end_damaged: true }
   }
 
-  KeptLog { base, fetched_after, head: shared }
+  kept
 }
 
 // A half-rewound copy can't go back, so it has to be able to finish even though log has gone.

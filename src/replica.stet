@@ -199,9 +199,8 @@ pub fn Replica.has_mark(self, mark: Mark) -> Bool {
 // A mark in the log, and the bytes from `start` that have been read to get to the ones before it.
 pub type Walk { pub readonly mark: Mark, start: Size, bytes: List<u8> }
 
-pub fn Replica.walk_from_head(self) -> Walk {
-  Walk { mark: @control.head, start: @control.head.end, bytes: [] }
-}
+// `mark` has to be one of the log's.
+pub fn Walk.new(mark: Mark) -> Walk { Walk { mark, start: mark.end, bytes: [] } }
 
 // Moves a walk to the mark before the one that it's at.
 pub fn Replica.walk_back(self, edit walk: Walk) {
@@ -219,6 +218,18 @@ pub fn Replica.walk_back(self, edit walk: Walk) {
   walk.mark = log.step_back(bytes, walk.mark, base) catch DamagedRecord { number } {
     fail Problem.damaged_record(@name(), number)
   }
+}
+
+// Returns the oldest mark from which the log is intact as far as this one.
+pub fn Replica.start_of_intact_log(self, up_to: Mark) -> Mark {
+  var walk = Walk(up_to)
+  while walk.mark.end > @control.base.end {
+    decreases walk.mark.end
+
+    @walk_back(edit walk) catch Problem(_) { break }
+  }
+
+  walk.mark
 }
 
 // Writes records after the head. They don't count until a control file with a new head is saved.

@@ -19,7 +19,12 @@ pub fn comparison(plan: Plan, target: Str, source: Str) -> Text {
     lines.push("The logs no longer meet, so the pages' checksums were compared.")
   }
 
-  if plan.kept.was_damaged {
+  if plan.kept.was_start_damaged {
+    number = plan.kept.base.number.with_commas()
+    lines.push("{target}'s old log is damaged, so it only keeps what's after record {number}.")
+  }
+
+  if plan.kept.was_end_damaged {
     number = plan.kept.head.number.with_commas()
     lines.push("{target}'s log is damaged, so it needs {source}'s after record {number}.")
   }
