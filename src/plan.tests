@@ -111,6 +111,17 @@ test "a log file that has lost its start is refused" {
   })
 }
 
+test "a copy with a change that its log doesn't have is refused" {
+  play(() => {
+    _ = run("create office")
+    _ = run("clone office hq")
+    _ = run("edit office", "set insulin 40")
+    for name in ["control", "log"] { write_file("office/{name}", contents("hq/{name}")) }
+    expect_refusal(4, "office's pages aren't the ones that its log describes")
+    expect run("show office") == "insulin 40\n"
+  })
+}
+
 test "a log that has no records isn't missed" {
   play(() => {
     _ = run("create office")
