@@ -118,3 +118,30 @@ test "damage to the copy's log is only refused if it hides a stranded change, an
     expect files("depot") == files("hq")
   })
 }
+
+test "with any mix of files from its backups, a copy's own rows are exported or left alone" {
+  play(() => {
+    diverge()
+    var backups = List<List<List<u8>>>()
+    for key in ["a-own", "item-004-own", "z-own"] {
+      _ = run("edit office", "set {key} {"v".repeat(each(1, 1000))}")
+      backups.push(files("office"))
+    }
+
+    (control, pages, log) = (each(0..3), each(0..3), each(0..3))
+    write_file("office/control", backups[control][0])
+    write_file("office/pages", backups[pages][1])
+    write_file("office/log", backups[log][2])
+    (before, rows) = (files("office"), run_command("show office").stdout)
+
+    if run_command(rewind_office).exit_code != 0 {
+      expect files("office") == before and (pages != control or log < control)
+      return
+    }
+
+    expect_identical_for_good()
+    for row in rows.lines().filter(line => line.contains("-own")) {
+      expect exported("out.csv").has("insert|{row.replace(" ", "||")}")
+    }
+  })
+}
