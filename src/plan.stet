@@ -64,6 +64,8 @@ pub fn make(target: Replica, edit source: Remote) -> Plan {
 
   goal = source.describe()
   if goal.id != target.control.id { fail Problem.unrelated(target.name(), source.name()) }
+  if target.control.state is not :half_rewound(_, _) { refuse_unlogged_changes(target) }
+
   has_log = target.has_whole_log()
   if has_log and fork.find(target, edit source, goal.base) is some(shared) {
     return from_fork(target, edit source, goal, shared)
@@ -79,6 +81,14 @@ pub fn make(target: Replica, edit source: Remote) -> Plan {
   }
 
   fail Problem.log_trimmed(target.name(), target.control.base.number)
+}
+
+// Intact pages that aren't the log's may have rows that no export would list. A damaged page has
+// none that can be read, so the rewind goes ahead and fetches it.
+fn refuse_unlogged_changes(target: Replica) {
+  target.check_pages() catch Problem(problem) {
+    if problem is not :damaged_page(_, _) { fail problem }
+  }
 }
 
 fn from_fork(target: Replica, edit source: Remote, take goal: Control, shared: Mark) -> Plan {

@@ -292,9 +292,12 @@ test "a page that neither copy changed is fetched too if it's damaged" {
 test "an intact page from an old backup doesn't pass for the source's" {
   play(() => {
     _ = scene.run("create hq")
+    _ = scene.run("edit hq", large_rows(0, 11, "a"))
     backup = contents("hq/pages")
     _ = scene.run("edit hq", "set tents 12")
     _ = scene.run("clone hq office")
+    _ = scene.run("edit hq", "set blankets 300")
+    expect run_command("{rewind_office} --drop-after 1000").exit_code == 3
     write_file("office/pages", backup)
     expect scene.run(rewind_office).contains("Also fetched 1 page")
     expect files("office") == files("hq")
