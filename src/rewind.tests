@@ -554,6 +554,46 @@ test "resuming from a source that shares none of the log exports all of it" {
   })
 }
 
+// Leaves office half-rewound from hq. They share a change that depot doesn't have.
+fn stop_with_a_change_that_depot_lacks(keep: Int = 9) {
+  _ = scene.run("create office")
+  _ = scene.run("clone office depot")
+  _ = scene.run("edit office", "set insulin 40")
+  _ = scene.run("clone office hq")
+  _ = scene.run("trim office --keep {keep}")
+  _ = scene.run("edit hq", "set tents 12")
+  expect run_command("{rewind_office} --drop-after 1000").exit_code == 3
+}
+
+test "a change that another source lacks is exported, however far that source has trimmed" {
+  play(() => {
+    stop_with_a_change_that_depot_lacks()
+    _ = scene.run("edit depot", large_rows(0, 1, "a"))
+    _ = scene.run("trim depot --keep 0")
+    _ = scene.run("run office --from depot --export more.csv")
+    expect exported("more.csv") == ["insert|insulin||40", "insert|tents||12"]
+    expect files("office") == files("depot")
+  })
+}
+
+test "another source is refused if the log that it may strand is trimmed, cut short or gone" {
+  play(() => {
+    loss = each(0..3)
+    stop_with_a_change_that_depot_lacks(keep: loss)
+    if loss == 1 { write_file("office/log", contents("office/log")[..60]) }
+    if loss == 2 { remove_file("office/log") }
+
+    before = (contents("office/control"), contents("office/pages"))
+    refusal = run_command("run office --from depot --export more.csv")
+    expect refusal.exit_code == 1
+    expect refusal.stderr.starts_with("rewind: missing log") and refusal.stderr.ends_with("/hq\n")
+    expect (contents("office/control"), contents("office/pages")) == before
+
+    _ = scene.run("run office --from ./hq/ --export out.csv")
+    expect contents("office/pages") == contents("hq/pages")
+  })
+}
+
 test "a log that ends just where another source's starts is exported, and an earlier one isn't" {
   play(() => {
     _ = scene.run("create office")
