@@ -16,7 +16,7 @@ data Site {
   history: List<Event> = [],
   dropped: Int = 0,
   rows: Map<Text, Text> = Map(),
-  is_half_rewound: Bool = false,
+  half_rewound_from: Int? = none,
 }
 
 type World { sites: List<Site>, rng: random.Rng, next_id: Int = 0 }
@@ -129,7 +129,12 @@ fn World.try_rewind(edit self, at: Int, from: Int) {
   expect files(names[from]) == source_files
   shared = target.history.common_prefix(source.history).size
   do_logs_meet = shared >= max(target.dropped, source.dropped)
-  if source.is_half_rewound or not (do_logs_meet or target.is_half_rewound) {
+
+  // Without a shared record, every change has to be in the export or have been on this source.
+  is_same_source = target.half_rewound_from == from
+  can_export_all = target.half_rewound_from is not none and target.dropped == 0
+  if source.half_rewound_from is not none
+      or not (do_logs_meet or is_same_source or can_export_all) {
     expect result.exit_code == 1 or (result.exit_code == 3 and fault.starts_with("--drop"))
     expect control_of(names[at]) == before
     return
@@ -141,7 +146,7 @@ fn World.try_rewind(edit self, at: Int, from: Int) {
 
   stranded = if do_logs_meet {
     target.history[shared..]
-  } else if before.head.end >= goal.base.end {
+  } else if not is_same_source or before.head.end >= goal.base.end {
     target.history[target.dropped..]
   } else {
     target.history[..0]
@@ -153,7 +158,7 @@ fn World.try_rewind(edit self, at: Int, from: Int) {
     @sites[at] = Site {
       history: copy source.history[..after.head.number],
       dropped,
-      is_half_rewound: true,
+      half_rewound_from: from,
     }
 
     return
@@ -176,7 +181,7 @@ fn World.damage_pages(edit self, at: Int) {
   }
 }
 
-test "an unfinished rewind can resume from any copy, whatever has happened since" {
+test "an unfinished rewind resumes from its source, or from any copy that loses no change" {
   play(() => {
     _ = run("create office")
     for name in names[1..] { _ = run("clone office {name}") }
@@ -184,7 +189,7 @@ test "an unfinished rewind can resume from any copy, whatever has happened since
     for _ in 0..100 {
       at = world.rng.below(3)
       from = (at + world.rng.between(1, 2)) % 3
-      if world.sites[at].is_half_rewound {
+      if world.sites[at].half_rewound_from is not none {
         expect run_command("show {names[at]}").exit_code == 1
         match world.rng.below(8) {
           0 => world.damage_pages(at)
