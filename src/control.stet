@@ -24,16 +24,19 @@ pub type State =
   // An edit has been made, but these pages of it may not be in place yet.
   | committed(pages: PageBatch, old_page_count: Size)
   // A rewind hasn't finished. The page count and the digest are already the source's, and the log
-  // after `fetched_after` came over the link.
-  | half_rewound(stale: BitSet, fetched_after: Mark)
-  // This is how older builds saved that state. `decode` converts it.
+  // after `fetched_after` came over the link. `source` is the real path of a copy that had all of
+  // the log, or none if an older build didn't save that.
+  | half_rewound_from(source: Text?, stale: BitSet, fetched_after: Mark)
+  // These are how older builds saved that state. `decode` converts them.
   | rewinding(stale: BitSet)
+  | half_rewound(stale: BitSet, fetched_after: Mark)
 
 Control is Bytes { is_saved = true }
 
 pub fn Control.with_stale(self, take stale: BitSet) -> Control {
-  :half_rewound(_, fetched_after) = @state else panic("only a half-rewound copy has stale pages")
-  Control { ..self, state: :half_rewound(stale, fetched_after) }
+  :half_rewound_from(source, _, fetched_after) =
+    @state else panic("only a half-rewound copy has stale pages")
+  Control { ..self, state: :half_rewound_from(source, stale, fetched_after) }
 }
 
 pub fn encode(control: Control) -> List<u8> {
@@ -48,13 +51,17 @@ pub fn decode(saved: [u8]) -> Control? {
   checked = try saved.slice(0, saved.size - checksum_size)
   if saved.le64(checked.size) != xxh.xxh64(checked) { return none }
   found = try bytes.try_decode<Control>(try checked.strip_prefix(magic))
-  :rewinding(stale) = found.state else return found
-  Control { ..found, state: :half_rewound(stale, found.base) }
+  match found.state {
+    :rewinding(stale) => Control { ..found, state: :half_rewound_from(none, stale, found.base) }
+    :half_rewound(stale, mark) => Control { ..found, state: :half_rewound_from(none, stale, mark) }
+    else => found
+  }
 }
 
 test "a control file reads back, unless a byte has changed" (head: Mark, at: u16, flip: u8) {
   pages = PageBatch { numbers: [1], images: List.filled(4096, u8(7)) }
-  state = each(State.settled, :committed(pages, 1), :half_rewound(BitSet.of([0, 70]), head))
+  state =
+    each(State.settled, :committed(pages, 1), :half_rewound_from("/hq", BitSet.of([0, 70]), head))
   control = Control { id: 1, base: head, head, page_count: 71, digest: 2, state }
   var saved = encode(control)
   saved[Int(at) % saved.size] ^= flip

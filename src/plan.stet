@@ -37,7 +37,7 @@ pub fn make(target: Replica, edit source: Remote) -> Plan {
 
   // There's no plan for another database, and only a rewind that has begun can do without a fork.
   claim if succeeds { result.goal.id == target.control.id }
-  claim if succeeds and result.fork is none { target.control.state is :half_rewound(_, _) }
+  claim if succeeds and result.fork is none { target.control.state is :half_rewound_from(_, _, _) }
 
   // Every record after `stranded_after` is counted as stranded, and that's the fork if there's one.
   claim if succeeds {
@@ -57,21 +57,28 @@ pub fn make(target: Replica, edit source: Remote) -> Plan {
           or target.control.head.end < result.goal.base.end))
   }
 
+  // No other source is trusted to have had a record, whatever has become of the logs.
+  claim if succeeds
+      and target.control.state is :half_rewound_from(some(first_source), _, _)
+      and first_source != source.path {
+    result.stranded_after.number == 0 or remote.is_shared(result.stranded_after)
+  }
+
   // A stale page may read back correctly and yet not be on the disk, so every plan fetches it.
-  claim if succeeds and target.control.state is :half_rewound(stale, _) {
+  claim if succeeds and target.control.state is :half_rewound_from(_, stale, _) {
     every page in 0..result.goal.page_count { result.needed.has(page) or not stale.has(page) }
   }
 
   goal = source.describe()
   if goal.id != target.control.id { fail Problem.unrelated(target.name(), source.name()) }
-  if target.control.state is not :half_rewound(_, _) { refuse_unlogged_changes(target) }
+  if target.control.state is not :half_rewound_from(_, _, _) { refuse_unlogged_changes(target) }
 
   has_log = target.has_whole_log()
   if has_log and fork.find(target, edit source, goal.base) is some(shared) {
     return from_fork(target, edit source, goal, shared)
   }
 
-  if target.control.state is :half_rewound(_, _) {
+  if target.control.state is :half_rewound_from(_, _, _) {
     return without_fork(target, edit source, goal, has_log)
   }
 
@@ -119,7 +126,7 @@ fn from_fork(target: Replica, edit source: Remote, take goal: Control, shared: M
   changed_here.add_all(target_changes.pages)
   needed = pages_to_fetch(changed_here, source_changes.pages, goal.page_count)
   kept = log_to_keep(target, edit source, goal.base, shared)
-  is_resuming = target.control.state is :half_rewound(_, _)
+  is_resuming = target.control.state is :half_rewound_from(_, _, _)
   Plan {
     goal,
     is_resuming,
@@ -138,13 +145,13 @@ fn from_fork(target: Replica, edit source: Remote, take goal: Control, shared: M
 fn log_to_keep(target: Replica, edit source: Remote, source_base: Mark, shared: Mark) -> KeptLog {
   claim if succeeds and not result.was_end_damaged { result.head == shared }
   claim if succeeds
-      and target.control.state is :half_rewound(_, fetched)
+      and target.control.state is :half_rewound_from(_, _, fetched)
       and fetched.end < shared.end {
     Scan.new(fetched) called and result.was_end_damaged == (not Replica.scan_to_head returned _)
   }
 
   fetched_after = match target.control.state {
-    :half_rewound(_, saved) if saved.end < shared.end => saved
+    :half_rewound_from(_, _, saved) if saved.end < shared.end => saved
     else => shared
   }
 
@@ -173,10 +180,7 @@ fn log_to_keep(target: Replica, edit source: Remote, source_base: Mark, shared: 
 
 // A half-rewound copy can't go back, so it has to be able to finish even though log has gone.
 fn without_fork(target: Replica, edit source: Remote, take goal: Control, has_log: Bool) -> Plan {
-  // Its own changes have been exported, and the source that it began with had the rest. But if this
-  // source's log overlaps them and still shares none, any of them may be stranded.
-  Control { base, head, .. } = target.control
-  stranded_after = if has_log and head.end >= goal.base.end { base } else { head }
+  stranded_after = last_safe_mark(target, edit source, goal.base, has_log)
   source_changes = Changes {
     records: goal.head.number - goal.base.number,
     pages: source.pages_touched_since(goal.base),
@@ -196,6 +200,19 @@ fn without_fork(target: Replica, edit source: Remote, take goal: Control, has_lo
     needed,
     kept,
   }
+}
+
+// Returns the mark after which a half-rewound copy's records may be stranded, when there's no fork.
+fn last_safe_mark(target: Replica, edit source: Remote, source_base: Mark, has_log: Bool) -> Mark {
+  Control { base, head, state, .. } = target.control
+  if state is :half_rewound_from(some(first_source), _, _) and first_source != source.path {
+    if has_log and base.number == 0 { return base }
+    if not has_log and source.count_unshared([head]) == 0 { return head }
+    fail Problem.needs_first_source(target.name(), source.name(), first_source)
+  }
+
+  // This source had them all. But if its log overlaps them and shares none, it has lost some since.
+  if has_log and head.end >= source_base.end { base } else { head }
 }
 
 fn changes_since(target: Replica, mark: Mark) -> Changes {

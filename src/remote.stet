@@ -2,6 +2,7 @@
 // all that's asked or answered is encoded and sent over the link, so no byte goes uncounted.
 import bitset { BitSet }
 import bytes { Bytes }
+import io
 import ./control { Control, PageCount }
 import ./database { Database }
 import ./disk { PageBatch }
@@ -31,13 +32,13 @@ data Description { id: u64, base: Mark, head: Mark, page_count: PageCount, diges
 Request is Bytes
 Reply is Bytes
 
-pub type Remote { pub readonly link: Link, source: Database }
+pub type Remote { pub readonly link: Link, pub readonly path: Text, source: Database }
 
 // A damaged source is refused now, before anything has been overwritten with its pages.
 pub fn connect(folder: Path, name: Str, take link: Link) -> Remote {
   source = database.open(folder, name, :to_read)
   source.replica.check_pages()
-  Remote { link, source }
+  Remote { link, path: io.real_path(folder), source }
 }
 
 pub fn Remote.name(self) -> Str { @source.replica.name() }

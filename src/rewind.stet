@@ -50,7 +50,7 @@ spec fn is_exported(plan: Plan, path: Path) -> Bool {
 }
 
 // The pages and the log are only overwritten while the saved control file says this.
-spec fn is_marked(control: Control) -> Bool { control.state is :half_rewound(_, _) }
+spec fn is_marked(control: Control) -> Bool { control.state is :half_rewound_from(_, _, _) }
 
 fn overwrite(edit target: Replica, edit source: Remote, plan: Plan) {
   claim never uses files except [files.read, Replica.save, fetch_log, fetch_pages]
@@ -71,7 +71,8 @@ fn overwrite(edit target: Replica, edit source: Remote, plan: Plan) {
   }
 
   KeptLog { base, fetched_after, head, .. } = plan.kept
-  target.save(Control { ..plan.goal, base, head, state: :half_rewound(plan.needed, fetched_after) })
+  state = control.State.half_rewound_from(source.path, plan.needed, fetched_after)
+  target.save(Control { ..plan.goal, base, head, state })
 
   // The log comes first, since it has to list every change that's in a page that isn't stale.
   fetch_log(edit target, edit source, plan.goal.head)
@@ -155,7 +156,7 @@ fn fetch_pages(edit target: Replica, edit source: Remote, stale: BitSet) {
   claim before Remote.read_pages(_, _) { Replica.save.calls.size == Remote.read_pages.calls.size }
   claim before Replica.save(_, _) { Disk.write_pages.calls.size == Remote.read_pages.calls.size }
   claim before Replica.save(_, saved) {
-    saved.state is :half_rewound(left, _) and is_left_to_fetch(left, stale)
+    saved.state is :half_rewound_from(_, left, _) and is_left_to_fetch(left, stale)
   }
 
   // The requests come to an end, and then every page has been written.

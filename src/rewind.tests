@@ -487,8 +487,9 @@ test "a copy that an older build left half-rewound has all of its log checked" {
     diverge()
     _ = stop_after_the_log()
     saved = control.decode(contents("office/control")) else panic("it has just been saved")
-    :half_rewound(stale, _) = saved.state else panic("the rewind was stopped")
-    write_file("office/control", control.encode(Control { ..saved, state: :rewinding(stale) }))
+    :half_rewound_from(_, stale, _) = saved.state else panic("the rewind was stopped")
+    state = each(control.State.rewinding(stale), :half_rewound(stale, saved.base))
+    write_file("office/control", control.encode(Control { ..saved, state }))
     expect run_command("show office") == failure(1, half_rewound)
     flip_bit("office/log", 100)
     _ = scene.run(rewind_office)
@@ -594,7 +595,17 @@ test "another source is refused if the log that it may strand is trimmed, cut sh
   })
 }
 
-test "a log that ends just where another source's starts is exported, and an earlier one isn't" {
+test "a copy that has lost its log resumes from another source that has all of its records" {
+  play(() => {
+    stop_with_a_change_that_depot_lacks()
+    _ = scene.run("clone hq standby")
+    remove_file("office/log")
+    expect scene.run("run office --from standby --export more.csv").contains("Nothing more to")
+    expect files("office") == files("standby")
+  })
+}
+
+test "a log that ends just where its source's starts is exported, and an earlier one isn't" {
   play(() => {
     _ = scene.run("create office")
     for name in ["hq", "depot"] { _ = scene.run("clone office {name}") }
@@ -602,13 +613,14 @@ test "a log that ends just where another source's starts is exported, and an ear
     expect run_command("{rewind_office} --drop-after 1000").exit_code == 3
     expect contents("office/log") == contents("hq/log")
 
-    // The size of depot's record decides where its log starts once it's trimmed.
+    // The size of depot's record decides where hq's log starts once it's rewound and trimmed.
     (value, is_exported) = each(("7", true), ("40", true), ("300", false))
     _ = scene.run("edit depot", "set tents {value}")
-    _ = scene.run("trim depot --keep 0")
-    _ = scene.run("run office --from depot --export more.csv")
-    expect files("office") == files("depot")
-    expect exported("more.csv").join("") == if is_exported { "insert|tents||12" } else { "" }
+    _ = scene.run("run hq --from depot --export hq.csv")
+    _ = scene.run("trim hq --keep 0")
+    _ = scene.run(rewind_office)
+    expect files("office") == files("hq") and exported("hq.csv") == ["insert|tents||12"]
+    expect exported("out.csv").join("") == if is_exported { "insert|tents||12" } else { "" }
   })
 }
 
