@@ -550,7 +550,8 @@ test "resuming from a source that shares none of the log exports all of it" {
     _ = scene.run("clone office depot")
     _ = scene.run("trim depot --keep 1")
     expect run_command("{rewind_office} --drop-after 12000").exit_code == 3
-    _ = scene.run("run office --from depot --export more.csv")
+    expect scene.run("run office --from depot --export more.csv")
+      .contains("Exported 16 changes that may be stranded to more.csv.")
     expect files("office") == files("depot") and exported("more.csv").size == 16
   })
 }
