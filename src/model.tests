@@ -153,6 +153,10 @@ fn World.try_rewind(edit self, at: Int, from: Int) {
   }
 
   expect exported("{@next_id}.csv") == stranded.map(event => event.exported_as)
+  if result.stdout.contains("stranded change") {
+    expect result.stdout.contains("Exported {target.history.size - shared} stranded change")
+  }
+
   dropped = if do_logs_meet { target.dropped } else { source.dropped }
   if result.exit_code == 3 {
     @sites[at] = Site {
