@@ -40,11 +40,13 @@ fn summary(changes: Changes) -> Text {
 
 pub fn exported(plan: Plan, file: Str) -> Text {
   count = plan.target_changes.records
-  if count > 0 {
-    return "Exported {counted(count, "stranded change")} to {file}."
+  if count == 0 {
+    if plan.is_resuming { "Nothing more to export." } else { "Nothing to export." }
+  } else if plan.fork is none {
+    "Exported {counted(count, "change")} that may be stranded to {file}."
+  } else {
+    "Exported {counted(count, "stranded change")} to {file}."
   }
-
-  if plan.is_resuming { "Nothing more to export." } else { "Nothing to export." }
 }
 
 pub fn repaired(count: Size) -> Text {
