@@ -92,6 +92,8 @@ pub fn save(path: Path, name: Str, contents: [u8]) {
 }
 
 fn holds(path: Path, contents: [u8]) -> Bool {
+  claim if succeeds and result { io.read(path) returned contents }
+
   found = io.stat(path) else return false
   found.kind is :file and found.size == contents.size and io.read(path) == contents
 }

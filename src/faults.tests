@@ -51,6 +51,18 @@ test "a rewind resumes after any sync has failed, whatever happens next" {
   })
 }
 
+test "a page that only its checksum gives away is fetched for good, whichever sync fails" {
+  play(() => {
+    diverge()
+    flip_bit("office/pages", 4096 + 100)
+    syncs = each(0..=36)
+    result = run_with_failing_syncs(rewind_office, after: syncs)
+    expect result.exit_code == 0 or (result.exit_code == 4 and syncs < 36)
+    _ = run(rewind_office)
+    expect_identical_for_good()
+  })
+}
+
 test "lost pages come back for good, wherever an edit stopped and whichever sync fails" {
   play(() => {
     diverge()

@@ -8,6 +8,7 @@ import cli
 import io
 import system
 import ./database
+import ./disk as disks
 import ./edits
 import ./link { Conditions, Link }
 import ./log { Stamp }
@@ -20,6 +21,7 @@ import ./rewind
 
 // Only a rewind and its dry run can get at a half-rewound copy.
 claim never uses replica.open except [database.open, compare, run_rewind]
+claim never uses disks.open except [replica.open]
 
 // The source only answers over the link, and there's one link, so its count is the whole run's.
 claim never uses remote.answer except [Remote.ask]

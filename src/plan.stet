@@ -49,6 +49,11 @@ pub fn make(target: Replica, edit source: Remote) -> Plan {
     fork.is_last_shared(shared, target.control.head)
   }
 
+  // The records that are dropped from the log's end are the stranded ones, unless it's damaged.
+  claim if succeeds and result.fork is not none and not result.kept.was_end_damaged {
+    result.kept.head == result.stranded_after
+  }
+
   // With no fork, the copy's whole log is stranded, unless it's lost or ends before the source's.
   claim if succeeds and result.fork is none {
     Replica.has_whole_log returned false

@@ -155,3 +155,18 @@ test "a shared edit whose pages aren't in place yet needs nothing from the sourc
     expect files("office") == files("hq")
   })
 }
+
+test "a shared edit's pages are planned for if lost pages keep it from settling" {
+  play(() => {
+    _ = run("create office")
+    _ = run("edit office", large_rows(0, 11, "a"))
+    edited = scene.run_with_failing_syncs("edit office", after: 4, input: "set blankets 300")
+    expect edited.stderr.contains("office/pages")
+    _ = run("clone office hq")
+    write_file("office/pages", contents("office/pages")[..5 * 4096])
+
+    report = run("run office --from hq --export out.csv")
+    expect report.contains("office needs 2 of 6 pages.") and not report.contains("checksum")
+    expect files("office") == files("hq")
+  })
+}

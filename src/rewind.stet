@@ -141,7 +141,8 @@ spec fn is_left_to_fetch(left: BitSet, stale: BitSet) -> Bool {
 }
 
 fn fetch_pages(edit target: Replica, edit source: Remote, stale: BitSet) {
-  proved require is_marked(target.control)
+  // A page is saved as stale before it's written, or one whose sync failed could pass for fetched.
+  proved require target.control.state is :half_rewound_from(_, listed, _) and listed == stale
   claim before Replica.save(_, saved) { is_marked(saved) }
   claim identical(target.control, Control { ..old target.control, state: target.control.state })
 
