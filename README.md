@@ -42,7 +42,8 @@ out and not waited for. `run` takes `--rate` in kilobits a second (256) and `--l
 simulates failures with `--drop-after BYTES` and `--cut-power-after WRITES`.
 
 The exit code is 1 for a refusal, 2 for a wrong command line, 3 if the command was interrupted or a
-copy was in use (run it again), and 4 for damage or a file that can't be read or written.
+copy was in use (run it again), and 4 for damage or a file that can't be read or written. If
+only the report can't be printed, it's 101, or 141 for a closed pipe.
 
 On a 620 MB database of 4 million rows, a rewind after 3,000 changes took 0.3 s of real time and
 13 MB of memory, and sent 12.5 MB. After a million changes on each side, it took 2 s and 170 MB.
@@ -62,7 +63,9 @@ should, and what a crash leaves on the disk, are only tested.
   row, in order, from its number, time, key and values. Those fields read back from a record as they
   were written. The word for the kind of change, the CSV's quoting, and that an edit logs the right
   values are only tested. If a resumed rewind finds no shared record, the copy's whole log is
-  exported, unless its file is incomplete or it ends before the source's starts.
+  exported, unless its file is incomplete or it ends before the source's starts. If the source isn't
+  the one that the copy remembers, every record since the database was created is exported, unless
+  that source has it. Remembering the source is only tested.
 - **The export comes first.** If the plan has stranded changes, `run` writes nothing to a copy until
   their export has been saved and synced. The export never replaces a file.
 - **The mark.** A rewind only overwrites pages and log with the source's after the copy has been
@@ -70,11 +73,12 @@ should, and what a crash leaves on the disk, are only tested.
   `compare` can open a copy with that mark. The check itself is only tested.
 - **The pages sent.** With a shared record, the plan has exactly those of the source's pages that
   either log names since then, or that are stale or lost on the copy. No others are asked for unless
-  the check has failed. Listing the stale and lost ones, sending the source's list over the link,
-  and choosing pages by their checksums are only tested.
-- **Finishing.** Every loop of a rewind ends, as long as the disk answers. Each reply of log or pages
-  is saved as progress before the next request, and the control file then lists just the pages that
-  are left. A rewind that succeeds has written every planned page, and its control file is the
+  the check has failed. Every plan has the pages that an earlier run saved as stale, if the source
+  has them. Listing the lost ones, sending the source's list over the link, and choosing pages by
+  their checksums are only tested.
+- **Finishing.** Every loop of a rewind ends, as long as the disk answers. Each reply of log or
+  pages is saved as progress before the next request, and the control file then lists just the pages
+  that are left. A rewind that succeeds has written every planned page, and its control file is the
   source's, apart from where the log starts. That enough tries add up to a whole rewind is only
   tested.
 - **The bytes.** Once it has checked its own pages, the source's files are only reached by a request
@@ -83,15 +87,18 @@ should, and what a crash leaves on the disk, are only tested.
 - **Only reading.** `compare`, planning and the source read, lock and sync files, and write none.
 
 **Checked on every run:** each page's checksum on both copies, their sum against the source's, and
-the hash of each record since the copies parted, including those that an interrupted run fetched.
-The hashes are 64 bits, which catch accidents but not an attacker. Older log is only checked where
-the search happens to pass over it.
+the hash of each record that the copy exports, fetches or keeps. Before a rewind begins, the copy's
+pages also have to add up to its own sum, unless one is damaged. The hashes are 64 bits, which catch
+accidents but not an attacker. The source's log from before the fork isn't checked.
 
 **Tested:** resuming after a kill, a power loss or a failing disk at each file operation, after a
 link that drops once or on every try, after the source has been edited or trimmed, and after the
-copy's pages or log have been damaged or lost. Random histories of three copies are compared with a
-model, for the shared record, the export, the number of pages, the refusals for missing log and the
-final files. Others leave rewinds unfinished, and resume them later from any copy. There are also
-tests of the byte counts, the B+tree and commands that run at once.
+copy's pages or log have been damaged or lost. A failure of each sync is tried together with those
+mishaps. Other tests damage each record, or mix a copy's files from three backups in every way.
+
+Random histories of three copies are compared with a model, for the shared record, the export, the
+number of pages, the refusals for missing log and the final files. Others leave rewinds unfinished,
+and resume them later from any copy. There are also tests of the byte counts, the B+tree and
+commands that run at once.
 
 NOTES.md has the open questions and the smaller rules.
