@@ -1,29 +1,7 @@
 # Notes
 
 ## Open questions about the spec
-- **"Can always resume", but "missing log is refused".** The two clash if the source trims its log
-  while a copy is half-rewound. Resuming wins: the copy finds the pages that it needs by their
-  checksums. A copy that hasn't begun to be rewound is refused.
-- **"Can always resume", but not before the export.** Another source may lack records that a
-  half-rewound copy has trimmed, lost or can't read. Then the export wins, and the run is refused.
-  It still resumes from its own source, which is known by its folder's real path. So a different
-  copy that's put at that path is trusted, and changes that it lacks may not be exported. That's
-  also the way past that refusal if the source is destroyed. The alternative is an id for each copy,
-  and a flag to override it.
-- **What if a control file is gone or damaged?** That copy can't resume, since nothing then says
-  what was exported. A second control file would cover that, for one more write at each step.
-- **What about changes that aren't in the log,** as when only some files are restored from a backup?
-  The copy is refused, even if its pages are only older, since pages don't say which. But that takes
-  the sum of all the checksums. If a page is damaged or lost too, the rewind goes ahead, and such
-  rows are overwritten with no export. The alternative is to refuse every copy with a damaged page.
-- **Does "identical" include old log?** Here it means the same pages, byte for byte, and the same
-  history. Each copy keeps as much of the log from before they parted as it had, since sending it
-  would waste the link. If neither log has been trimmed or damaged, all their files are the same.
-- **How bad may the link be?** Each try has to carry the opening questions and one page, or no
-  number of tries makes progress. The questions take 2 or 3 bytes for each page that the source
-  changed, or about 9 for every page if checksums are needed. Less would take saving a plan partway.
-- **Will the export be read in a spreadsheet?** One may show `MAR12` or `1 Jan` as a date, though
-  the file is right. Preventing that would put a `'` before every key and value that has a digit.
+None.
 
 ## Rules that must always hold
 1. Nothing on my copy is overwritten until every stranded change is safely in the export, and no
@@ -37,15 +15,27 @@
 ## Other rules
 - Any copy accepts edits. Promoting a standby is just starting to edit it.
 - The same change, made separately on both copies, isn't shared, so it's exported too.
+- "Identical" means the same pages, byte for byte, and the same history. Each copy keeps as much of
+  the log from before they parted as it had.
 - A log may be trimmed up to the last shared record, but not past it.
 - With nothing stranded, no export file is written. An export can't go inside either copy. If one
   is needed and its file exists with other contents, the rewind is refused.
 - In the export, a `'` goes before what a spreadsheet would run as a formula or change as a number.
+  What looks like a date, such as `MAR12` or `1 Jan`, isn't marked.
+- A copy whose pages aren't the ones that its log describes, as when only some files are restored
+  from a backup, is refused, even if they're only older. That isn't seen if one is damaged or lost.
 - A rewind can resume from a source that has moved on, or from another copy of the same database. If
   that strands more changes, they need a new export file.
-- If the logs no longer meet on resuming, the copy takes the source's log in place of its own. Its
-  own is exported whole, as changes that may be stranded. That's skipped if the source is the same
-  one, which had them, and the log ends before the source's starts or is gone or cut short.
+- If the logs no longer meet on resuming, the copy finds the pages that it needs by their checksums,
+  and takes the source's log in place of its own. Its own is exported whole, as changes that may be
+  stranded. That's skipped if the source is the same one, which had them, and the log ends before
+  the source's starts or is gone or cut short.
+- Another source is refused if it may lack records that a half-rewound copy has trimmed, lost or
+  can't read. A source is known by its folder's real path.
+- A copy whose control file is gone or damaged can't resume. There's no second control file.
+- No plan is saved partway, so a try only makes progress if the link carries the opening questions
+  and one page. The questions take 2 or 3 bytes for each page that the source changed, or about 9
+  for every page if checksums are needed.
 - A source whose log is gone, or is damaged where it's needed, is refused even on resuming. After
   `trim --keep 0` on the source, a half-rewound copy resumes.
 - If the copy's log is damaged before the fork, a rewind trims it up to the damage, and says so.

@@ -101,4 +101,4 @@ number of pages, the refusals for missing log and the final files. Others leave 
 and resume them later from any copy. There are also tests of the byte counts, the B+tree and
 commands that run at once.
 
-NOTES.md has the open questions and the smaller rules.
+NOTES.md has the rules that must always hold, and the smaller ones.
