@@ -15,6 +15,8 @@ pub data Control {
   page_count: PageCount,
   digest: u64,  // the sum of the pages' checksums
   state: State,
+  // Chosen at random by each `create` and `clone`, and never changed. Older builds chose none.
+  copy_id: u64? = none,
 } where base.end <= head.end, base.number <= head.number
 
 pub type PageCount = Int where 1 <= it <= 1 << 32
@@ -62,7 +64,7 @@ test "a control file reads back, unless a byte has changed" (head: Mark, at: u16
   pages = PageBatch { numbers: [1], images: List.filled(4096, u8(7)) }
   state =
     each(State.settled, :committed(pages, 1), :half_rewound_from("/hq", BitSet.of([0, 70]), head))
-  control = Control { id: 1, base: head, head, page_count: 71, digest: 2, state }
+  control = Control { id: 1, base: head, head, page_count: 71, digest: 2, state, copy_id: 3 }
   var saved = encode(control)
   saved[Int(at) % saved.size] ^= flip
   expect decode(saved) == if flip == 0 { control } else { none }

@@ -19,7 +19,7 @@ pub fn open(folder: Path, name: Str, access: Access) -> Database {
   Database { replica: opened }
 }
 
-pub fn create(folder: Path, name: Str, id: u64) {
+pub fn create(folder: Path, name: Str, id: u64, copy_id: u64) {
   root = PageBatch { numbers: [0], images: tree.empty_root_image() }
   var blank = disk.create(folder, name)
   blank.write_pages(root)
@@ -27,7 +27,16 @@ pub fn create(folder: Path, name: Str, id: u64) {
 
   origin = Mark { number: 0, end: 0, hash: id }
   digest = digest_of(root)
-  first = Control { id, base: origin, head: origin, page_count: 1, digest, state: :settled }
+  first = Control {
+    id,
+    base: origin,
+    head: origin,
+    page_count: 1,
+    digest,
+    state: :settled,
+    copy_id,
+  }
+
   blank.write_control(control.encode(first))
 }
 
@@ -94,7 +103,7 @@ fn Database.prepare(self, edits: [Edit], stamp: Stamp) -> (List<u8>, Control) {
 }
 
 // Makes an identical copy in a new folder, unless this one is damaged.
-pub fn Database.clone(self, folder: Path, name: Str) {
+pub fn Database.clone(self, folder: Path, name: Str, copy_id: u64) {
   Control { base, head, page_count, .. } = @replica.control
   @replica.check_pages()
   var scan = Scan(base)
@@ -103,7 +112,7 @@ pub fn Database.clone(self, folder: Path, name: Str) {
   var blank = disk.create(folder, name)
   @replica.each_batch(page_count, batch => blank.write_pages(batch))
   blank.copy_log(@replica.disk, base.end, head.end)
-  blank.write_control(control.encode(Control { ..@replica.control, state: :settled }))
+  blank.write_control(control.encode(Control { ..@replica.control, state: :settled, copy_id }))
 }
 
 // Drops all but the newest records from the log, and returns how many it dropped.

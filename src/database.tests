@@ -21,7 +21,7 @@ fn large_rows() -> Text {
 }
 
 test "edits are kept, and only those that change a row are logged" {
-  create("d", "d", 1)
+  create("d", "d", 1, copy_id: 2)
   expect apply("set b 22\nset a 1\nset a 1\nset c 1") == 3
   expect apply("delete c\nset a 333") == 2
   expect rows() == "a=3 b=2 "
@@ -29,13 +29,13 @@ test "edits are kept, and only those that change a row are logged" {
 }
 
 test "deleting a row that isn't there refuses the whole edit" {
-  create("d", "d", 1)
+  create("d", "d", 1, copy_id: 2)
   expect apply("set a 1\ndelete b") fails Problem.bad_edit(2, _)
   expect rows() == ""
 }
 
 test "an edit is all or nothing, wherever the power fails" {
-  create("d", "d", 1)
+  create("d", "d", 1, copy_id: 2)
   _ = apply("set a 1")
   Fs.power_loss_after = each(0..24)
   is_done = (apply(large_rows()) catch _ { 0 }) == 5
@@ -53,14 +53,14 @@ test "an edit is all or nothing, wherever the power fails" {
 }
 
 test "a copy that has lost pages can't be edited, even in those that are left" {
-  create("d", "d", 1)
+  create("d", "d", 1, copy_id: 2)
   _ = apply(large_rows())
   Fs.files["d/pages"].truncate(2 * page_size)
   expect apply("set e 1") fails Problem.damaged_page("d", 2)
 }
 
 test "a damaged page is reported" {
-  create("d", "d", 1)
+  create("d", "d", 1, copy_id: 2)
   _ = apply(large_rows())
   Fs.files["d/pages"][page_size + 99] ^= 1
   expect rows() fails Problem.damaged_page("d", 1)

@@ -7,7 +7,7 @@ with Fs, system.Disk, FileInfo, FileControl = FakeDisk.new()
 // Exports what the edits change in a database that has one row.
 fn export_of(lines: Str) -> Text {
   stamp = log.Stamp { time: Moment.from_ms(1_800_000_000_000), edit_id: 0 }
-  database.create("office", "office", 1)
+  database.create("office", "office", 1, copy_id: 2)
   var office = database.open("office", "office", :to_write)
   _ = office.apply(edits.parse("set tents 12"), stamp)
   fork = copy office.replica.control.head

@@ -2,7 +2,7 @@
 // has to be so, and has to stay so when the power is lost.
 import server/scenarios { power_loss, remove_file, run_command, write_file }
 import ./scene {
-  contents, diverge, exported, failure, files, flip_bit, large_rows, play, run,
+  contents, diverge, exported, failure, files, flip_bit, large_rows, play, replicated, run,
   run_with_failing_syncs,
 }
 
@@ -12,7 +12,7 @@ const rewind_office = "run office --from hq --export out.csv"
 
 fn expect_identical_for_good() {
   power_loss()
-  expect files("office") == files("hq")
+  expect replicated("office") == replicated("hq")
 }
 
 fn cut_short(path: Str, size: Int) { write_file(path, contents(path)[..size]) }
@@ -127,7 +127,7 @@ test "damage to the copy's log is only refused if it hides a stranded change, an
     expect result.stdout.contains("only keeps what's after record {dropped}.") == (dropped > 0)
     _ = run("clone office depot")
     _ = run("trim hq --keep {16 - dropped}")
-    expect files("depot") == files("hq")
+    expect replicated("depot") == replicated("hq")
   })
 }
 

@@ -72,8 +72,10 @@ const default_latency = 600ms
 
 Command is cli.Cli { change as "edit" }
 
+fn random_id() -> u64 { Random.bytes(8).load_le64(0) }
+
 fn create(disk: cli.File) {
-  database.create(disk.path(), disk.text(), id: Random.bytes(8).load_le64(0))
+  database.create(disk.path(), disk.text(), id: random_id(), copy_id: random_id())
 }
 
 fn change(disk: cli.File, file: cli.File?) {
@@ -90,7 +92,8 @@ fn show(disk: cli.File) {
 }
 
 fn clone(disk: cli.File, standby: cli.File) {
-  database.open(disk.path(), disk.text(), :to_read).clone(standby.path(), standby.text())
+  opened = database.open(disk.path(), disk.text(), :to_read)
+  opened.clone(standby.path(), standby.text(), copy_id: random_id())
 }
 
 fn trim(disk: cli.File, options: Trim) {

@@ -2,7 +2,7 @@
 import server/scenarios {
   check_all_or_nothing, check_concurrent, run_command, start_command, write_file,
 }
-import ./scene { contents, failure, files, flip_bit, large_rows, play, run }
+import ./scene { contents, control_of, failure, files, flip_bit, large_rows, play, replicated, run }
 
 with scenarios
 
@@ -72,11 +72,33 @@ test "a clone is identical, and then goes its own way" {
   play(() => {
     _ = run("create office")
     _ = run("edit office", large_rows(0, 9, "a"))
-    expect run("clone office hq") == "" and files("hq") == files("office")
+    expect run("clone office hq") == "" and replicated("hq") == replicated("office")
     expect run_command("clone office hq") == failure(1, "hq isn't empty")
 
     _ = run("edit hq", "set tents 12")
     expect run("show hq") == run("show office") + "tents 12\n"
+  })
+}
+
+test "each copy has its own id, which no command changes" {
+  play(() => {
+    for command in ["create office", "create other", "clone office hq", "clone office depot"] {
+      _ = run(command)
+    }
+
+    disks: List<Text> = ["office", "other", "hq", "depot"]
+    ids = disks.filter_map(disk => control_of(disk).copy_id)
+    expect Set.of(ids).size == 4
+
+    for (command, exit_code) in [
+      ("edit office", 0),
+      ("run hq --from office --export out.csv --drop-after 2000", 3),
+      ("run hq --from office --export out.csv", 0),
+      ("trim office --keep 0", 0),
+    ] {
+      expect run_command(command, input: "set tents 12").exit_code == exit_code
+      expect disks.filter_map(disk => control_of(disk).copy_id) == ids
+    }
   })
 }
 
@@ -111,7 +133,7 @@ test "trimming keeps the newest records, and all the rows" {
 
     _ = run("edit office", "set tents 12")
     _ = run("clone office hq")
-    expect run("show hq") == rows + "tents 12\n" and files("hq") == files("office")
+    expect run("show hq") == rows + "tents 12\n" and replicated("hq") == replicated("office")
   })
 }
 
@@ -123,6 +145,6 @@ test "whatever fails, a trim leaves a log that reads back" {
     _ = run("clone office hq")
     _ = run("trim office --keep 2")
     _ = run("trim hq --keep 2")
-    expect files("hq") == files("office")
+    expect replicated("hq") == replicated("office")
   })
 }

@@ -3,8 +3,7 @@
 // files, so it doesn't depend on the log.
 import random
 import server/scenarios { run_command, write_file }
-import ./control { Control }
-import ./scene { contents, exported, files, flip_bit, play, run }
+import ./scene { contents, control_of, exported, files, flip_bit, play, replicated, run }
 
 with scenarios
 
@@ -87,7 +86,7 @@ fn World.rewind(edit self, at: Int, from: Int) {
 
   expect exported("{@next_id}.csv") == target.history[shared..].map(event => event.exported_as)
   expect pages_of(names[at]) == pages_of(names[from]) and files(names[from]) == source_files
-  if target.dropped == source.dropped { expect files(names[at]) == source_files }
+  if target.dropped == source.dropped { expect replicated(names[at]) == replicated(names[from]) }
   expect run("show {names[at]}")
     == source.rows.keys().sorted().map(key => "{key} {source.rows[key]}\n").join("")
   @sites[at] = Site { ..source, dropped: target.dropped }
@@ -107,10 +106,6 @@ test "any history of edits, trims and rewinds matches the model" {
       }
     }
   })
-}
-
-fn control_of(name: Str) -> Control {
-  control.decode(contents("{name}/control")) else panic("no test damages a control file")
 }
 
 // Runs a rewind that's often interrupted, and then leaves it unfinished for later steps to meet.
@@ -171,7 +166,7 @@ fn World.try_rewind(edit self, at: Int, from: Int) {
   // A clone checks all of the log, and not just what was fetched.
   expect pages_of(names[at]) == pages_of(names[from]) and after.head == goal.head
   _ = run("clone {names[at]} check-{@next_id}")
-  if dropped == source.dropped { expect files(names[at]) == source_files }
+  if dropped == source.dropped { expect replicated(names[at]) == replicated(names[from]) }
   @sites[at] = Site { ..source, dropped }
 }
 

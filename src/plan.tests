@@ -1,5 +1,5 @@
 import server/scenarios { read_file, remove_file, run_command, write_file }
-import ./scene { contents, diverge, failure, files, flip_bit, large_rows, play, run }
+import ./scene { contents, diverge, failure, files, flip_bit, large_rows, play, replicated, run }
 
 with scenarios
 
@@ -129,7 +129,7 @@ test "a log that has no records isn't missed" {
     _ = run("edit hq", "set tents 12")
     remove_file("office/log")
     _ = run("run office --from hq --export out.csv")
-    expect files("office") == files("hq")
+    expect replicated("office") == replicated("hq")
   })
 }
 
@@ -152,7 +152,7 @@ test "a shared edit whose pages aren't in place yet needs nothing from the sourc
     _ = run("clone office hq")
     report = run("run office --from hq --export out.csv")
     expect report.contains("office needs 0 of") and not report.contains("checksum")
-    expect files("office") == files("hq")
+    expect replicated("office") == replicated("hq")
   })
 }
 
@@ -167,6 +167,6 @@ test "a shared edit's pages are planned for if lost pages keep it from settling"
 
     report = run("run office --from hq --export out.csv")
     expect report.contains("office needs 2 of 6 pages.") and not report.contains("checksum")
-    expect files("office") == files("hq")
+    expect replicated("office") == replicated("hq")
   })
 }

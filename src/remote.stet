@@ -27,7 +27,14 @@ type Reply =
   | checksums(List<u64>)
 
 // A control file, less its state.
-data Description { id: u64, base: Mark, head: Mark, page_count: PageCount, digest: u64 }
+data Description {
+  id: u64,
+  base: Mark,
+  head: Mark,
+  page_count: PageCount,
+  digest: u64,
+  copy_id: u64?,
+}
 
 Request is Bytes
 Reply is Bytes
@@ -43,18 +50,18 @@ pub fn connect(folder: Path, name: Str, take link: Link) -> Remote {
 
 pub fn Remote.name(self) -> Str { @source.replica.name() }
 
-// Returns the control file that a copy of the source would have.
+// Returns the source's control file, as it is once its last edit has settled.
 pub fn Remote.describe(edit self) -> Control {
   claim never uses files except [Remote.ask]
   claim if succeeds {
     identical(result, Control { ..@source.replica.control, state: :settled })
   }
 
-  :description(Description { id, base, head, page_count, digest }) = @ask(:describe) else {
+  :description(Description { id, base, head, page_count, digest, copy_id }) = @ask(:describe) else {
     wrong_reply()
   }
 
-  Control { id, base, head, page_count, digest, state: :settled }
+  Control { id, base, head, page_count, digest, state: :settled, copy_id }
 }
 
 // Whether the source has looked for this mark in its log, and found it or not.
@@ -132,8 +139,8 @@ fn answer(source: Replica, request: Request) -> Reply {
 
   match request {
     :describe => {
-      Control { id, base, head, page_count, digest, .. } = source.control
-      :description(Description { id, base, head, page_count, digest })
+      Control { id, base, head, page_count, digest, copy_id, .. } = source.control
+      :description(Description { id, base, head, page_count, digest, copy_id })
     }
     :count_unshared(marks) =>
       :count(marks.find_where(mark => source.has_mark(mark)) else marks.size)

@@ -7,7 +7,7 @@ with Fs, system.Disk, FileInfo, FileControl = FakeDisk.new()
 
 // Makes hq with five large rows, which split its root, and a change to one more. Returns the marks.
 fn make_source() -> List<Mark> {
-  database.create("hq", "hq", 5)
+  database.create("hq", "hq", 5, copy_id: 2)
   var hq = database.open("hq", "hq", :to_write)
   var marks: List<Mark> = [hq.replica.control.head]
   for key in ["a", "b", "c", "d", "e", "f"] {

@@ -65,14 +65,22 @@ fn overwrite(edit target: Replica, edit source: Remote, plan: Plan) {
     Replica.check_pages failed _ or every page in wanted { plan.needed.has(page) }
   }
 
-  // It ends with the source's control file, apart from where its log starts.
+  // It stays the copy that it was, wherever it's stopped.
+  claim before Replica.save(_, saved) { saved.copy_id == old target.control.copy_id }
+
+  // It ends with the source's control file, apart from that and from where its log starts.
   claim if succeeds {
-    identical(target.control, Control { ..plan.goal, base: plan.kept.base, state: :settled })
+    identical(target.control, Control {
+      ..plan.goal,
+      base: plan.kept.base,
+      state: :settled,
+      copy_id: old target.control.copy_id,
+    })
   }
 
   KeptLog { base, fetched_after, head, .. } = plan.kept
   state = control.State.half_rewound_from(source.path, plan.needed, fetched_after)
-  target.save(Control { ..plan.goal, base, head, state })
+  target.save(Control { ..plan.goal, base, head, state, copy_id: target.control.copy_id })
 
   // The log comes first, since it has to list every change that's in a page that isn't stale.
   fetch_log(edit target, edit source, plan.goal.head)

@@ -1,7 +1,9 @@
 import server/scenarios {
   check_concurrent, power_loss, read_file, remove_file, run_command, write_file,
 }
-import ./scene { contents, diverge, exported, failure, files, flip_bit, large_rows, play }
+import ./scene {
+  contents, diverge, exported, failure, files, flip_bit, large_rows, play, replicated,
+}
 
 with scenarios
 
@@ -41,7 +43,7 @@ test "a rewind exports the stranded changes, and ends identical to its source" {
 
       """
     expect exported("out.csv") == stranded
-    expect files("office") == source and files("hq") == source
+    expect replicated("office") == replicated("hq") and files("hq") == source
   })
 }
 
@@ -51,7 +53,7 @@ test "a copy that's only behind, or isn't even that, has nothing to export" {
     _ = scene.run("clone hq office")
     _ = scene.run("edit hq", large_rows(0, each(0, 9), "a"))
     expect scene.run(rewind_office).contains("Nothing to export.")
-    expect files("office") == files("hq") and read_file("out.csv") is none
+    expect replicated("office") == replicated("hq") and read_file("out.csv") is none
   })
 }
 
@@ -62,7 +64,7 @@ test "a copy that's only ahead loses its extra pages and records" {
     _ = scene.run("clone hq office")
     _ = scene.run("edit office", large_rows(2, 11, "a"))
     expect scene.run(rewind_office).contains("office needs 1 of 1 page.")
-    expect files("office") == files("hq") and exported("out.csv").size == 9
+    expect replicated("office") == replicated("hq") and exported("out.csv").size == 9
   })
 }
 
@@ -74,7 +76,7 @@ test "trimmed copies end with the same pages, and each keeps its own old log" {
     _ = scene.run(rewind_office)
     expect contents("office/pages") == contents("hq/pages") and exported("out.csv") == stranded
     _ = scene.run("trim {other} --keep 4")
-    expect files("office") == files("hq")
+    expect replicated("office") == replicated("hq")
   })
 }
 
@@ -95,7 +97,7 @@ test "bytes past the last page are cut off for good, even if there's nothing to 
     _ = simulate(() => run_command(rewind_office))
     _ = scene.run(rewind_office)
     power_loss()
-    expect files("office") == files("hq")
+    expect replicated("office") == replicated("hq")
   })
 }
 
@@ -135,12 +137,12 @@ fn check_and_resume(before: List<List<u8>>, rows_before: Str) {
   expect shown == failure(1, half_rewound) or shown.exit_code == 0
   if shown.exit_code == 0 {
     expect (files("office") == before and shown.stdout == rows_before)
-      or files("office") == files("hq")
+      or replicated("office") == replicated("hq")
   }
 
   _ = scene.run(rewind_office)
   power_loss()
-  expect files("office") == files("hq") and exported("out.csv") == stranded
+  expect replicated("office") == replicated("hq") and exported("out.csv") == stranded
 }
 
 test "a half-rewound copy refuses every other command" {
@@ -199,7 +201,7 @@ test "a rewind resumes after a kill, a power loss or a failing disk at any file 
     diverge()
     (before, rows, source) = (files("office"), scene.run("show office"), files("hq"))
     result = simulate(() => run_command(rewind_office))
-    if result.exit_code == 0 { expect files("office") == source }
+    if result.exit_code == 0 { expect replicated("office") == replicated("hq") }
     if each(false, true) { power_loss() }
     check_and_resume(before, rows)
     expect files("hq") == source
@@ -215,7 +217,7 @@ test "a link that only ever carries one page gets there in the end" {
       expect attempts <= 7
     }
 
-    expect files("office") == files("hq") and exported("out.csv") == stranded
+    expect replicated("office") == replicated("hq") and exported("out.csv") == stranded
   })
 }
 
@@ -242,7 +244,7 @@ test "on a larger database too, each try gets as many pages as the link carries"
     }
 
     _ = scene.run("{rewind_office} --drop-after 32000")
-    expect files("office") == files("hq") and exported("out.csv").size == 300
+    expect replicated("office") == replicated("hq") and exported("out.csv").size == 300
   })
 }
 
@@ -252,7 +254,7 @@ test "a rewind resumes after the source has moved on" {
     expect run_command("{rewind_office} --drop-after {each(1000, 18_000)}").exit_code == 3
     _ = scene.run("edit hq", large_rows(0, 20, "c"))
     _ = scene.run(rewind_office)
-    expect files("office") == files("hq") and exported("out.csv") == stranded
+    expect replicated("office") == replicated("hq") and exported("out.csv") == stranded
   })
 }
 
@@ -263,7 +265,7 @@ test "resuming from another source strands more changes, which need their own ex
     expect run_command("{rewind_office} --drop-after 18000").exit_code == 3
     expect run_command("run office --from depot --export out.csv").exit_code == 1
     _ = scene.run("run office --from depot --export more.csv")
-    expect files("office") == files("depot")
+    expect replicated("office") == replicated("depot")
     expect exported("out.csv") == stranded and exported("more.csv").size == 4
   })
 }
@@ -285,7 +287,7 @@ test "a page that neither copy changed is fetched too if it's damaged" {
     diverge()
     flip_bit("office/pages", 4096 + 100)
     expect scene.run(rewind_office).contains("Also fetched 1 page whose checksum was wrong.")
-    expect files("office") == files("hq")
+    expect replicated("office") == replicated("hq")
   })
 }
 
@@ -300,7 +302,7 @@ test "an intact page from an old backup doesn't pass for the source's" {
     expect run_command("{rewind_office} --drop-after 1000").exit_code == 3
     write_file("office/pages", backup)
     expect scene.run(rewind_office).contains("Also fetched 1 page")
-    expect files("office") == files("hq")
+    expect replicated("office") == replicated("hq")
   })
 }
 
@@ -320,7 +322,7 @@ test "whatever fails, a rewind resumes after the source has trimmed the log that
     _ = simulate(() => run_command(rewind_office))
     _ = scene.run(rewind_office)
     power_loss()
-    expect files("office") == files("hq") and exported("out.csv") == stranded
+    expect replicated("office") == replicated("hq") and exported("out.csv") == stranded
   })
 }
 
@@ -361,7 +363,7 @@ test "a rewind resumes after the copy has lost its own log" {
     }
 
     expect scene.run(rewind_office).contains("Nothing more to export.")
-    expect files("office") == files("hq")
+    expect replicated("office") == replicated("hq")
   })
 }
 
@@ -387,7 +389,7 @@ test "a fetched record that's damaged before the rewind resumes is fetched again
     if each(false, true) { _ = scene.run("edit hq", "set rice 9") }
     expect scene.run(rewind_office)
       .contains("office's log is damaged, so it needs hq's after record {last_intact}.")
-    expect files("office") == files("hq") and exported("out.csv") == stranded
+    expect replicated("office") == replicated("hq") and exported("out.csv") == stranded
     _ = scene.run("clone office depot")
   })
 }
@@ -400,7 +402,7 @@ test "a record is checked again after a later one has been fetched again" {
     expect run_command("{rewind_office} --drop-after 6000").exit_code == 3
     flip_bit("office/log", start + 50)
     expect scene.run(rewind_office).contains("it needs hq's after record 12.")
-    expect files("office") == files("hq")
+    expect replicated("office") == replicated("hq")
   })
 }
 
@@ -419,7 +421,7 @@ test "log from a second source is checked again from where that source parted" {
     expect run_command("{from_depot} --drop-after 2000").exit_code == 3
     flip_bit("office/log", 60)
     expect scene.run(from_depot).contains("it needs depot's after record 1.")
-    expect files("office") == files("depot")
+    expect replicated("office") == replicated("depot")
   })
 }
 
@@ -430,7 +432,7 @@ test "whatever fails, a damaged record is fetched again" {
     _ = simulate(() => run_command(rewind_office))
     _ = scene.run(rewind_office)
     power_loss()
-    expect files("office") == files("hq") and exported("out.csv") == stranded
+    expect replicated("office") == replicated("hq") and exported("out.csv") == stranded
   })
 }
 
@@ -442,7 +444,7 @@ test "if the source has trimmed the damaged record, the copy takes the log that'
     _ = scene.run("edit hq", "set rice 9\nset rice 8")
     _ = scene.run("trim hq --keep {each(1, 2)}")
     _ = scene.run(rewind_office)
-    expect files("office") == files("hq") and exported("out.csv") == stranded
+    expect replicated("office") == replicated("hq") and exported("out.csv") == stranded
   })
 }
 
@@ -454,7 +456,7 @@ test "a log from an old backup doesn't pass for the one that was fetched" {
     _ = stop_after_the_log()
     write_file("office/log", backup)
     expect scene.run(rewind_office).contains("it needs hq's after record 12.")
-    expect files("office") == files("hq") and exported("out.csv").size == 8
+    expect replicated("office") == replicated("hq") and exported("out.csv").size == 8
   })
 }
 
@@ -468,7 +470,7 @@ test "a damaged record that another source would strand is refused, since it can
       == failure(4, "record 14 of office's log is damaged")
     expect files("office") == before
     _ = scene.run(rewind_office)
-    expect files("office") == files("hq")
+    expect replicated("office") == replicated("hq")
   })
 }
 
@@ -493,7 +495,7 @@ test "a copy that an older build left half-rewound has all of its log checked" {
     expect run_command("show office") == failure(1, half_rewound)
     flip_bit("office/log", 100)
     _ = scene.run(rewind_office)
-    expect files("office") == files("hq")
+    expect replicated("office") == replicated("hq")
   })
 }
 
@@ -512,7 +514,7 @@ test "a rewind resumes after the copy has lost its pages, whatever else fails" {
     _ = simulate(() => run_command(rewind_office))
     _ = scene.run(rewind_office)
     power_loss()
-    expect files("office") == files("hq") and exported("out.csv") == stranded
+    expect replicated("office") == replicated("hq") and exported("out.csv") == stranded
   })
 }
 
@@ -540,7 +542,7 @@ test "pages that are past the end of the file are planned for, and only those" {
     (size, needed) = each((0, "6 of 6"), (2 * 4096, "4 of 6"), (6 * 4096 - 1, "1 of 6"))
     write_file("office/pages", contents("office/pages")[..size])
     expect scene.run(rewind_office).contains("office needs {needed} pages.")
-    expect files("office") == files("hq")
+    expect replicated("office") == replicated("hq")
   })
 }
 
@@ -552,7 +554,7 @@ test "resuming from a source that shares none of the log exports all of it" {
     expect run_command("{rewind_office} --drop-after 12000").exit_code == 3
     expect scene.run("run office --from depot --export more.csv")
       .contains("Exported 16 changes that may be stranded to more.csv.")
-    expect files("office") == files("depot") and exported("more.csv").size == 16
+    expect replicated("office") == replicated("depot") and exported("more.csv").size == 16
   })
 }
 
@@ -574,7 +576,7 @@ test "a change that another source lacks is exported, however far that source ha
     _ = scene.run("trim depot --keep 0")
     _ = scene.run("run office --from depot --export more.csv")
     expect exported("more.csv") == ["insert|insulin||40", "insert|tents||12"]
-    expect files("office") == files("depot")
+    expect replicated("office") == replicated("depot")
   })
 }
 
@@ -602,7 +604,7 @@ test "a copy that has lost its log resumes from another source that has all of i
     _ = scene.run("clone hq standby")
     remove_file("office/log")
     expect scene.run("run office --from standby --export more.csv").contains("Nothing more to")
-    expect files("office") == files("standby")
+    expect replicated("office") == replicated("standby")
   })
 }
 
@@ -620,7 +622,7 @@ test "a log that ends just where its source's starts is exported, and an earlier
     _ = scene.run("run hq --from depot --export hq.csv")
     _ = scene.run("trim hq --keep 0")
     _ = scene.run(rewind_office)
-    expect files("office") == files("hq") and exported("hq.csv") == ["insert|tents||12"]
+    expect replicated("office") == replicated("hq") and exported("hq.csv") == ["insert|tents||12"]
     expect exported("out.csv").join("") == if is_exported { "insert|tents||12" } else { "" }
   })
 }
@@ -640,8 +642,8 @@ test "either copy may have crashed during its last edit" {
     _ = scene.run("clone hq before")
     _ = scene.run(rewind_office)
     _ = scene.run("clone hq after")
-    expect contents("hq/control") == control and files("after") == files("before")
-    expect files("office") == files("before")
+    expect contents("hq/control") == control and replicated("after") == replicated("before")
+    expect replicated("office") == replicated("before")
     expect exported("out.csv").size == if was_made and crashed == "office" { 6 } else { 3 }
   })
 }

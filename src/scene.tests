@@ -3,6 +3,7 @@ import csv
 import server/scenarios {
   CommandResult, main_host, read_file, read_file_bytes, run_command, write_file,
 }
+import ./control { Control }
 import ./main
 
 pub fn play(scene: fn()) { scenarios.run(main.main, autostart: false, scene) }
@@ -39,6 +40,15 @@ pub fn contents(path: Str) -> List<u8> { read_file_bytes(path) else panic("{path
 
 pub fn files(disk: Str) -> List<List<u8>> {
   ["control", "pages", "log"].map(name => contents("{disk}/{name}"))
+}
+
+pub fn control_of(disk: Str) -> Control {
+  control.decode(contents("{disk}/control")) else panic("{disk}'s control file is damaged")
+}
+
+// Returns what identical copies have in common, which is all of their files but the copy's own id.
+pub fn replicated(disk: Str) -> (Control, List<u8>, List<u8>) {
+  (Control { ..control_of(disk), copy_id: none }, contents("{disk}/pages"), contents("{disk}/log"))
 }
 
 pub fn flip_bit(path: Str, at: Int) {

@@ -24,7 +24,12 @@ expect_text() {
 }
 
 expect_rewound() {
-  for file in control pages log; do cmp "office/$file" "hq/$file"; done
+  for file in pages log; do cmp "office/$file" "hq/$file"; done
+
+  # Each control file has its copy's id. As a source, office has to be settled and to match its own.
+  expect_exit 0 compare hq --from office
+  expect_text out 'office has made 0 changes'
+  expect_text out 'hq has made 0 changes'
   [ "$(wc -l < "$1")" -eq "$(($2 + 1))" ] || { echo "$1 doesn't have $2 changes"; exit 1; }
 }
 
