@@ -1,5 +1,6 @@
 // Helpers for the tests that run the real main on a simulated machine.
 import csv
+import io
 import server/scenarios {
   CommandResult, main_host, read_file, read_file_bytes, run_command, write_file,
 }
@@ -50,6 +51,8 @@ pub fn control_of(disk: Str) -> Control {
 pub fn replicated(disk: Str) -> (Control, List<u8>, List<u8>) {
   (Control { ..control_of(disk), copy_id: none }, contents("{disk}/pages"), contents("{disk}/log"))
 }
+
+pub fn rename(from: Str, to: Str) { io.rename("./{from}", "./{to}") catch e { panic("{e}") } }
 
 pub fn flip_bit(path: Str, at: Int) {
   var bytes = contents(path)
