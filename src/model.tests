@@ -3,7 +3,7 @@
 // files, so it doesn't depend on the log.
 import random
 import server/scenarios { run_command, write_file }
-import ./scene { contents, control_of, exported, files, flip_bit, play, replicated, run }
+import ./scene { contents, control_of, exported, files, flip_bit, play, rename, replicated, run }
 
 with scenarios
 
@@ -15,10 +15,11 @@ data Site {
   history: List<Event> = [],
   dropped: Int = 0,
   rows: Map<Text, Text> = Map(),
-  half_rewound_from: Int? = none,
+  half_rewound_from: Int? = none,  // a number from `copies`
 }
 
-type World { sites: List<Site>, rng: random.Rng, next_id: Int = 0 }
+// `copies` says which copy has each name now. No number is used for a second copy.
+type World { sites: List<Site>, copies: List<Int> = [0, 1, 2], rng: random.Rng, next_id: Int = 2 }
 
 fn pages_of(name: Str) -> List<List<u8>> {
   contents("{name}/pages").chunks(4096).map(page => copy page)
@@ -126,7 +127,7 @@ fn World.try_rewind(edit self, at: Int, from: Int) {
   do_logs_meet = shared >= max(target.dropped, source.dropped)
 
   // Without a shared record, every change has to be in the export or have been on this source.
-  is_same_source = target.half_rewound_from == from
+  is_same_source = target.half_rewound_from == @copies[from]
   can_export_all = target.half_rewound_from is not none and target.dropped == 0
   if source.half_rewound_from is not none
       or not (do_logs_meet or is_same_source or can_export_all) {
@@ -157,7 +158,7 @@ fn World.try_rewind(edit self, at: Int, from: Int) {
     @sites[at] = Site {
       history: copy source.history[..after.head.number],
       dropped,
-      half_rewound_from: from,
+      half_rewound_from: @copies[from],
     }
 
     return
@@ -180,14 +181,34 @@ fn World.damage_pages(edit self, at: Int) {
   }
 }
 
+fn World.swap_names(edit self, a: Int, b: Int) {
+  rename(names[a], "moving")
+  rename(names[b], names[a])
+  rename("moving", names[b])
+  @sites.swap(a, b)
+  @copies.swap(a, b)
+}
+
+fn World.replace_with_clone(edit self, at: Int, from: Int) {
+  if @sites[from].half_rewound_from is not none { return }
+  @next_id += 1
+  rename(names[at], "lost-{@next_id}")
+  _ = run("clone {names[from]} {names[at]}")
+  @sites[at] = @sites[from]
+  @copies[at] = @next_id
+}
+
 test "an unfinished rewind resumes from its source, or from any copy that loses no change" {
   play(() => {
     _ = run("create office")
     for name in names[1..] { _ = run("clone office {name}") }
     var world = World { sites: List.filled(3, Site {}), rng: random.new(each(0..40)) }
+    do_copies_move = each(false, true)
     for _ in 0..100 {
       at = world.rng.below(3)
       from = (at + world.rng.between(1, 2)) % 3
+      if do_copies_move and world.rng.chance(0.2) { world.swap_names(at, from) }
+      if do_copies_move and world.rng.chance(0.05) { world.replace_with_clone(at, from) }
       if world.sites[at].half_rewound_from is not none {
         expect run_command("show {names[at]}").exit_code == 1
         match world.rng.below(8) {
