@@ -11,12 +11,14 @@ None.
 4. A rewound copy is identical to its source, and the source is left as it was.
 5. Copies with no shared history, or with log missing since they parted, are refused untouched.
 6. Only pages that one of the copies changed cross the link, and the report counts every byte sent.
+7. No other copy is trusted to have had my changes because it sits where my source did.
+8. A refused rewind changes neither copy, and no rewind changes its source.
 
 ## Other rules
 - Any copy accepts edits. Promoting a standby is just starting to edit it.
 - The same change, made separately on both copies, isn't shared, so it's exported too.
 - "Identical" means the same pages, byte for byte, and the same history. Each copy keeps as much of
-  the log from before they parted as it had.
+  the log from before they parted as it had, and its own id.
 - A log may be trimmed up to the last shared record, but not past it.
 - With nothing stranded, no export file is written. An export can't go inside either copy. If one
   is needed and its file exists with other contents, the rewind is refused.
@@ -31,7 +33,9 @@ None.
   stranded. That's skipped if the source is the same one, which had them, and the log ends before
   the source's starts or is gone or cut short.
 - Another source is refused if it may lack records that a half-rewound copy has trimmed, lost or
-  can't read. A source is known by its folder's real path.
+  can't read. There's no override. If the first source is gone, the way on is to `clone` the other
+  into a new folder, and the message says so.
+- A folder that's duplicated by hand can be rewound from its original, like any other copy.
 - A copy whose control file is gone or damaged can't resume. There's no second control file.
 - No plan is saved partway, so a try only makes progress if the link carries the opening questions
   and one page. The questions take 2 or 3 bytes for each page that the source changed, or about 9
@@ -44,8 +48,9 @@ None.
 - The one exception to rule 6 is a page that's damaged, or on a half-rewound copy isn't what the log
   says. It's fetched too, and reported. So are pages that are lost because their file is gone or cut
   short. A source with such a page is refused, and so is an edit to a copy that has lost pages.
-- A copy that an older build left half-rewound can be resumed, and takes the next source for its
-  own. An older build can't resume one of this build's.
+- A copy that an older build made never gets an id, and no copy that has one is taken for it. If an
+  older build left a copy half-rewound and saved no source, the next one with no id counts as its
+  own. An older build calls a control file that this one has written damaged.
 - The bytes reported are this run's, in both directions, and include the source's newer log. A full
   copy is the source's pages and all the log that it has kept.
 - A command never waits for another. It exits with 3 if a copy is in use.

@@ -41,6 +41,13 @@ A simulated disk is a folder, with 4 KB pages, a log and a control file. The lin
 out and not waited for. `run` takes `--rate` in kilobits a second (256) and `--latency` (600ms), and
 simulates failures with `--drop-after BYTES` and `--cut-power-after WRITES`.
 
+A half-rewound copy remembers which copy its source is, and trusts no other to have had its changes.
+Each `create` and `clone` makes a new copy, which stays that copy when it's edited, trimmed,
+rewound, moved or renamed. There are two limits:
+- A folder that's duplicated by hand counts as the same copy, so make a standby with `clone`.
+- A copy that an earlier build made is known only by its path, so another such copy that's put there
+  is trusted. Its clones don't have that limit.
+
 The exit code is 1 for a refusal, 2 for a wrong command line, 3 if the command was interrupted or a
 copy was in use (run it again), and 4 for damage or a file that can't be read or written. If
 only the report can't be printed, it's 101, or 141 for a closed pipe.
@@ -65,7 +72,8 @@ should, and what a crash leaves on the disk, are only tested.
   values are only tested. If a resumed rewind finds no shared record, the copy's whole log is
   exported, unless its file is incomplete or it ends before the source's starts. If the source isn't
   the one that the copy remembers, every record since the database was created is exported, unless
-  that source has it. Remembering the source is only tested.
+  that source has it. A rewind never changes a copy's id. Remembering the source, and that the other
+  commands keep an id or choose a new one, are only tested. That random ids differ is assumed.
 - **The export comes first.** If the plan has stranded changes, `run` writes nothing to a copy until
   their export has been saved and synced. The export never replaces a file.
 - **The mark.** A rewind only overwrites pages and log with the source's after the copy has been
@@ -79,8 +87,8 @@ should, and what a crash leaves on the disk, are only tested.
 - **Finishing.** Every loop of a rewind ends, as long as the disk answers. Each reply of log or
   pages is saved as progress before the next request, and the control file then lists just the pages
   that are left. A rewind that succeeds has written every planned page, and its control file is the
-  source's, apart from where the log starts. That enough tries add up to a whole rewind is only
-  tested.
+  source's, apart from its own id and where the log starts. That enough tries add up to a whole
+  rewind is only tested.
 - **The bytes.** Once it has checked its own pages, the source's files are only reached by a request
   over the one link. That counts each request and reply, with 4 bytes for each one's size, and the
   report is given its final count. The printed text and the cost of a full copy are only tested.
@@ -98,7 +106,7 @@ mishaps. Other tests damage each record, or mix a copy's files from three backup
 
 Random histories of three copies are compared with a model, for the shared record, the export, the
 number of pages, the refusals for missing log and the final files. Others leave rewinds unfinished,
-and resume them later from any copy. There are also tests of the byte counts, the B+tree and
-commands that run at once.
+rename and replace copies, and resume from any of them. There are also tests of the byte counts, the
+B+tree and commands that run at once.
 
 NOTES.md has the rules that must always hold, and the smaller ones.

@@ -26,14 +26,30 @@ pub type State =
   // An edit has been made, but these pages of it may not be in place yet.
   | committed(pages: PageBatch, old_page_count: Size)
   // A rewind hasn't finished. The page count and the digest are already the source's, and the log
-  // after `fetched_after` came over the link. `source` is the real path of a copy that had all of
-  // the log, or none if an older build didn't save that.
-  | half_rewound_from(source: Text?, stale: BitSet, fetched_after: Mark)
+  // after `fetched_after` came over the link. `source` is a copy that had all of the log, or none
+  // if an older build didn't save that.
+  | half_rewound_from(source: Identity?, stale: BitSet, fetched_after: Mark)
   // These are how older builds saved that state. `decode` converts them.
   | rewinding(stale: BitSet)
   | half_rewound(stale: BitSet, fetched_after: Mark)
 
 Control is Bytes { is_saved = true }
+
+// Which copy a source is, and the real path at which it was found.
+pub data Identity { copy_id: u64?, path: Text }
+
+// An older build saved just the path.
+pub Identity is Bytes {
+  version = 2
+  fn upgrade(take path: Text) -> Identity { Identity { copy_id: none, path } }
+}
+
+// Only a copy that an older build made has no id, and is known by its path. Such a build can't open
+// a copy that has one, so that copy was never its source.
+pub fn Identity.matches(self, remembered: Identity?) -> Bool {
+  first = remembered else return @copy_id is none
+  @copy_id == first.copy_id and (@copy_id is not none or @path == first.path)
+}
 
 pub fn Control.with_stale(self, take stale: BitSet) -> Control {
   :half_rewound_from(source, _, fetched_after) =
@@ -62,8 +78,9 @@ pub fn decode(saved: [u8]) -> Control? {
 
 test "a control file reads back, unless a byte has changed" (head: Mark, at: u16, flip: u8) {
   pages = PageBatch { numbers: [1], images: List.filled(4096, u8(7)) }
+  source = Identity { copy_id: 4, path: "/hq" }
   state =
-    each(State.settled, :committed(pages, 1), :half_rewound_from("/hq", BitSet.of([0, 70]), head))
+    each(State.settled, :committed(pages, 1), :half_rewound_from(source, BitSet.of([0, 70]), head))
   control = Control { id: 1, base: head, head, page_count: 71, digest: 2, state, copy_id: 3 }
   var saved = encode(control)
   saved[Int(at) % saved.size] ^= flip

@@ -1,6 +1,12 @@
 // Tests how a half-rewound copy tells its source from any other copy.
-import server/scenarios { run_command }
-import ./scene { contents, exported, play, rename, replicated, run }
+import bitset { BitSet }
+import codec
+import server/scenarios { read_file, run_command, write_file }
+import ./control { Control, Identity }
+import ./log { Mark }
+import ./scene {
+  contents, control_of, exported, files, needs_first_source, play, rename, replicated, run,
+}
 
 with scenarios
 
@@ -49,4 +55,94 @@ test "a trimmed copy resumes from its source after that has been edited, trimmed
     expect run("run office --from geneva --export two.csv").contains("Nothing more to export.")
     expect replicated("office") == replicated("geneva")
   })
+}
+
+test "a refusal says how to go on, wherever the other source is" {
+  play(() => {
+    _ = run("create office")
+    _ = run("clone office spare")
+    expect run("edit office", "set water 500\n") == "Made 1 change.\n"
+    expect run("trim office --keep 0") == "Dropped 1 record.\n"
+    _ = run("clone office hq")
+    _ = run("edit office", "set rice 7\n")
+    stopped = run_command("run office --from hq --export one.csv --drop-after 2000")
+    expect stopped.exit_code == 3 and stopped.stderr.contains("dropped")
+    expect stopped.stdout == """
+      The last shared record is number 1. Since then:
+        office has made 1 change to 1 page
+        hq has made 0 changes to 0 pages
+      office needs 1 of 1 page.
+      Exported 1 stranded change to one.csv.
+
+      """
+
+    other = each("spare", "hq")
+    rename("hq", "lost")
+    if other == "hq" { rename("spare", "hq") }
+    before = (files("office"), files(other))
+    expect run_command("compare office --from {other}") == needs_first_source(other)
+    expect run_command("run office --from {other} --export two.csv") == needs_first_source(other)
+    expect (files("office"), files(other)) == before and read_file("two.csv") is none
+    _ = run("clone {other} new-office")
+  })
+}
+
+test "a folder that's duplicated by hand counts as the same source" {
+  play(() => {
+    make_copies()
+    stop_rewind()
+    trim_far_ahead("hq")
+    for name in ["control", "pages", "log"] { write_file("twin/{name}", contents("hq/{name}")) }
+    expect run("run office --from twin --export two.csv").contains("Nothing more to export.")
+  })
+}
+
+test "an older build's source is known by its path, and no new copy passes for it" {
+  play(() => {
+    make_copies()
+    for disk in ["office", "hq"] {
+      write_file("{disk}/control", control.encode(Control { ..control_of(disk), copy_id: none }))
+    }
+
+    _ = run("trim office --keep 1")
+    stop_rewind()
+    trim_far_ahead("hq")
+    rename("hq", "geneva")
+    _ = run("clone geneva hq")
+    for other in ["geneva", "hq"] {
+      expect run_command("run office --from {other} --export two.csv") == needs_first_source(other)
+    }
+
+    rename("hq", "lost")
+    rename("geneva", "hq")
+    expect run("run office --from hq --export two.csv").contains("Nothing more to export.")
+    expect files("office") == files("hq")
+  })
+}
+
+test "if an older build saved no source, only an older build's copy is taken for it" {
+  play(() => {
+    make_copies()
+    write_file("hq/control", control.encode(Control { ..control_of("hq"), copy_id: none }))
+    _ = run("trim office --keep 1")
+    stop_rewind()
+    older = Control { ..control_of("office"), state: :rewinding(BitSet.of([0])), copy_id: none }
+    write_file("office/control", control.encode(older))
+    for disk in ["hq", "spare"] { trim_far_ahead(disk) }
+
+    expect run_command("run office --from spare --export two.csv")
+      == needs_first_source("spare", first: "its own source")
+    expect run("run office --from hq --export two.csv").contains("Nothing more to export.")
+    expect files("office") == files("hq")
+  })
+}
+
+test "a control file that a build with no ids wrote still reads" {
+  hex = "726577696e64000086c74ad85daa795e9904a9f9acc3baef432f6871410183241f766b14b9000001"
+    + "0183241f766b14b90000010183241f766b14b9000001025bf21eb060792092"
+  mark = Mark { number: 0, end: 0, hash: 1 }
+  source = Identity { copy_id: none, path: "/hq" }
+  state = control.State.half_rewound_from(source, BitSet.of([0]), mark)
+  expect control.decode(codec.from_hex(hex) else panic("it's hex"))
+    == Control { id: 1, base: mark, head: mark, page_count: 1, digest: 2, state, copy_id: none }
 }

@@ -1,6 +1,6 @@
 // Works out what a rewind has to do. Nothing here writes.
 import bitset { BitSet }
-import ./control { Control, PageCount }
+import ./control { Control, Identity, PageCount }
 import ./fork
 import ./log { Mark }
 import ./problem { Problem }
@@ -62,10 +62,14 @@ pub fn make(target: Replica, edit source: Remote) -> Plan {
           or target.control.head.end < result.goal.base.end))
   }
 
-  // No other source is trusted to have had a record, whatever has become of the logs.
+  // No other copy is trusted to have had a record, wherever it is and whatever log has gone.
+  claim if succeeds {
+    last Remote.describe returned described and identical(described, result.goal)
+  }
+
   claim if succeeds
-      and target.control.state is :half_rewound_from(some(first_source), _, _)
-      and first_source != source.path {
+      and target.control.state is :half_rewound_from(first_source, _, _)
+      and is_another_copy(result.goal.copy_id, source.path, first_source) {
     result.stranded_after.number == 0 or remote.is_shared(result.stranded_after)
   }
 
@@ -93,6 +97,14 @@ pub fn make(target: Replica, edit source: Remote) -> Plan {
   }
 
   fail Problem.log_trimmed(target.name(), target.control.base.number)
+}
+
+spec fn is_another_copy(copy_id: u64?, path: Str, than: Identity?) -> Bool {
+  match than {
+    some(Identity { copy_id: some(id), .. }) => copy_id != id
+    some(older) => copy_id is not none or path != older.path
+    none => copy_id is not none
+  }
 }
 
 // Intact pages that aren't the log's may have rows that no export would list. A damaged page has
@@ -185,7 +197,7 @@ fn log_to_keep(target: Replica, edit source: Remote, source_base: Mark, shared: 
 
 // A half-rewound copy can't go back, so it has to be able to finish even though log has gone.
 fn without_fork(target: Replica, edit source: Remote, take goal: Control, has_log: Bool) -> Plan {
-  stranded_after = last_safe_mark(target, edit source, goal.base, has_log)
+  stranded_after = last_safe_mark(target, edit source, goal, has_log)
   source_changes = Changes {
     records: goal.head.number - goal.base.number,
     pages: source.pages_touched_since(goal.base),
@@ -208,16 +220,17 @@ fn without_fork(target: Replica, edit source: Remote, take goal: Control, has_lo
 }
 
 // Returns the mark after which a half-rewound copy's records may be stranded, when there's no fork.
-fn last_safe_mark(target: Replica, edit source: Remote, source_base: Mark, has_log: Bool) -> Mark {
+fn last_safe_mark(target: Replica, edit source: Remote, goal: Control, has_log: Bool) -> Mark {
   Control { base, head, state, .. } = target.control
-  if state is :half_rewound_from(some(first_source), _, _) and first_source != source.path {
+  identity = Identity { copy_id: goal.copy_id, path: source.path }
+  if state is :half_rewound_from(first_source, _, _) and not identity.matches(first_source) {
     if has_log and base.number == 0 { return base }
     if not has_log and source.count_unshared([head]) == 0 { return head }
-    fail Problem.needs_first_source(target.name(), source.name(), first_source)
+    fail Problem.needs_first_source(target.name(), source.name(), first_source?.path)
   }
 
   // This source had them all. But if its log overlaps them and shares none, it has lost some since.
-  if has_log and head.end >= source_base.end { base } else { head }
+  if has_log and head.end >= goal.base.end { base } else { head }
 }
 
 fn changes_since(target: Replica, mark: Mark) -> Changes {

@@ -9,7 +9,7 @@ pub type Problem =
   | unrelated(target: Text, source: Text)
   | log_trimmed(name: Text, dropped: Size)
   | log_cut_short(Text)
-  | needs_first_source(target: Text, source: Text, first_source: Text)
+  | needs_first_source(target: Text, source: Text, first_path: Text?)
   | export_exists(Text)
   | in_use(Text)
   | link_dropped(after_bytes: Size)
@@ -39,9 +39,16 @@ pub fn Problem.explain(self) -> (Outcome, Text) {
       (:refused, "missing log: {name} has dropped {records}, and no later one is shared")
     }
     :log_cut_short(name) => (:refused, "missing log: {name}'s log file is gone or cut short")
-    :needs_first_source(target, source, first) => {
+    :needs_first_source(target, source, first_path) => {
       reason = "{target} can't export all that {source} may lack"
-      (:refused, "missing log: {reason}. Resume its rewind from {first}")
+      first = if first_path is some(path) {
+        "the copy that was at {path}"
+      } else {
+        "its own source"
+      }
+
+      way_on = "If that's gone, clone {source} into a new folder"
+      (:refused, "missing log: {reason}. Resume its rewind from {first}. {way_on}")
     }
     :export_exists(name) => (:refused, "{name} already holds something else. Export to a new file")
     :in_use(name) => (:try_again, "{name} is in use by another command")

@@ -4,7 +4,7 @@
 // other page is as the log says it should be. Each step keeps that true and then saves it in the
 // control file, so resuming takes nothing more than a new plan.
 import bitset { BitSet }
-import ./control { Control }
+import ./control { Control, Identity }
 import ./disk { Disk }
 import ./export
 import ./log { DamagedRecord }
@@ -79,7 +79,8 @@ fn overwrite(edit target: Replica, edit source: Remote, plan: Plan) {
   }
 
   KeptLog { base, fetched_after, head, .. } = plan.kept
-  state = control.State.half_rewound_from(source.path, plan.needed, fetched_after)
+  identity = Identity { copy_id: plan.goal.copy_id, path: source.path }
+  state = control.State.half_rewound_from(identity, plan.needed, fetched_after)
   target.save(Control { ..plan.goal, base, head, state, copy_id: target.control.copy_id })
 
   // The log comes first, since it has to list every change that's in a page that isn't stale.

@@ -588,9 +588,8 @@ test "another source is refused if the log that it may strand is trimmed, cut sh
     if loss == 2 { remove_file("office/log") }
 
     before = (contents("office/control"), contents("office/pages"))
-    refusal = run_command("run office --from depot --export more.csv")
-    expect refusal.exit_code == 1
-    expect refusal.stderr.starts_with("rewind: missing log") and refusal.stderr.ends_with("/hq\n")
+    expect run_command("run office --from depot --export more.csv")
+      == scene.needs_first_source("depot")
     expect (contents("office/control"), contents("office/pages")) == before
 
     _ = scene.run("run office --from ./hq/ --export out.csv")

@@ -29,6 +29,16 @@ pub fn failure(exit_code: Int, message: Str) -> CommandResult {
   CommandResult { exit_code, stderr: "rewind: {message}\n" }
 }
 
+// How office refuses to resume from another source.
+pub fn needs_first_source(
+  other: Str,
+  first: Str = "the copy that was at /here/hq",
+) -> CommandResult {
+  reason = "missing log: office can't export all that {other} may lack"
+  way_on = "If that's gone, clone {other} into a new folder"
+  failure(1, "{reason}. Resume its rewind from {first}. {way_on}")
+}
+
 // Returns edits that set the rows from item-FROM up to item-TO to values of the largest size, so
 // that a few rows make many pages.
 pub fn large_rows(from: Int, to: Int, fill: Str) -> Text {
@@ -52,7 +62,9 @@ pub fn replicated(disk: Str) -> (Control, List<u8>, List<u8>) {
   (Control { ..control_of(disk), copy_id: none }, contents("{disk}/pages"), contents("{disk}/log"))
 }
 
-pub fn rename(from: Str, to: Str) { io.rename("./{from}", "./{to}") catch e { panic("{e}") } }
+pub fn rename(from: Str, to: Str) {
+  io.rename("./{from}", "./{to}") catch e { panic("{e}") }
+}
 
 pub fn flip_bit(path: Str, at: Int) {
   var bytes = contents(path)
