@@ -122,6 +122,26 @@ test "a copy with a change that its log doesn't have is refused" {
   })
 }
 
+test "a damaged page doesn't hide a change that the log doesn't have" {
+  play(() => {
+    _ = run("create office")
+    _ = run(
+      "edit office",
+      List.filled_by(500, i => "set item-{i + 1} 100 boxes in Amman\n").join(""),
+    )
+    _ = run("clone office hq")
+    (control, log) = (contents("office/control"), contents("office/log"))
+    _ = run("edit office", "set item-499 own")
+    _ = run("edit hq", "set item-1 hq")
+    write_file("office/control", control)
+    write_file("office/log", log)
+    expect_refusal(4, "office's pages aren't the ones that its log describes")
+
+    flip_bit("office/pages", 4200)
+    expect_refusal(4, "office's pages aren't the ones that its log describes")
+  })
+}
+
 test "a log that has no records isn't missed" {
   play(() => {
     _ = run("create office")
