@@ -3,7 +3,9 @@
 // files, so it doesn't depend on the log.
 import random
 import server/scenarios { run_command, write_file }
-import ./scene { contents, control_of, exported, files, flip_bit, play, rename, replicated, run }
+import ./scene {
+  contents, control_of, exported, files, flip_bit, pages_of, play, rename, replicated, run,
+}
 
 with scenarios
 
@@ -21,10 +23,6 @@ data Site {
 // `copies` says which copy has each name now. No number is used for a second copy.
 type World { sites: List<Site>, copies: List<Int> = [0, 1, 2], rng: random.Rng, next_id: Int = 2 }
 
-fn pages_of(name: Str) -> List<List<u8>> {
-  contents("{name}/pages").chunks(4096).map(page => copy page)
-}
-
 fn World.change_row(edit self, at: Int) {
   @next_id += 1
   key = "item-{@rng.below(14)}"
@@ -32,12 +30,8 @@ fn World.change_row(edit self, at: Int) {
   is_delete = before != "" and @rng.chance(0.2)
   after = if is_delete { "" } else { "v{@next_id}".pad_end(@rng.between(700, 1000), 'v') }
 
-  old_pages = pages_of(names[at])
-  _ = run("edit {names[at]}", if is_delete { "delete {key}" } else { "set {key} {after}" })
-  var pages = List<Int>()
-  for number, page in pages_of(names[at]) {
-    if old_pages.get(number) != page { pages.push(number) }
-  }
+  lines = if is_delete { "delete {key}" } else { "set {key} {after}" }
+  pages = scene.edit_and_list_pages(names[at], lines)
 
   kind = if is_delete { "delete" } else if before == "" { "insert" } else { "update" }
   edit site = @sites[at]

@@ -62,6 +62,22 @@ pub fn replicated(disk: Str) -> (Control, List<u8>, List<u8>) {
   (Control { ..control_of(disk), copy_id: none }, contents("{disk}/pages"), contents("{disk}/log"))
 }
 
+pub fn pages_of(disk: Str) -> List<List<u8>> {
+  contents("{disk}/pages").chunks(4096).map(page => copy page)
+}
+
+// Returns the pages that an edit changes. It compares the files, so it doesn't depend on the log.
+pub fn edit_and_list_pages(disk: Str, lines: Str) -> List<Int> {
+  old_pages = pages_of(disk)
+  _ = run("edit {disk}", lines)
+  var pages = List<Int>()
+  for number, page in pages_of(disk) {
+    if old_pages.get(number) != page { pages.push(number) }
+  }
+
+  pages
+}
+
 pub fn rename(from: Str, to: Str) {
   io.rename("./{from}", "./{to}") catch e { panic("{e}") }
 }
