@@ -25,7 +25,9 @@ None.
 - In the export, a `'` goes before what a spreadsheet would run as a formula or change as a number.
   What looks like a date, such as `MAR12` or `1 Jan`, isn't marked.
 - A copy whose pages aren't the ones that its log describes, as when only some files are restored
-  from a backup, is refused, even if they're only older. That isn't seen if one is damaged or lost.
+  from a backup, is refused, even if they're only older.
+- On a damaged copy, an intact page that the source doesn't have differs from the source's, even if
+  it's past the end that the copy's control file gives.
 - A rewind can resume from a source that has moved on, or from another copy of the same database. If
   that strands more changes, they need a new export file.
 - If the logs no longer meet on resuming, the copy finds the pages that it needs by their checksums,
@@ -39,7 +41,7 @@ None.
 - A copy whose control file is gone or damaged can't resume. There's no second control file.
 - No plan is saved partway, so a try only makes progress if the link carries the opening questions
   and one page. The questions take 2 or 3 bytes for each page that the source changed, or about 9
-  for every page if checksums are needed.
+  for every page if checksums are needed. To begin on a damaged copy adds about a bit for each page.
 - A source whose log is gone, or is damaged where it's needed, is refused even on resuming. After
   `trim --keep 0` on the source, a half-rewound copy resumes.
 - If the copy's log is damaged before the fork, a rewind trims it up to the damage, and says so.

@@ -48,6 +48,12 @@ rewound, moved or renamed. There are two limits:
 - A copy that an earlier build made is known only by its path, so another such copy that's put there
   is trusted. Its clones don't have that limit.
 
+Damaged and lost pages are fetched too. But a copy that hasn't begun a rewind is refused, by `run`
+and `compare`, if its pages may have rows that its log doesn't, as when only some of its files were
+restored from a backup. If a page is damaged or lost, that's told by an intact page that differs
+from the source's, though neither log names it since the fork. So an unlogged row on a page that a
+log names, or on the damaged page itself, can then go unseen, and is overwritten with no export.
+
 The exit code is 1 for a refusal, 2 for a wrong command line, 3 if the command was interrupted or a
 copy was in use (run it again), and 4 for damage or a file that can't be read or written. If
 only the report can't be printed, it's 101, or 141 for a closed pipe.
@@ -65,7 +71,8 @@ should, and what a crash leaves on the disk, are only tested.
   denied a point as old as the start of one of the logs. How the source looks in its log is only
   tested. That equal hashes mean equal histories is assumed.
 - **The refusals.** No plan is made for copies with different ids, or for an unmarked copy whose
-  last shared record wasn't found.
+  last shared record wasn't found, or whose pages haven't passed a check for unlogged rows. What
+  that check finds is only tested.
 - **The export's rows.** Each record from the shared one's successor to the end of the log gets one
   row, in order, from its number, time, key and values. Those fields read back from a record as they
   were written. The word for the kind of change, the CSV's quoting, and that an edit logs the right
@@ -96,13 +103,15 @@ should, and what a crash leaves on the disk, are only tested.
 
 **Checked on every run:** each page's checksum on both copies, their sum against the source's, and
 the hash of each record that the copy exports, fetches or keeps. Before a rewind begins, the copy's
-pages also have to add up to its own sum, unless one is damaged. The hashes are 64 bits, which catch
-accidents but not an attacker. The source's log from before the fork isn't checked.
+pages also have to add up to its own sum. If one is damaged, the intact ones that neither log names
+have to add up as the source's do. The hashes are 64 bits, which catch accidents but not an
+attacker. The source's log from before the fork isn't checked.
 
 **Tested:** resuming after a kill, a power loss or a failing disk at each file operation, after a
 link that drops once or on every try, after the source has been edited or trimmed, and after the
 copy's pages or log have been damaged or lost. A failure of each sync is tried together with those
-mishaps. Other tests damage each record, or mix a copy's files from three backups in every way.
+mishaps. Other tests damage each record, mix a copy's files from three backups in every way, or
+damage the pages of a copy that has been partly restored.
 
 Random histories of three copies are compared with a model, for the shared record, the export, the
 number of pages, the refusals for missing log and the final files. Others leave rewinds unfinished,

@@ -39,6 +39,12 @@ pub fn make(target: Replica, edit source: Remote) -> Plan {
   claim if succeeds { result.goal.id == target.control.id }
   claim if succeeds and result.fork is none { target.control.state is :half_rewound_from(_, _, _) }
 
+  // No rewind begins until the pages have passed one of the two checks for unlogged rows.
+  claim if succeeds and target.control.state is not :half_rewound_from(_, _, _) {
+    Replica.check_pages returned _
+      or (last check_unnamed_pages(_, _, checked) returned _ and identical(checked, result))
+  }
+
   // Every record after `stranded_after` is counted as stranded, and that's the fork if there's one.
   claim if succeeds {
     result.target_changes.records == target.control.head.number - result.stranded_after.number
@@ -80,16 +86,17 @@ pub fn make(target: Replica, edit source: Remote) -> Plan {
 
   goal = source.describe()
   if goal.id != target.control.id { fail Problem.unrelated(target.name(), source.name()) }
-  if target.control.state is not :half_rewound_from(_, _, _) { refuse_unlogged_changes(target) }
+  is_resuming = target.control.state is :half_rewound_from(_, _, _)
+  may_hide_rows = not is_resuming and has_damaged_page(target)
 
   has_log = target.has_whole_log()
   if has_log and fork.find(target, edit source, goal.base) is some(shared) {
-    return from_fork(target, edit source, goal, shared)
+    plan = from_fork(target, edit source, goal, shared)
+    if may_hide_rows { check_unnamed_pages(target, edit source, plan) }
+    return plan
   }
 
-  if target.control.state is :half_rewound_from(_, _, _) {
-    return without_fork(target, edit source, goal, has_log)
-  }
+  if is_resuming { return without_fork(target, edit source, goal, has_log) }
 
   if not has_log { fail Problem.log_cut_short(target.name()) }
   if goal.base.end > target.control.base.end {
@@ -107,12 +114,32 @@ spec fn is_another_copy(copy_id: u64?, path: Str, than: Identity?) -> Bool {
   }
 }
 
-// Intact pages that aren't the log's may have rows that no export would list. A damaged page has
-// none that can be read, so the rewind goes ahead and fetches it.
-fn refuse_unlogged_changes(target: Replica) {
+// Fails if the pages are intact but aren't the log's, since they may have rows that no export would
+// list. That takes the sum of all their checksums, so it can't be told if one is damaged or lost.
+fn has_damaged_page(target: Replica) -> Bool {
   target.check_pages() catch Problem(problem) {
     if problem is not :damaged_page(_, _) { fail problem }
+    return true
   }
+
+  false
+}
+
+// Looks for such rows on a damaged copy. Each intact page that neither log names should be the same
+// as the source's, and comparing their sums saves sending a checksum for each.
+fn check_unnamed_pages(target: Replica, edit source: Remote, plan: Plan) {
+  // An unlogged edit may have added pages that the control file doesn't count.
+  count = max(target.control.page_count, target.disk.page_count())
+  var pages = BitSet.new(), digest = u64(0)
+  for number, checksum in target.checksums(count) {
+    is_named = plan.target_changes.pages.has(number) or plan.source_changes.pages.has(number)
+    if checksum is some(intact) and not is_named {
+      pages.add(number)
+      digest +%= intact
+    }
+  }
+
+  if digest != source.digest_of(pages) { fail Problem.wrong_pages(target.name()) }
 }
 
 fn from_fork(target: Replica, edit source: Remote, take goal: Control, shared: Mark) -> Plan {

@@ -18,6 +18,7 @@ type Request =
   | read_log(from: Size, to: Size)
   | read_pages(List<PageNumber>)
   | checksums
+  | digest_of(page_bits: List<u64>)  // A BitSet itself isn't proved to read back as it was sent.
 
 type Reply =
   | description(Description)
@@ -25,6 +26,7 @@ type Reply =
   | page_numbers(List<PageNumber>)
   | contents(List<u8>)
   | checksums(List<u64>)
+  | digest(u64)
 
 // A control file, less its state.
 data Description {
@@ -112,6 +114,14 @@ pub fn Remote.checksums(edit self) -> List<u64> {
   checksums
 }
 
+// Returns the sum of these pages' checksums. A page that the source doesn't have adds nothing.
+pub fn Remote.digest_of(edit self, pages: BitSet) -> u64 {
+  claim never uses files except [Remote.ask]
+
+  :digest(digest) = @ask(:digest_of(copy pages.key())) else wrong_reply()
+  digest
+}
+
 fn wrong_reply() -> never { panic("each request has its own kind of reply") }
 
 fn Remote.ask(edit self, request: Request) -> Reply {
@@ -150,5 +160,14 @@ fn answer(source: Replica, request: Request) -> Reply {
     :read_log(from, to) => :contents(source.read_log(from, to))
     :read_pages(numbers) => :contents(source.read_pages(numbers).images)
     :checksums => :checksums(source.intact_checksums())
+    :digest_of(page_bits) => {
+      pages = BitSet.of_words(page_bits)
+      var digest = u64(0)
+      for number, checksum in source.intact_checksums() {
+        if pages.has(number) { digest +%= checksum }
+      }
+
+      :digest(digest)
+    }
   }
 }

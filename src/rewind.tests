@@ -248,6 +248,17 @@ test "on a larger database too, each try gets as many pages as the link carries"
   })
 }
 
+test "a lost page is fetched over a link that couldn't carry every page's checksum too" {
+  play(() => {
+    _ = scene.run("create office")
+    _ = scene.run("edit office", large_rows(0, 300, "a"))
+    _ = scene.run("clone office hq")
+    write_file("office/pages", contents("office/pages")[..149 * 4096])
+    expect scene.run("{rewind_office} --drop-after 4700").contains("office needs 1 of 150 pages.")
+    expect replicated("office") == replicated("hq")
+  })
+}
+
 test "a rewind resumes after the source has moved on" {
   play(() => {
     diverge()
