@@ -93,9 +93,9 @@ should, and what a crash leaves on the disk, are only tested.
   their checksums are only tested.
 - **Finishing.** Every loop of a rewind ends, as long as the disk answers. Each reply of log or
   pages is saved as progress before the next request, and the control file then lists just the pages
-  that are left. A rewind that succeeds has written every planned page, and its control file is the
-  source's, apart from its own id and where the log starts. That enough tries add up to a whole
-  rewind is only tested.
+  that are left. A rewind that succeeds has written every planned page and passed the pages' check,
+  and its control file is the source's, apart from its own id and where the log starts. That enough
+  tries add up to a whole rewind is only tested.
 - **The bytes.** Once it has checked its own pages, the source's files are only reached by a request
   over the one link. That counts each request and reply, with 4 bytes for each one's size, and the
   report is given its final count. The printed text and the cost of a full copy are only tested.

@@ -112,6 +112,7 @@ fn compare(disk: cli.File, options: Compare) {
 
 fn run_rewind(disk: cli.File, options: Run) {
   claim never uses files except [files.read, replica.open, rewind.run]
+  claim if succeeds { rewind.run returned _ }
 
   if io.is_same_file(disk.path(), options.from.path()) {
     fail Problem.same_copy(disk.text(), options.from.text())

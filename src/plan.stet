@@ -79,6 +79,21 @@ pub fn make(target: Replica, edit source: Remote) -> Plan {
     result.stranded_after.number == 0 or remote.is_shared(result.stranded_after)
   }
 
+  // It needs just the source's pages that are stale here, or that either copy has touched since.
+  claim if succeeds and result.fork is some(shared) {
+    Replica.pages_touched_since(_, shared) returned result.target_changes.pages
+      and Remote.pages_touched_since(_, shared) returned result.source_changes.pages
+      and any Replica.stale_pages returned stale {
+        every page: Size {
+          result.needed.has(page)
+            == (page < result.goal.page_count
+              and (stale.has(page)
+                or result.target_changes.pages.has(page)
+                or result.source_changes.pages.has(page)))
+        }
+      }
+  }
+
   // A stale page may read back correctly and yet not be on the disk, so every plan fetches it.
   claim if succeeds and target.control.state is :half_rewound_from(_, stale, _) {
     every page in 0..result.goal.page_count { result.needed.has(page) or not stale.has(page) }
@@ -143,21 +158,6 @@ fn check_unnamed_pages(target: Replica, edit source: Remote, plan: Plan) {
 }
 
 fn from_fork(target: Replica, edit source: Remote, take goal: Control, shared: Mark) -> Plan {
-  // It needs just the source's pages that are stale here, or that either copy has touched since.
-  claim if succeeds {
-    Replica.pages_touched_since(_, shared) returned result.target_changes.pages
-      and Remote.pages_touched_since(_, shared) returned result.source_changes.pages
-      and any Replica.stale_pages returned stale {
-        every page: Size {
-          result.needed.has(page)
-            == (page < result.goal.page_count
-              and (stale.has(page)
-                or result.target_changes.pages.has(page)
-                or result.source_changes.pages.has(page)))
-        }
-      }
-  }
-
   target_changes = changes_since(target, shared)
   source_changes = Changes {
     records: goal.head.number - shared.number,

@@ -34,6 +34,32 @@ pub fn run(
   claim before Replica.settle(_) { is_exported(plan, export_to) }
   claim before overwrite(_, _, _) { is_exported(plan, export_to) }
 
+  // No page but the plan's crosses the link, unless the pages have failed their check.
+  claim before Remote.read_pages(_, wanted) {
+    Replica.check_pages failed _ or every page in wanted { plan.needed.has(page) }
+  }
+
+  // It stays the copy that it was, wherever it's stopped.
+  claim before Replica.save(_, saved) { saved.copy_id == old target.control.copy_id }
+
+  // It only succeeds once every planned page has been written, and the pages have passed their
+  // check.
+  claim if succeeds {
+    every page: PageNumber { not plan.needed.has(page) or is_written(page) }
+  }
+
+  claim if succeeds { last Replica.check_pages returned _ }
+
+  // It ends with the source's control file, apart from its own id and where its log starts.
+  claim if succeeds {
+    identical(target.control, Control {
+      ..plan.goal,
+      base: plan.kept.base,
+      state: :settled,
+      copy_id: old target.control.copy_id,
+    })
+  }
+
   if plan.target_changes.records > 0 {
     export.save(export_to, export_name, export.changes_since(target, plan.stranded_after))
   }
@@ -58,24 +84,6 @@ fn overwrite(edit target: Replica, edit source: Remote, plan: Plan) {
   // The copy stays half-rewound until its pages have been checked against the source's digest.
   claim before Replica.save(_, saved) {
     saved.digest == plan.goal.digest and (is_marked(saved) or last Replica.check_pages returned _)
-  }
-
-  // No page but the plan's crosses the link, unless the pages have failed their check.
-  claim before Remote.read_pages(_, wanted) {
-    Replica.check_pages failed _ or every page in wanted { plan.needed.has(page) }
-  }
-
-  // It stays the copy that it was, wherever it's stopped.
-  claim before Replica.save(_, saved) { saved.copy_id == old target.control.copy_id }
-
-  // It ends with the source's control file, apart from that and from where its log starts.
-  claim if succeeds {
-    identical(target.control, Control {
-      ..plan.goal,
-      base: plan.kept.base,
-      state: :settled,
-      copy_id: old target.control.copy_id,
-    })
   }
 
   KeptLog { base, fetched_after, head, .. } = plan.kept
