@@ -13,6 +13,7 @@ None.
 6. Only pages that one of the copies changed cross the link, and the report counts every byte sent.
 7. No other copy is trusted to have had my changes because it sits where my source did.
 8. A refused rewind changes neither copy, and no rewind changes its source.
+9. A rewind of an undamaged copy sends at most 32 bytes more than it did before copies had ids.
 
 ## Other rules
 - Any copy accepts edits. Promoting a standby is just starting to edit it.

@@ -20,7 +20,7 @@ The last command prints this, give or take a byte:
     office needs 3 of 737 pages.
     Exported 2 stranded changes to stranded.csv.
     office is now identical to hq.
-    This run sent 12,911 bytes in 5.2 s: 0.21% of a full copy.
+    This run sent 12,922 bytes in 5.2 s: 0.21% of a full copy.
     A full copy would send 6,113,626 bytes in 3 min 11 s: 3,018,752 of pages and 3,094,874 of log.
 
 stranded.csv has a row for each stranded change, with its time and its values before and after.

@@ -47,6 +47,14 @@ test "a rewind exports the stranded changes, and ends identical to its source" {
   })
 }
 
+test "an undamaged copy's rewind sends at most 32 bytes more than before copies had ids" {
+  play(() => {
+    diverge()
+    expect bytes_sent(scene.run(rewind_office)) <= 25_157 + 32
+    expect bytes_sent(scene.run(rewind_office)) <= 153 + 32  // There's nothing left to fetch.
+  })
+}
+
 test "a copy that's only behind, or isn't even that, has nothing to export" {
   play(() => {
     _ = scene.run("create hq")
