@@ -8,7 +8,7 @@ None.
    earlier export is ever replaced.
 2. A half-rewound copy never opens, so nobody reads or edits a mix of two databases.
 3. However a rewind is interrupted, running it again finishes it.
-4. A rewound copy is identical to its source, and the source is left as it was.
+4. A rewound copy is identical to its source.
 5. Copies with no shared history, or with log missing since they parted, are refused untouched.
 6. Only pages that one of the copies changed cross the link, and the report counts every byte sent.
 7. No other copy is trusted to have had my changes because it sits where my source did.

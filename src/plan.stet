@@ -101,6 +101,23 @@ pub fn make(target: Replica, edit source: Remote) -> Plan {
 
   goal = source.describe()
   if goal.id != target.control.id { fail Problem.unrelated(target.name(), source.name()) }
+
+  identity = Identity { copy_id: goal.copy_id, path: source.path }
+  from_logs(target, edit source, goal) catch Problem(problem) {
+    if problem is :damaged_record(name, number)
+        and name == target.name()
+        and target.control.state is :half_rewound_from(first_source, _, _)
+        and not identity.matches(first_source) {
+      fail Problem.unreadable_for_other_source(name, number, source.name(), first_source?.path)
+    }
+
+    fail problem
+  }
+}
+
+fn from_logs(target: Replica, edit source: Remote, take goal: Control) -> Plan {
+  claim if succeeds { identical(result.goal, goal) }
+
   is_resuming = target.control.state is :half_rewound_from(_, _, _)
   may_hide_rows = not is_resuming and has_damaged_page(target)
 

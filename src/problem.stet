@@ -10,6 +10,7 @@ pub type Problem =
   | log_trimmed(name: Text, dropped: Size)
   | log_cut_short(Text)
   | needs_first_source(target: Text, source: Text, first_path: Text?)
+  | unreadable_for_other_source(target: Text, record: Size, source: Text, first_path: Text?)
   | export_exists(Text)
   | in_use(Text)
   | link_dropped(after_bytes: Size)
@@ -41,14 +42,10 @@ pub fn Problem.explain(self) -> (Outcome, Text) {
     :log_cut_short(name) => (:refused, "missing log: {name}'s log file is gone or cut short")
     :needs_first_source(target, source, first_path) => {
       reason = "{target} can't export all that {source} may lack"
-      first = if first_path is some(path) {
-        "the copy that was at {path}"
-      } else {
-        "its own source"
-      }
-
-      way_on = "If that's gone, clone {source} into a new folder"
-      (:refused, "missing log: {reason}. Resume its rewind from {first}. {way_on}")
+      (:refused, "missing log: {reason}. {way_on(source, first_path)}")
+    }
+    :unreadable_for_other_source(target, number, source, first_path) => {
+      (:broken, "record {number} of {target}'s log is damaged. {way_on(source, first_path)}")
     }
     :export_exists(name) => (:refused, "{name} already holds something else. Export to a new file")
     :in_use(name) => (:try_again, "{name} is in use by another command")
@@ -61,4 +58,10 @@ pub fn Problem.explain(self) -> (Outcome, Text) {
     :damaged_record(name, number) => (:broken, "record {number} of {name}'s log is damaged")
     :wrong_pages(name) => (:broken, "{name}'s pages aren't the ones that its log describes")
   }
+}
+
+// Says what to do when a half-rewound copy refuses another source.
+fn way_on(other: Str, first_path: Text?) -> Text {
+  first = if first_path is some(path) { "the copy that was at {path}" } else { "its own source" }
+  "Resume its rewind from {first}. If that's gone, clone {other} into a new folder"
 }

@@ -483,10 +483,13 @@ test "a damaged record that another source would strand is refused, since it can
   play(() => {
     diverge()
     _ = scene.run("clone office depot")
+    if each(false, true) { _ = scene.run("trim depot --keep 0") }  // Then the logs don't meet.
     flip_bit("office/log", stop_after_the_log() + 2100)
     before = files("office")
+    way_on = "Resume its rewind from the copy that was at /here/hq. "
+      + "If that's gone, clone depot into a new folder"
     expect run_command("run office --from depot --export more.csv")
-      == failure(4, "record 14 of office's log is damaged")
+      == failure(4, "record 14 of office's log is damaged. {way_on}")
     expect files("office") == before
     _ = scene.run(rewind_office)
     expect replicated("office") == replicated("hq")
