@@ -1,7 +1,9 @@
 # Notes
 
 ## Open questions about the spec
-None.
+- Is a `'` that a reviewer types before text with a digit, as in `'90s stock`, a mark? It's taken
+  for one, since it may be left from editing `'1.5` into `'1.5 kg`. To keep it, double it, as the
+  export and `review` do. One that no export adds, as in `'tis`, `'12` or `' 007`, stays.
 
 ## Rules that must always hold
 1. Nothing on my copy is overwritten until every stranded change is safely in the export, and no
@@ -14,6 +16,13 @@ None.
 7. No other copy is trusted to have had my changes because it sits where my source did.
 8. A refused rewind changes neither copy, and no rewind changes its source.
 9. A rewind of an undamaged copy sends at most 32 bytes more than it did before copies had ids.
+10. A replay changes only rows marked `take`, and never overwrites or deletes a value other than the
+    sheet's `now`.
+11. A replay makes all its changes or none, and running it again straight after it succeeds changes
+    nothing.
+12. If the source has changed nothing since the fork, then a rewind, a review and a replay of the
+    untouched sheet give back exactly the rows that my copy had.
+13. A review changes nothing.
 
 ## Other rules
 - Any copy accepts edits. Promoting a standby is just starting to edit it.
@@ -61,3 +70,15 @@ None.
   Both are UTF-8 with no ASCII control characters. Deleting a missing row refuses the whole edit.
 - An edit that fails with a disk error may still have been made, but never in part.
 - `create` and `clone` need a new or empty folder. If one is interrupted, delete what it left.
+- `review` and `replay` refuse a file at its first bad line, before they open the copy, for: broken
+  CSV, bytes that aren't UTF-8, a needed column that's missing or repeated, a `record` that's
+  repeated or isn't a whole number, a key twice in a sheet, an empty or unknown decision, or a key
+  or value that `edit` wouldn't allow. A skipped row's key is checked, and its values aren't.
+- A row with more or fewer cells than the header is broken CSV, unless they're all empty, since a
+  lost cell would pass for a delete. A row that spans lines is named by its first.
+- The header is the first row that isn't empty, and its names are in lower case. If it has both
+  commas and semicolons, the separator is the one that gives more of the needed columns.
+- Only spaces are dropped from around a cell's text. A tab or a line break is a control character.
+- A `record` is only digits, so `07` repeats `7`. One of 2^63 or more, which no log has, is refused.
+- `review` reads every page, as `show` does, so any damaged one refuses it. `replay` reads only the
+  pages of the taken rows, as `edit` does, and is refused if any page is lost.
