@@ -3,6 +3,7 @@ pub type Problem =
   | not_a_database(Text)
   | not_empty(Text)
   | bad_edit(line: Size, reason: Text)
+  | bad_line(line: Size, reason: Text)
   | half_rewound(Text)
   | same_copy(target: Text, source: Text)
   | export_inside(Text)
@@ -31,6 +32,7 @@ pub fn Problem.explain(self) -> (Outcome, Text) {
     :not_a_database(name) => (:refused, "{name} isn't a database")
     :not_empty(name) => (:refused, "{name} isn't empty")
     :bad_edit(line, reason) => (:refused, "line {line}: {reason}, so no edit was made")
+    :bad_line(line, reason) => (:refused, "line {line}: {reason}")
     :half_rewound(name) => (:refused, "{name} is half-rewound. Run its rewind again to finish it")
     :same_copy(target, source) => (:refused, "{target} and {source} are the same copy")
     :export_inside(name) => (:refused, "the export can't go inside {name}")
