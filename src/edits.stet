@@ -15,9 +15,7 @@ pub fn parse(input: [u8]) -> List<Edit> {
 }
 
 fn parse_line(line: Size, text: Str) -> Edit {
-  if text.bytes.any(byte => byte < ' ' or byte == 0x7f) {
-    fail Problem.bad_edit(line, "it has a control character")
-  }
+  if has_control_character(text) { fail Problem.bad_edit(line, "it has a control character") }
 
   (verb, rest) = text.trim().cut(' ')
   (key, spaced_value) = (rest else "").trim().cut(' ')
@@ -27,16 +25,29 @@ fn parse_line(line: Size, text: Str) -> Edit {
     fail Problem.bad_edit(line, "expected `set KEY VALUE` or `delete KEY`")
   }
 
-  if key.size > max_key_size {
-    fail Problem.bad_edit(line, "the key is over {max_key_size} bytes")
-  }
-
-  if value is some(given) and given.size > max_value_size {
-    fail Problem.bad_edit(line, "the value is over {max_value_size} bytes")
+  if key_fault(key) is some(fault) { fail Problem.bad_edit(line, "the key {fault}") }
+  if value is some(given) and value_fault(given) is some(fault) {
+    fail Problem.bad_edit(line, "the value {fault}")
   }
 
   Edit { line, key, value }
 }
+
+// Says why no row can have this key, if none can.
+pub fn key_fault(key: Str) -> Text? {
+  if key.is_empty() { return "is empty" }
+  if key.has(' ') { return "has a space" }
+  text_fault(key, max_key_size)
+}
+
+pub fn value_fault(value: Str) -> Text? { text_fault(value, max_value_size) }
+
+fn text_fault(text: Str, max_size: Int) -> Text? {
+  if has_control_character(text) { return "has a control character" }
+  if text.size > max_size { "is over {max_size} bytes" } else { none }
+}
+
+fn has_control_character(text: Str) -> Bool { text.bytes.any(byte => byte < ' ' or byte == 0x7f) }
 
 expect parse("\u{feff}set rice  40 sacks \r\n\ndelete خيام")
   == [Edit { line: 1, key: "rice", value: "40 sacks" }, Edit { line: 3, key: "خيام", value: none }]

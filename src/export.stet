@@ -6,7 +6,7 @@ import ./problem { Problem }
 import ./replica { Replica, Scan }
 
 // Without this, Excel misreads any letter that isn't ASCII.
-const byte_order_mark = "\u{feff}"
+pub const byte_order_mark = "\u{feff}"
 
 // Returns a row for each record after the mark, oldest first.
 pub fn changes_since(target: Replica, from: Mark) -> List<u8> {

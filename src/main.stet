@@ -17,6 +17,7 @@ import ./problem { Outcome, Problem }
 import ./remote { Remote }
 import ./replica
 import ./report
+import ./review
 import ./rewind
 
 // Only a rewind and its dry run can get at a half-rewound copy.
@@ -46,6 +47,7 @@ type Command =
   | trim(disk: cli.File, Trim)  // drop old records from the log
   | compare(disk: cli.File, Compare)  // say what a rewind would do, and change nothing
   | run(disk: cli.File, Run)  // rewind a copy to match its source, or resume doing so
+  | review(disk: cli.File, export: cli.File)  // print a sheet of exported changes to decide on
 
 data Trim {
   keep: Size,  // how many of the newest records to keep
@@ -141,6 +143,12 @@ fn run_rewind(disk: cli.File, options: Run) {
   Console.print(report.cost(source.link, planned.goal))
 }
 
+fn run_review(disk: cli.File, export: cli.File) {
+  changes = review.parse(io.reader(export.path()).read_all())
+  opened = database.open(disk.path(), disk.text(), :to_read)
+  io.with_stdout(add => review.write_sheet(opened, changes, add))
+}
+
 fn perform(command: Command) {
   match command {
     :create(disk) => create(disk)
@@ -150,6 +158,7 @@ fn perform(command: Command) {
     :trim(disk, options) => trim(disk, options)
     :compare(disk, options) => compare(disk, options)
     :run(disk, options) => run_rewind(disk, options)
+    :review(disk, export) => run_review(disk, export)
   }
 }
 

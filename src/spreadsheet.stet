@@ -1,10 +1,22 @@
 // Reads an export or a review's sheet, either of which a spreadsheet may have saved.
 import csv
 import system
+import ./edits
 import ./problem { Problem }
 
 // `line` is where the row starts. It has a cell for each column that was asked for, in that order.
 pub data Row { line: Size, cells: List<Text> }
+
+pub fn Row.check_key(self, key: Str) {
+  if edits.key_fault(key) is some(fault) { fail Problem.bad_line(@line, "the key {fault}") }
+}
+
+// An empty cell passes, since it means no row.
+pub fn Row.check_value(self, column: Str, value: Str) {
+  if edits.value_fault(value) is some(fault) {
+    fail Problem.bad_line(@line, "the `{column}` value {fault}")
+  }
+}
 
 // Visits each row under the header. No line is read until the rows above it have been visited, so
 // the first bad line is the one that's reported, whoever finds it.
