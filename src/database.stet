@@ -57,9 +57,29 @@ pub fn Database.each_row<E>(self, visit: fn([u8], [u8]) fails E) {
   }
 }
 
+// Returns the value of each key's row, or "" if it has none. It finds the same damage that an edit
+// of those rows would.
+pub fn Database.values_of(self, keys: [Str]) -> List<Text> {
+  @check_none_lost()
+  var rows = Tree(@replica.control.page_count), values = List<Text>()
+  for key in keys {
+    value = rows.get(key, number => @read_page(number)) catch DamagedPage { number } {
+      fail Problem.damaged_page(@replica.name(), number)
+    }
+
+    values.push(value?.utf8_lossy() else "")
+  }
+
+  values
+}
+
+fn Database.check_none_lost(self) {
+  if @replica.first_lost_page() is some(lost) { fail Problem.damaged_page(@replica.name(), lost) }
+}
+
 // Makes all of the edits or none, and returns how many of them changed a row.
 pub fn Database.apply(edit self, edits: [Edit], stamp: Stamp) -> Int {
-  if @replica.first_lost_page() is some(lost) { fail Problem.damaged_page(@replica.name(), lost) }
+  @check_none_lost()
   @replica.settle()
   (records, committed) = @prepare(edits, stamp) catch DamagedPage { number } {
     fail Problem.damaged_page(@replica.name(), number)

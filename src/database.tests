@@ -15,6 +15,8 @@ fn rows() -> Text {
   text
 }
 
+fn values_of(keys: [Str]) -> List<Text> { open("d", "d", :to_read).values_of(keys) }
+
 // Five rows of this size don't fit in a page.
 fn large_rows() -> Text {
   "abcde".char_list().map(c => "set {c} {"v".repeat(1000)}\n").join("")
@@ -25,6 +27,7 @@ test "edits are kept, and only those that change a row are logged" {
   expect apply("set b 22\nset a 1\nset a 1\nset c 1") == 3
   expect apply("delete c\nset a 333") == 2
   expect rows() == "a=3 b=2 "
+  expect values_of(["b", "c", "a"]) == ["22", "", "333"]
   expect open("d", "d", :to_read).replica.control.head.number == 5
 }
 
@@ -43,6 +46,7 @@ test "an edit is all or nothing, wherever the power fails" {
 
   after = "a=1000 b=1000 c=1000 d=1000 e=1000 "
   expect rows() == after or (rows() == "a=1 " and not is_done)
+  expect values_of(["a", "e"]).sum(value => value.size) == if rows() == after { 2000 } else { 1 }
   _ = apply(large_rows())
   expect rows() == after
 
@@ -57,6 +61,7 @@ test "a copy that has lost pages can't be edited, even in those that are left" {
   _ = apply(large_rows())
   Fs.files["d/pages"].truncate(2 * page_size)
   expect apply("set e 1") fails Problem.damaged_page("d", 2)
+  expect values_of(["e"]) fails Problem.damaged_page("d", 2)
 }
 
 test "a damaged page is reported" {
@@ -65,4 +70,5 @@ test "a damaged page is reported" {
   Fs.files["d/pages"][page_size + 99] ^= 1
   expect rows() fails Problem.damaged_page("d", 1)
   expect apply("set e 1") fails Problem.damaged_page("d", 1)
+  expect values_of(["e"]) fails Problem.damaged_page("d", 1)
 }

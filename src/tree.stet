@@ -20,6 +20,16 @@ pub fn empty_root_image() -> List<u8> { Page(0).image(root) }
 // Returns the new image of a page that a change has touched.
 pub fn Tree.image(self, number: PageNumber) -> List<u8> { @pages[number].image(number) }
 
+// Returns a row's value, or none if there's no such row.
+pub fn Tree.get<E>(
+  edit self,
+  key: [u8],
+  read: fn(PageNumber) -> Page fails E | DamagedPage,
+) -> List<u8>? {
+  leaf = @path_to(key, read).last() else panic("a path has at least the root")
+  @pages[leaf].get(key).map(found => copy found)
+}
+
 // Sets a row's value, or removes the row if the value is none.
 pub fn Tree.change<E>(
   edit self,

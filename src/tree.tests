@@ -14,6 +14,7 @@ fn Store.change(edit self, key: Text, value: Text?) -> Effect {
   var tree = Tree(@images.size)
   effect = tree.change(key, value?.bytes, number => @read(number))
   expect effect.before == @model.get(key)?.bytes
+  expect tree.get(key, number => @read(number)) == value?.bytes
 
   @images.grow_to(tree.page_count, [])
   for number in effect.touched {
