@@ -4,6 +4,11 @@ import ./problem { Problem }
 
 pub type Edit { pub readonly line: Size, pub readonly key: Str, pub readonly value: Str? }
 
+// An empty value deletes the row. The caller checks the key and the value.
+pub fn Edit.new(line: Size, key: Str, value: Str) -> Edit {
+  Edit { line, key, value: if value.is_empty() { none } else { value } }
+}
+
 pub fn parse(input: [u8]) -> List<Edit> {
   var edits = List<Edit>()
   for index, bytes in (input.strip_prefix("\u{feff}") else input).lines() {

@@ -15,6 +15,7 @@ import ./log { Stamp }
 import ./plan
 import ./problem { Outcome, Problem }
 import ./remote { Remote }
+import ./replay
 import ./replica
 import ./report
 import ./review
@@ -48,6 +49,7 @@ type Command =
   | compare(disk: cli.File, Compare)  // say what a rewind would do, and change nothing
   | run(disk: cli.File, Run)  // rewind a copy to match its source, or resume doing so
   | review(disk: cli.File, export: cli.File)  // print a sheet of exported changes to decide on
+  | replay(disk: cli.File, sheet: cli.File)  // make the changes that a sheet marks `take`
 
 data Trim {
   keep: Size,  // how many of the newest records to keep
@@ -76,6 +78,10 @@ Command is cli.Cli { change as "edit" }
 
 fn random_id() -> u64 { Random.bytes(8).load_le64(0) }
 
+fn new_stamp() -> Stamp {
+  Stamp { time: Clock.now(), edit_id: Random.bytes(4).load_le32(0) }
+}
+
 fn create(disk: cli.File) {
   database.create(disk.path(), disk.text(), id: random_id(), copy_id: random_id())
 }
@@ -84,7 +90,7 @@ fn change(disk: cli.File, file: cli.File?) {
   input = io.reader_or_stdin(file?.path()).read_all()
   parsed = edits.parse(input)
   var opened = database.open(disk.path(), disk.text(), :to_write)
-  count = opened.apply(parsed, Stamp { time: Clock.now(), edit_id: Random.bytes(4).load_le32(0) })
+  count = opened.apply(parsed, new_stamp())
   Console.print("Made {count.with_noun("change", "changes")}.")
 }
 
@@ -149,6 +155,12 @@ fn run_review(disk: cli.File, export: cli.File) {
   io.with_stdout(add => review.write_sheet(opened, changes, add))
 }
 
+fn run_replay(disk: cli.File, file: cli.File) {
+  sheet = replay.parse(io.reader(file.path()).read_all())
+  var opened = database.open(disk.path(), disk.text(), :to_write)
+  Console.print(report.replayed(replay.run(edit opened, sheet, new_stamp())))
+}
+
 fn perform(command: Command) {
   match command {
     :create(disk) => create(disk)
@@ -159,6 +171,7 @@ fn perform(command: Command) {
     :compare(disk, options) => compare(disk, options)
     :run(disk, options) => run_rewind(disk, options)
     :review(disk, export) => run_review(disk, export)
+    :replay(disk, sheet) => run_replay(disk, sheet)
   }
 }
 

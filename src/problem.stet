@@ -4,6 +4,7 @@ pub type Problem =
   | not_empty(Text)
   | bad_edit(line: Size, reason: Text)
   | bad_line(line: Size, reason: Text)
+  | stale_sheet(keys_and_values: List<(Text, Text)>)
   | half_rewound(Text)
   | same_copy(target: Text, source: Text)
   | export_inside(Text)
@@ -33,6 +34,11 @@ pub fn Problem.explain(self) -> (Outcome, Text) {
     :not_empty(name) => (:refused, "{name} isn't empty")
     :bad_edit(line, reason) => (:refused, "line {line}: {reason}, so no edit was made")
     :bad_line(line, reason) => (:refused, "line {line}: {reason}")
+    :stale_sheet(rows) => {
+      reason = "the sheet's `now` is out of date for {rows.size.with_noun("row")}"
+      listed = rows.map(((key, value)) => holding(key, value)).join("; ")
+      (:refused, "no change was made, since {reason}: {listed}")
+    }
     :half_rewound(name) => (:refused, "{name} is half-rewound. Run its rewind again to finish it")
     :same_copy(target, source) => (:refused, "{target} and {source} are the same copy")
     :export_inside(name) => (:refused, "the export can't go inside {name}")
@@ -60,6 +66,10 @@ pub fn Problem.explain(self) -> (Outcome, Text) {
     :damaged_record(name, number) => (:broken, "record {number} of {name}'s log is damaged")
     :wrong_pages(name) => (:broken, "{name}'s pages aren't the ones that its log describes")
   }
+}
+
+fn holding(key: Str, value: Str) -> Text {
+  if value.is_empty() { "{key} has no row" } else { "{key} holds `{value}`" }
 }
 
 // Says what to do when a half-rewound copy refuses another source.

@@ -1,8 +1,9 @@
-// What the compare and run commands print.
+// What the compare, run and replay commands print.
 import ./control { Control }
 import ./link { Link, Traffic }
 import ./page { page_size }
 import ./plan { Changes, Plan }
+import ./replay { Tally }
 
 fn counted(count: Int, noun: Str) -> Text {
   "{count.with_commas()} {noun}{if count == 1 { "" } else { "s" }}"
@@ -51,6 +52,11 @@ pub fn exported(plan: Plan, file: Str) -> Text {
 
 pub fn repaired(count: Size) -> Text {
   "Also fetched {counted(count, "page")} whose checksum was wrong."
+}
+
+pub fn replayed(tally: Tally) -> Text {
+  (skipped, already_made) = (tally.skipped.with_commas(), tally.already_made.with_commas())
+  "Made {counted(tally.made, "change")}, skipped {skipped} and found {already_made} already made."
 }
 
 // Sets what this run sent against a full copy of the source's pages and log, sent in one go.
