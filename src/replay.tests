@@ -1,5 +1,10 @@
-import server/scenarios { CommandResult, run_command, write_file }
-import ./scene { contents, diverge, failure, files, flip_bit, play }
+import random
+import server/scenarios {
+  CommandResult, check_all_or_nothing, check_concurrent, run_command, write_file,
+}
+import ./scene {
+  contents, diverge, exported, failure, files, flip_bit, large_rows, play, replicated,
+}
 
 with scenarios
 
@@ -123,5 +128,118 @@ test "an unreadable sheet, and a missing, half-rewound or damaged copy, are refu
       expect refusal.exit_code == exit_code
       expect refusal == run_command("edit {disk}", input: "set a 1")
     }
+  })
+}
+
+test "whatever fails, a replay is made completely or not at all" {
+  play(() => {
+    stock_hq()
+    inserts = List.filled_by(5, i => "item-{i},{"v".repeat(1000)},,take\n")  // These split a page.
+    write_sheet("{inserts.join("")}rice,25,40,take\nsoap,,9,take")
+    check_all_or_nothing(
+      "replay hq sheet.csv",
+      reads: ["show hq"],
+      ignored_files: ["hq/control", "hq/log"],  // They have the time of the replay in them.
+    )
+  })
+}
+
+test "no command gets between a replay's check and its changes" {
+  play(() => {
+    stock_hq()
+    write_sheet("rice,25,40,take\nsoap,,9,take")
+    write_file("other.csv", "key,wanted,now,decision\nrice,30,40,take\ntents,1,12,take")
+    write_file("out.csv", "record,key,before,after\n1,rice,40,25\n2,soap,9,")
+    check_concurrent(
+      "replay hq sheet.csv",
+      each("edit hq", "replay hq other.csv", "replay hq sheet.csv", "review hq out.csv"),
+      reads: ["show hq"],
+      busy: ["in use"],
+      second_input: "set rice 99",
+    )
+  })
+}
+
+test "a later rewind fetches or exports a replay's changes like any others" {
+  play(() => {
+    diverge()
+    _ = scene.run("run office --from hq --export out.csv")
+    sheet = scene.run("review hq out.csv")
+    write_file("sheet.csv", sheet)
+    expect run_command("replay hq sheet.csv")
+      == failure(1, "line 2: the decision is empty, and has to be `take` or `skip`")
+
+    write_file("sheet.csv", sheet.replace("tents,conflict,12,,40,", "tents,conflict,12,28,40,take"))
+    _ = scene.run("replay hq sheet.csv")
+    if each(false, true) {
+      _ = scene.run("run office --from hq --export again.csv")
+      expect exported("again.csv") == [] and scene.run("show office").ends_with("tents 28\n")
+    } else {
+      _ = scene.run("run hq --from office --export again.csv")
+      expect exported("again.csv") == ["update|tents|40|28", "insert|blankets||٣٠٠"]
+    }
+
+    expect replicated("office") == replicated("hq")
+  })
+}
+
+// What a spreadsheet, its marks or CSV would treat specially.
+const awkward: List<Text> = [
+  "'",
+  "'",
+  "=",
+  "-",
+  "+",
+  "@",
+  ",",
+  ";",
+  "\"",
+  " ",
+  "0",
+  "7",
+  ".",
+  "E",
+  "true",
+  "\\",
+  "خ",
+  "\u{feff}",
+  "\u{a0}",
+  "\u{85}",
+  "\u{2028}",
+  "＝",
+]
+
+fn awkward_value(edit rng: random.Rng) -> Text {
+  text = List.filled_by(rng.between(1, 5), _ => awkward[rng.below(awkward.size)]).join("")
+  if text.is_blank() { "blank" } else { text }
+}
+
+// Each delete follows a set, since deleting a missing row would refuse the edit.
+fn awkward_edits(edit rng: random.Rng, keys: [Text]) -> Text {
+  var lines = ""
+  for _ in 0..keys.size {
+    key = keys[rng.below(keys.size)]
+    lines.add("set {key} {awkward_value(edit rng)}\n")
+    if rng.chance(0.2) { lines.add("delete {key}\n") }
+  }
+
+  lines
+}
+
+test "if the source has changed nothing, an untouched sheet gives back my rows exactly" {
+  play(() => {
+    var rng = random.new(each(0..40))
+    keys = List.filled_by(300, _ => awkward_value(edit rng).replace(" ", ""))
+    _ = scene.run("create office")
+    _ = scene.run("edit office", awkward_edits(edit rng, keys))
+    _ = scene.run("clone office hq")
+    for _ in 0..2 { _ = scene.run("edit office", awkward_edits(edit rng, keys)) }
+    mine = scene.run("show office")
+
+    _ = scene.run("run office --from hq --export out.csv")
+    write_file("sheet.csv", scene.run("review hq out.csv"))
+    _ = scene.run("replay hq sheet.csv")
+    _ = scene.run("run office --from hq --export again.csv")
+    expect scene.run("show hq") == mine and scene.run("show office") == mine
   })
 }
