@@ -156,6 +156,9 @@ fn run_review(disk: cli.File, export: cli.File) {
 }
 
 fn run_replay(disk: cli.File, file: cli.File) {
+  claim never uses files except [files.read, replica.open, replay.run]
+  claim replay.run.calls.size <= 1
+
   sheet = replay.parse(io.reader(file.path()).read_all())
   var opened = database.open(disk.path(), disk.text(), :to_write)
   Console.print(report.replayed(replay.run(edit opened, sheet, new_stamp())))
