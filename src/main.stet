@@ -150,6 +150,8 @@ fn run_rewind(disk: cli.File, options: Run) {
 }
 
 fn run_review(disk: cli.File, export: cli.File) {
+  claim never uses files except [files.read, replica.open]
+
   changes = review.parse(io.reader(export.path()).read_all())
   opened = database.open(disk.path(), disk.text(), :to_read)
   io.with_stdout(add => review.write_sheet(opened, changes, add))

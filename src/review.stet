@@ -66,6 +66,16 @@ data Finding { status: Status, key: Str, was: Str, wanted: Str, now: Str }
 
 // Returns what's found for each key, in the sheet's order. `held` has the copy's rows.
 fn findings(changes: Map<Text, NetChange>, held: Map<Text, Text>) -> List<Finding> {
+  claim result.size == changes.size
+  claim every finding in result { is_true_to(finding, changes, held) }
+
+  // Nobody's work is overwritten, and no change is dropped, unless the reviewer decides so.
+  claim every finding in result {
+    (finding.status.decision == "take")
+        == (finding.now == finding.was and finding.now != finding.wanted)
+      and (finding.status.decision == "skip") == (finding.now == finding.wanted)
+  }
+
   var found = List<Finding>()
   for key, change in changes {
     now: Str = held.get(key) else ""
@@ -75,6 +85,13 @@ fn findings(changes: Map<Text, NetChange>, held: Map<Text, Text>) -> List<Findin
 
   found.sort_by(finding => (Int(finding.status), finding.key))
   found
+}
+
+spec fn is_true_to(finding: Finding, changes: Map<Text, NetChange>, held: Map<Text, Text>) -> Bool {
+  changes.get(finding.key) is some(change)
+    and finding.was == change.was
+    and finding.wanted == change.wanted
+    and finding.now == (held.get(finding.key) else "")
 }
 
 // Reads all of the copy before it adds anything, so a damaged one never gives part of a sheet.
