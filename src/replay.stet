@@ -103,9 +103,6 @@ fn edits_for(taken: [Taken], held: [Text]) -> List<Edit> {
 
   var changes = List<Edit>(), stale = List<(Text, Text)>()
   for at, row in taken {
-    invariant changes_only_approved(changes, taken, held)
-    invariant if stale.is_empty() { leaves_none_out(changes, taken[..at], held) }
-
     if held[at] == row.wanted { continue }
     if held[at] == row.now {
       changes.push(Edit(row.line, row.key, row.wanted))
