@@ -1,6 +1,7 @@
 # rewind
 Finds where two copies of a database parted ways, and brings one back in line by fetching only the
-pages that either of them changed. The changes that this strands are exported for review first.
+pages that either of them changed. The changes that this strands are exported for review first,
+and the approved ones can then be put back.
 
 Build it with `stet build -o rewind`, and put it on your PATH. Then make a database, clone it, and
 edit both copies:
@@ -31,6 +32,8 @@ To see a rewind interrupted, add `--drop-after 8000` the first time that you run
 |-|-|
 | `run DISK --from SOURCE --export FILE` | Rewinds DISK to match SOURCE, or resumes doing so |
 | `compare DISK --from SOURCE` | Says where they parted and how many pages it would take, and changes nothing |
+| `review DISK EXPORT` | Prints a sheet that sets exported changes against DISK's rows, and changes nothing |
+| `replay DISK SHEET` | Makes the changes that the sheet marks `take`, all or none |
 | `create DISK` | Makes an empty database |
 | `edit DISK [FILE]` | Applies lines of `set KEY VALUE` and `delete KEY`, all or none |
 | `show DISK` | Prints the rows |
@@ -60,6 +63,51 @@ only the report can't be printed, it's 101, or 141 for a closed pipe.
 
 On a 620 MB database of 4 million rows, a rewind after 3,000 changes took 0.3 s of real time and
 13 MB of memory, and sent 12.5 MB. After a million changes on each side, it took 2 s and 170 MB.
+
+## Putting the stranded changes back
+Once office has been rewound, as above, review its export on hq:
+
+    rewind review hq stranded.csv > sheet.csv
+
+The sheet has a row for each key, with what it `was` before office's first change, what office
+`wanted` after its last, and what hq holds `now`. An empty cell means no row.
+
+    key,status,was,wanted,now,decision
+    item-7,conflict,100 boxes in Amman,"60 boxes, 40 sent to Azraq",250 boxes,
+    item-900,clean,100 boxes in Amman,,100 boxes in Amman,take
+
+| Status, in the sheet's order | What hq holds | Decision that's filled in |
+|-|-|-|
+| `conflict` | Neither `was` nor `wanted` | None |
+| `clean` | `was`, and not `wanted` | `take` |
+| `done` | `wanted` | `skip` |
+
+Give each conflict a `take` or a `skip`. You can change any decision or `wanted`, so to merge these
+two counts, make item-7's `wanted` `210 boxes`, and take it. Then replay the sheet on hq, and rewind
+office again to fetch the result:
+
+    rewind replay hq sheet.csv
+    rewind run office --from hq --export stranded-2.csv
+
+The replay prints `Made 2 changes, skipped 0 and found 0 already made.` A taken row is set to
+`wanted`, or deleted if that's empty, and logged as an ordinary edit. One that holds `wanted` counts
+as already made. If any other taken row no longer holds `now`, nothing is changed, and the refusal
+names each such key and what it holds. Review again, or correct those rows of the sheet.
+
+**Whatever a spreadsheet alters passes for your own edit.** If it saves `MAR12` as the date
+`Mar-12`, that's the value or the key that's replayed. So open the columns as text. A `'` mark
+protects what would run as a formula or change as a number, such as `'007`, but not every date.
+
+Either file may be saved as UTF-8 CSV with commas or semicolons, with its rows and columns in any
+order, and with columns of your own. `review` needs `record`, `key`, `before` and `after`, and
+`replay` needs `key`, `wanted`, `now` and `decision`. Spaces around a cell are dropped, and the
+marks are undone. A bad file is refused at its first bad line.
+
+If a rewind exported changes that only "may be stranded", check the clean rows too. They may include
+a change that both copies had, and that hq has since undone.
+
+A million changes to as many rows took 2 s and 380 MB to review, and 2 s and 590 MB to replay. Half
+a million with the largest keys and values took 8 s and 2.3 GB, and then 10 s and 5.5 GB.
 
 ## How sure it is
 The proofs say what a run does if it succeeds, and what it never does. That it succeeds when it
@@ -99,7 +147,16 @@ should, and what a crash leaves on the disk, are only tested.
 - **The bytes.** Once it has checked its own pages, the source's files are only reached by a request
   over the one link. That counts each request and reply, with 4 bytes for each one's size, and the
   report is given its final count. The printed text and the cost of a full copy are only tested.
-- **Only reading.** `compare`, planning and the source read, lock and sync files, and write none.
+- **Only reading.** `compare`, `review`, planning and the source read, lock and sync files, and
+  write none.
+- **A review's decisions.** It chooses `skip` just when `now` is `wanted`, and `take` just when
+  `now` is `was` and isn't `wanted`. Finding those three values, and sorting and printing the sheet,
+  are only tested.
+- **A replay's changes.** It writes nothing but one edit. That gives `wanted` to each taken row that
+  wasn't found to hold it, changes no other row, and is only made if all of those were found to hold
+  `now`. A row that's read is taken just when its decision is `take`, and no key is taken twice.
+  Reading the sheet, looking up the rows, and that an edit does as it's asked, all or nothing, are
+  only tested.
 
 **Checked on every run:** each page's checksum on both copies, their sum against the source's, and
 the hash of each record that the copy exports, fetches or keeps. Before a rewind begins, the copy's
@@ -117,5 +174,10 @@ Random histories of three copies are compared with a model, for the shared recor
 number of pages, the refusals for missing log and the final files. Others leave rewinds unfinished,
 rename and replace copies, and resume from any of them. There are also tests of the byte counts, the
 B+tree and commands that run at once.
+
+Reviews of random exports are compared with a model. Replays are tried with a kill, a power loss or
+a failing disk at each file operation, beside other commands, and twice in a row. That an untouched
+sheet gives back a copy's rows, if the source has changed nothing, is tested on random keys and
+values full of quotes, marks and separators, and on a million changes.
 
 NOTES.md has the rules that must always hold, and the smaller ones.

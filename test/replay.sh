@@ -1,5 +1,6 @@
 #!/bin/sh
-# Has the built program, $PROGRAM, review and replay a million changes. It starts in an empty folder.
+# Has the built program, $PROGRAM, review and replay a million changes. It starts in an empty
+# folder.
 set -eu
 
 expect_equal() {
