@@ -1,9 +1,10 @@
 # Notes
 
 ## Open questions about the spec
-- Is a `'` that a reviewer types before text with a digit, as in `'90s stock`, a mark? It's taken
-  for one, since it may be left from editing `'1.5` into `'1.5 kg`. To keep it, double it, as the
-  export and `review` do. One that no export adds, as in `'tis`, `'12` or `' 007`, stays.
+- Should `--max-pages` refuse a copy that's already half-rewound? It doesn't, since rule 3 says that
+  running a rewind again finishes it, and a refusal would leave the copy unopenable night after
+  night. So if the source makes a bulk change between an interruption and the next run, that run
+  fetches it all, with nobody asked. The same goes for resuming from another source.
 
 ## Rules that must always hold
 1. Nothing on my copy is overwritten until every stranded change is safely in the export, and no
@@ -23,6 +24,8 @@
 12. If the source has changed nothing since the fork, then a rewind, a review and a replay of the
     untouched sheet give back exactly the rows that my copy had.
 13. A review changes nothing.
+14. A rewind that's refused for its size changes neither copy, and writes no export.
+15. A rewind that's within its limit prints, exports and sends just what it would without one.
 
 ## Other rules
 - Any copy accepts edits. Promoting a standby is just starting to edit it.
@@ -65,6 +68,10 @@
   own. An older build calls a control file that this one has written damaged.
 - The bytes reported are this run's, in both directions, and include the source's newer log. A full
   copy is the source's pages and all the log that it has kept.
+- `--max-pages` is only digits, as many as you like. A rewind that's over it is refused after
+  anything that `compare` would refuse, and before the export's file is looked at.
+- A run that's interrupted before it marks the copy half-rewound hasn't begun, even if it has saved
+  its export. So the next run is held to its `--max-pages`.
 - A command never waits for another. It exits with 3 if a copy is in use.
 - A key has no spaces and at most 255 bytes, and a value has 1 to 1,000, so that rows fit in pages.
   Both are UTF-8 with no ASCII control characters. Deleting a missing row refuses the whole edit.
@@ -79,6 +86,7 @@
 - The header is the first row that isn't empty, and its names are in lower case. If it has both
   commas and semicolons, the separator is the one that gives more of the needed columns.
 - Only spaces are dropped from around a cell's text. A tab or a line break is a control character.
+- In a sheet or an export, a `'` that no export adds, as in `'tis`, `'12` or `' 007`, isn't a mark.
 - A `record` is only digits, so `07` repeats `7`. One of 2^63 or more, which no log has, is refused.
 - `review` reads every page, as `show` does, so any damaged one refuses it. `replay` reads only the
   pages of the taken rows, as `edit` does, and is refused if any page is lost.
