@@ -98,6 +98,9 @@ names each such key and what it holds. Review again, or correct those rows of th
 `Mar-12`, that's the value or the key that's replayed. So open the columns as text. A `'` mark
 protects what would run as a formula or change as a number, such as `'007`, but not every date.
 
+A `'` that you type before text with a digit is taken for a mark too, so double it to keep it. In a
+sheet, `'90s stock` is read as `90s stock`, and `''90s stock` as `'90s stock`.
+
 Either file may be saved as UTF-8 CSV with commas or semicolons, with its rows and columns in any
 order, and with columns of your own. `review` needs `record`, `key`, `before` and `after`, and
 `replay` needs `key`, `wanted`, `now` and `decision`. Spaces around a cell are dropped, and the

@@ -41,6 +41,7 @@ test "marks are undone, and any other ' stays" {
     (" '007 ", "007"),
     ("''=1", "'=1"),
     (`"'@x,'=y"`, "@x,=y"),
+    ("'90s stock", "90s stock"),
     ("''90s stock", "'90s stock"),
     ("'1.5 kg", "1.5 kg"),
     ("'tis", "'tis"),
