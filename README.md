@@ -64,6 +64,22 @@ only the report can't be printed, it's 101, or 141 for a closed pipe.
 On a 620 MB database of 4 million rows, a rewind after 3,000 changes took 0.3 s of real time and
 13 MB of memory, and sent 12.5 MB. After a million changes on each side, it took 2 s and 170 MB.
 
+## Limiting a rewind that runs unattended
+With `--max-pages N`, `run` refuses to begin a rewind that needs more than N pages, so that someone
+can decide on it. N is a whole number from 0 up, and what counts is the number that `compare` gives.
+In the example above, `--max-pages 2` would print what `compare` does, and then exit with 1 and:
+
+    rewind: office needs 3 pages, and --max-pages is 2
+
+Neither copy is changed, and no export is written. To go ahead, run it again with a higher limit or
+with none, since the limit isn't remembered. A rewind that's within its limit runs as usual.
+
+It isn't a cap on the bytes sent:
+- **A half-rewound copy always resumes, whatever the limit,** since it can't be opened until it has.
+  That includes all that the source has changed since the interruption. `compare` says how much.
+- The count leaves out the source's log, and damaged pages that only the final check finds.
+- A refused run has still sent the questions that `compare` does.
+
 ## Putting the stranded changes back
 Once office has been rewound, as above, review its export on hq:
 

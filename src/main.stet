@@ -10,6 +10,7 @@ import system
 import ./database
 import ./disk as disks
 import ./edits
+import ./limit { PageLimit }
 import ./link { Conditions, Link }
 import ./log { Stamp }
 import ./plan
@@ -62,6 +63,7 @@ data Compare {
 data Run {
   from: cli.File,                      // the source, which is only read
   export: cli.File,                    // a new CSV file for the stranded changes
+  max_pages: PageLimit?,               // refuse to begin a rewind that needs more pages than this
   rate: link.Rate = default_rate,      // the link's speed, in kilobits a second
   latency: Latency = default_latency,  // the time for a round trip
   drop_after: Size?,                   // drop the link after this many bytes
@@ -75,6 +77,7 @@ const default_rate = 256
 const default_latency = 600ms
 
 Command is cli.Cli { change as "edit" }
+Run is cli.Cli { max_pages as "--max-pages N" }
 
 fn random_id() -> u64 { Random.bytes(8).load_le64(0) }
 
@@ -143,6 +146,7 @@ fn run_rewind(disk: cli.File, options: Run) {
   var source = remote.connect(options.from.path(), options.from.text(), Link(conditions))
   planned = plan.make(target, edit source)
   Console.print(report.comparison(planned, target.name(), source.name()))
+  if options.max_pages is some(max_pages) { max_pages.check(planned, target.name()) }
 
   rewind.run(edit target, edit source, planned, options.export.path(), options.export.text())
   Console.print("{target.name()} is now identical to {source.name()}.")

@@ -7,6 +7,8 @@ fn expect_refusal(exit_code: Int, message: Str) {
   before = (files("office"), files("hq"))
   expect run_command("compare office --from hq") == failure(exit_code, message)
   expect run_command("run office --from hq --export out.csv") == failure(exit_code, message)
+  expect run_command("run office --from hq --export out.csv --max-pages 0")
+    == failure(exit_code, message)
   expect (files("office"), files("hq")) == before and read_file("out.csv") is none
 }
 

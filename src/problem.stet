@@ -13,6 +13,7 @@ pub type Problem =
   | log_cut_short(Text)
   | needs_first_source(target: Text, source: Text, first_path: Text?)
   | unreadable_for_other_source(target: Text, record: Size, source: Text, first_path: Text?)
+  | too_many_pages(name: Text, needed: Size, max_pages: Size)
   | export_exists(Text)
   | in_use(Text)
   | link_dropped(after_bytes: Size)
@@ -54,6 +55,10 @@ pub fn Problem.explain(self) -> (Outcome, Text) {
     }
     :unreadable_for_other_source(target, number, source, first_path) => {
       (:broken, "record {number} of {target}'s log is damaged. {way_on(source, first_path)}")
+    }
+    :too_many_pages(name, needed, max_pages) => {
+      pages = needed.with_noun("page")
+      (:refused, "{name} needs {pages}, and --max-pages is {max_pages.with_commas()}")
     }
     :export_exists(name) => (:refused, "{name} already holds something else. Export to a new file")
     :in_use(name) => (:try_again, "{name} is in use by another command")
