@@ -1,5 +1,7 @@
-import server/scenarios { CommandResult, read_file, run_command }
-import ./scene { diverge, exported, failure, files, large_rows, play, replicated, run }
+import server/scenarios { CommandResult, read_file, remove_file, run_command, write_file }
+import ./scene {
+  contents, diverge, exported, failure, files, flip_bit, large_rows, play, replicated, run,
+}
 
 with scenarios
 
@@ -122,5 +124,52 @@ test "a run that was interrupted before it marked the copy doesn't lift the limi
     _ = run("edit hq", large_rows(0, 40, "c"))
     expect_refusal("5", "office needs 20 pages, and --max-pages is 5")
     _ = run("show office")
+  })
+}
+
+// What may be wrong with office when its rewind begins.
+type Condition = sound | page_damaged | pages_lost | edit_unsettled | log_damaged
+
+// Makes the copies diverge, and returns how many pages `compare` says that office needs.
+fn diverge_with(condition: Condition) -> Int {
+  diverge()
+  match condition {
+    :sound => {}
+    :page_damaged => flip_bit("office/pages", 4096 + 100)
+    :pages_lost => write_file("office/pages", contents("office/pages")[..4096])
+    :edit_unsettled => {
+      _ = scene.run_with_failing_syncs("edit office", after: 4, input: "set rice 1")
+      expect scene.control_of("office").state is :committed(_, _)
+    }
+    :log_damaged => flip_bit("office/log", 100)
+  }
+
+  scene.pages_needed()
+}
+
+test "whatever state a copy is in, and whatever fails, a refusal changes nothing" {
+  play(() => {
+    needed = diverge_with(each(Condition.all))
+    expect_refusal("{needed - 1}", "office needs {needed} pages, and --max-pages is {needed - 1}")
+
+    before = (files("office"), files("hq"))
+    expect simulate(() => rewind_within("{needed - 1}")).exit_code != 0
+    expect (files("office"), files("hq")) == before and read_file("out.csv") is none
+  })
+}
+
+test "within its limit, a rewind prints, exports and sends just what it would without one" {
+  play(() => {
+    needed = diverge_with(each(Condition.all))
+    fault = each("", "--drop-after 12000")
+    backup = files("office")
+    unlimited = run_command("{rewind_office} {fault}")
+    expect unlimited.exit_code == if fault == "" { 0 } else { 3 }
+    (rewound, export) = (files("office"), contents("out.csv"))
+
+    for i, name in ["control", "pages", "log"] { write_file("office/{name}", backup[i]) }
+    remove_file("out.csv")
+    expect rewind_within("{needed + each(0, 1)}", fault) == unlimited
+    expect files("office") == rewound and contents("out.csv") == export
   })
 }

@@ -2,7 +2,7 @@
 // each one's history as a list. The model learns which pages an edit changed by comparing the
 // files, so it doesn't depend on the log.
 import random
-import server/scenarios { run_command, write_file }
+import server/scenarios { read_file, run_command, write_file }
 import ./scene {
   contents, control_of, exported, files, flip_bit, pages_of, play, rename, replicated, run,
 }
@@ -69,14 +69,22 @@ fn World.rewind(edit self, at: Int, from: Int) {
     Set.of((target.history[shared..] + source.history[shared..]).flat_map(event => event.pages))
   comparison = run("compare {names[at]} --from {names[from]}")
   expect comparison.starts_with("The last shared record is number {shared}.")
-  expect comparison.contains(
-    "needs {changed.count(page => page < page_count)} of {page_count} page"
-  )
+  needed = changed.count(page => page < page_count)
+  expect comparison.contains("needs {needed} of {page_count} page")
+
+  // A limit of one page fewer refuses it.
+  if needed > 0 {
+    refusal = run_command("{command} --max-pages {needed - 1}")
+    expect refusal.exit_code == 1 and refusal.stdout == comparison
+    expect files(names[at]) == target_files and files(names[from]) == source_files
+    expect read_file("{@next_id}.csv") is none
+  }
 
   // A page that the plan missed would be found by its checksum, and reported.
-  first = run_command("{command} {fault}")
+  limited = if @next_id % 2 == 0 { command } else { "{command} --max-pages {needed}" }
+  first = run_command("{limited} {fault}")
   expect first.exit_code == 0 or (first.exit_code == 3 and fault != "")
-  report = if first.exit_code == 0 { first.stdout } else { run(command) }
+  report = if first.exit_code == 0 { first.stdout } else { run(limited) }
   expect not report.contains("checksum")
 
   expect exported("{@next_id}.csv") == target.history[shared..].map(event => event.exported_as)

@@ -2,7 +2,7 @@ import server/scenarios {
   check_concurrent, power_loss, read_file, remove_file, run_command, write_file,
 }
 import ./scene {
-  contents, diverge, exported, failure, files, flip_bit, large_rows, play, replicated,
+  contents, diverge, exported, failure, files, flip_bit, large_rows, pages_needed, play, replicated,
 }
 
 with scenarios
@@ -227,14 +227,6 @@ test "a link that only ever carries one page gets there in the end" {
 
     expect replicated("office") == replicated("hq") and exported("out.csv") == stranded
   })
-}
-
-fn pages_needed() -> Int {
-  (_, some(rest)) = scene.run("compare office --from hq").cut_text("office needs ") else {
-    panic("there's no count in the report")
-  }
-
-  rest.cut(' ').0.to_int() else panic("the count isn't a number")
 }
 
 test "on a larger database too, each try gets as many pages as the link carries" {

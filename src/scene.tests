@@ -98,6 +98,14 @@ pub fn diverge() {
   _ = run("edit hq", large_rows(4, 5, "b") + large_rows(11, 13, "b") + "set tents 40")
 }
 
+pub fn pages_needed() -> Int {
+  (_, some(rest)) = run("compare office --from hq").cut_text("office needs ") else {
+    panic("there's no count in the report")
+  }
+
+  rest.cut(' ').0.to_int() else panic("the count isn't a number")
+}
+
 // Returns the change, key and values of each row of an export.
 pub fn exported(path: Str) -> List<Text> {
   text = read_file(path) else return []

@@ -44,9 +44,18 @@ expect_exit 0 run office --from hq --export few.csv
 expect_text out ' 0\.[0-9][0-9]% of a full copy'
 expect_rewound few.csv 40
 
-# Changes to every page, with each kind of interruption.
+# Changes to every page are refused by a limit, which leaves both copies as they were.
 edits 200000 3 Zaatari | expect_exit 0 edit office
 edits 100000 7 Copenhagen | expect_exit 0 edit hq
+before=$(cksum office/* hq/*)
+expect_exit 0 compare office --from hq
+needed=$(sed -n 's/^office needs \(.*\) of .*/\1/p' out)
+echo "rewind: office needs $needed pages, and --max-pages is 1,000" | cat out - > expected
+expect_exit 1 run office --from hq --export many.csv --max-pages 1000
+"$PROGRAM" run office --from hq --export many.csv --max-pages 1000 2>&1 | cmp expected -  # in order
+[ "$(cksum office/* hq/*)" = "$before" ] && [ ! -e many.csv ] || { echo "a refusal wrote"; exit 1; }
+
+# Without it they go ahead, through each kind of interruption.
 expect_exit 3 run office --from hq --export many.csv --drop-after 3000000
 expect_exit 1 show office
 expect_text err 'half-rewound'
