@@ -30,7 +30,7 @@ To see a rewind interrupted, add `--drop-after 8000` the first time that you run
 
 | Command | What it does |
 |-|-|
-| `run DISK --from SOURCE --export FILE` | Rewinds DISK to match SOURCE, or resumes doing so |
+| `run DISK --from SOURCE --export FILE` | Rewinds DISK to match SOURCE, or resumes doing so. It also takes `--max-pages N`, below |
 | `compare DISK --from SOURCE` | Says where they parted and how many pages it would take, and changes nothing |
 | `review DISK EXPORT` | Prints a sheet that sets exported changes against DISK's rows, and changes nothing |
 | `replay DISK SHEET` | Makes the changes that the sheet marks `take`, all or none |
@@ -140,6 +140,10 @@ should, and what a crash leaves on the disk, are only tested.
 - **The refusals.** No plan is made for copies with different ids, or for an unmarked copy whose
   last shared record wasn't found, or whose pages haven't passed a check for unlogged rows. What
   that check finds is only tested.
+- **The page limit.** No rewind begins whose plan has more pages than the limit, and a run that the
+  limit refuses writes no file. The limit never refuses a plan that's within it, or a copy that's
+  half-rewound. Reading N, the refusal's words, and that a rewind within its limit prints, exports
+  and sends the same as without one, are only tested.
 - **The export's rows.** Each record from the shared one's successor to the end of the log gets one
   row, in order, from its number, time, key and values. Those fields read back from a record as they
   were written. The word for the kind of change, the CSV's quoting, and that an edit logs the right
@@ -190,9 +194,9 @@ mishaps. Other tests damage each record, mix a copy's files from three backups i
 damage the pages of a copy that has been partly restored.
 
 Random histories of three copies are compared with a model, for the shared record, the export, the
-number of pages, the refusals for missing log and the final files. Others leave rewinds unfinished,
-rename and replace copies, and resume from any of them. There are also tests of the byte counts, the
-B+tree and commands that run at once.
+number of pages, the refusals for missing log or for size, and the final files. Others leave rewinds
+unfinished, rename and replace copies, and resume from any of them. There are also tests of the byte
+counts, the B+tree and commands that run at once.
 
 Reviews of random exports are compared with a model. Replays are tried with a kill, a power loss or
 a failing disk at each file operation, beside other commands, and twice in a row. That an untouched

@@ -17,6 +17,8 @@ pub PageLimit is FromText {
 
 // A half-rewound copy is let through, since it can't be opened until its rewind has finished.
 pub fn PageLimit.check(self, plan: Plan, target: Str) {
+  claim fails == (plan.needed.count() > @pages and not plan.is_resuming)
+
   needed = plan.needed.count()
   if needed > @pages and not plan.is_resuming {
     fail Problem.too_many_pages(target, needed, @pages)

@@ -125,6 +125,22 @@ fn run_rewind(disk: cli.File, options: Run) {
   claim never uses files except [files.read, replica.open, rewind.run]
   claim if succeeds { rewind.run returned _ }
 
+  // No rewind that's over its limit begins, and one that's refused for that writes nothing.
+  claim before rewind.run(target, _, planned, _, _) {
+    target.control.state is :half_rewound_from(_, _, _)
+      or if options.max_pages is some(max_pages) { planned.needed.count() <= max_pages.pages }
+  }
+
+  claim if PageLimit.check failed _ { fails and rewind.run never called }
+
+  // The limit never leaves a copy half-rewound, and refuses nothing that's within it.
+  claim every plan.make(target, _) returned planned {
+    not PageLimit.check failed _
+      or (target.control.state is not :half_rewound_from(_, _, _)
+        and options.max_pages is some(max_pages)
+        and planned.needed.count() > max_pages.pages)
+  }
+
   if io.is_same_file(disk.path(), options.from.path()) {
     fail Problem.same_copy(disk.text(), options.from.text())
   }

@@ -39,6 +39,11 @@ pub fn make(target: Replica, edit source: Remote) -> Plan {
   claim if succeeds { result.goal.id == target.control.id }
   claim if succeeds and result.fork is none { target.control.state is :half_rewound_from(_, _, _) }
 
+  // It says that it's resuming just when the copy is half-rewound.
+  claim if succeeds {
+    result.is_resuming == (target.control.state is :half_rewound_from(_, _, _))
+  }
+
   // No rewind begins until the pages have passed one of the two checks for unlogged rows.
   claim if succeeds and target.control.state is not :half_rewound_from(_, _, _) {
     Replica.check_pages returned _
