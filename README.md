@@ -115,7 +115,9 @@ names each such key and what it holds. Review again, or correct those rows of th
 protects what would run as a formula or change as a number, such as `'007`, but not every date.
 
 A `'` that you type before text with a digit is taken for a mark too, so double it to keep it. In a
-sheet, `'90s stock` is read as `90s stock`, and `''90s stock` as `'90s stock`.
+sheet, `'90s stock` is read as `90s stock`, and `''90s stock` as `'90s stock`. Only 0 to 9 count as
+digits. Don't double it before a plain whole number, with up to 11 digits and no leading zero, since
+that's never marked: `'98` is read as `'98`, and `''98` as `''98`.
 
 Either file may be saved as UTF-8 CSV with commas or semicolons, with its rows and columns in any
 order, and with columns of your own. `review` needs `record`, `key`, `before` and `after`, and
@@ -130,54 +132,60 @@ a million with the largest keys and values took 8 s and 2.3 GB, and then 10 s an
 
 ## How sure it is
 The proofs say what a run does if it succeeds, and what it never does. That it succeeds when it
-should, and what a crash leaves on the disk, are only tested.
+should is only tested. So is what reaches a copy's files: that its pages, log and control file are
+written as asked and read back the same, and what a crash leaves of them. That a rewound copy's
+pages are the source's is checked on every run. REVIEWS.md lists the known bugs.
 
 **Proved:**
 - **The last shared record.** The source has said that it has the record that's found, and that it
-  doesn't have the copy's next one, if there is one. The search only gives up once the source has
-  denied a point as old as the start of one of the logs. How the source looks in its log is only
+  doesn't have the copy's next one, if there is one. The search only reports that none is shared
+  once it has asked as far back as one of the logs goes. How the source looks in its log is only
   tested. That equal hashes mean equal histories is assumed.
-- **The refusals.** No plan is made for copies with different ids, or for an unmarked copy whose
-  last shared record wasn't found, or whose pages haven't passed a check for unlogged rows. What
-  that check finds is only tested.
-- **The page limit.** No rewind begins whose plan has more pages than the limit, and a run that the
-  limit refuses writes no file. The limit never refuses a plan that's within it, or a copy that's
-  half-rewound. Reading N, the refusal's words, and that a rewind within its limit prints, exports
-  and sends the same as without one, are only tested.
-- **The export's rows.** Each record from the shared one's successor to the end of the log gets one
-  row, in order, from its number, time, key and values. Those fields read back from a record as they
-  were written. The word for the kind of change, the CSV's quoting, and that an edit logs the right
-  values are only tested. If a resumed rewind finds no shared record, the copy's whole log is
-  exported, unless its file is incomplete or it ends before the source's starts. If the source isn't
-  the one that the copy remembers, every record since the database was created is exported, unless
-  that source has it. A rewind never changes a copy's id. Remembering the source, and that the other
-  commands keep an id or choose a new one, are only tested. That random ids differ is assumed.
-- **The export comes first.** If the plan has stranded changes, `run` writes nothing to a copy until
+- **The refusals.** Copies of different databases are refused. No rewind begins until the last
+  shared record has been found, and the copy has passed a check for rows that its log doesn't have.
+  What that check finds is only tested.
+- **The page limit.** No rewind begins that plans to fetch more pages than the limit, and a run that
+  the limit refuses writes no file. The limit never refuses a rewind that's within it, or a copy
+  that's half-rewound. Reading N, and printing the number of pages and the refusal, are only tested.
+  So is the rule that a rewind within its limit prints, exports and sends the same as without one.
+- **The export's rows.** Each record in the copy's log after the last shared one gets one row, in
+  order, with its number, time, key and values as they were logged. The word for the kind of change,
+  the CSV's quoting, and that an edit logs the right values are only tested.
+- **The export on resuming.** If no shared record is found, the copy's whole log is exported, unless
+  its file is incomplete or it ends before the source's starts. On resuming from another source,
+  each record up to where the copy's log now ends is exported, unless that source has it. But an
+  earlier resume may have replaced the log with a shorter one, and **a row can then be overwritten
+  with no export** (bug 1 in REVIEWS.md).
+- **Which copy is which.** A rewind never changes the id that tells a copy from the others.
+  Remembering the source's id, and that the other commands keep an id or choose a new one, are only
+  tested. That random ids differ is assumed.
+- **The export comes first.** If `run` finds stranded changes, it writes nothing to a copy until
   their export has been saved and synced. The export never replaces a file.
-- **The mark.** A rewind only overwrites pages and log with the source's after the copy has been
-  marked half-rewound, and the mark stays until the pages have passed their check. Only `run` and
-  `compare` can open a copy with that mark. The check itself is only tested.
-- **The pages sent.** With a shared record, the plan has exactly those of the source's pages that
-  either log names since then, or that are stale or lost on the copy. No others are asked for unless
-  the check has failed. Every plan has the pages that an earlier run saved as stale, if the source
-  has them. Listing the lost ones, sending the source's list over the link, and choosing pages by
-  their checksums are only tested.
-- **Finishing.** Every loop of a rewind ends, as long as the disk answers. Each reply of log or
-  pages is saved as progress before the next request, and the control file then lists just the pages
-  that are left. A rewind that succeeds has written every planned page and passed the pages' check,
-  and its control file is the source's, apart from its own id and where the log starts. That enough
-  tries add up to a whole rewind is only tested.
-- **The bytes.** Once it has checked its own pages, the source's files are only reached by a request
+- **A half-rewound copy doesn't open.** A copy is marked half-rewound before its pages or log are
+  overwritten with the source's, and the mark stays until the pages have passed their final check.
+  Only `run` and `compare` can open a copy on which that mark is found. Reading the mark back, and
+  the check itself, are only tested.
+- **The pages sent.** With a shared record, a rewind plans to fetch just those of the source's pages
+  that either log names since then, or that the copy lists as missing. It asks for no others unless
+  the final check fails. The plan always has the pages that an interrupted run had left to fetch, if
+  the source has them. It's only tested that the copy lists the right pages as missing, that the
+  source's list crosses the link unchanged, and that checksums pick out the right pages.
+- **Finishing.** Every loop of a rewind ends, as long as the disk answers. Its progress is saved
+  after each reply of log or pages, and each reply of pages is written first. A rewind that succeeds
+  has written every planned page and passed the final check, and its control file is the source's,
+  apart from its own id and where the log starts. That the fetched log is written to the copy, and
+  that enough tries add up to a whole rewind, are only tested.
+- **The bytes.** Once the source has checked its own pages, its files are only reached by a request
   over the one link. That counts each request and reply, with 4 bytes for each one's size, and the
   report is given its final count. The printed text and the cost of a full copy are only tested.
-- **Only reading.** `compare`, `review`, planning and the source read, lock and sync files, and
-  write none.
+- **Only reading.** `compare` and `review` write no file. Nor does planning a rewind, or the source
+  when it answers. They only read, lock and sync files.
 - **A review's decisions.** It chooses `skip` just when `now` is `wanted`, and `take` just when
   `now` is `was` and isn't `wanted`. Finding those three values, and sorting and printing the sheet,
   are only tested.
-- **A replay's changes.** It writes nothing but one edit. That gives `wanted` to each taken row that
-  wasn't found to hold it, changes no other row, and is only made if all of those were found to hold
-  `now`. A row that's read is taken just when its decision is `take`, and no key is taken twice.
+- **A replay's changes.** It writes nothing but one edit, which gives each taken row its `wanted`
+  and changes no other row. That's only made if each taken row was found to hold its `now` or its
+  `wanted`. A row that's read is taken just when its decision is `take`, and no key is taken twice.
   Reading the sheet, looking up the rows, and that an edit does as it's asked, all or nothing, are
   only tested.
 
