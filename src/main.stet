@@ -7,7 +7,7 @@ must terminate
 import cli
 import io
 import system
-import ./database
+import ./database { Database }
 import ./disk as disks
 import ./edits
 import ./limit { PageLimit }
@@ -17,7 +17,7 @@ import ./plan
 import ./problem { Outcome, Problem }
 import ./remote { Remote }
 import ./replay
-import ./replica
+import ./replica { Replica }
 import ./report
 import ./review
 import ./rewind
@@ -25,6 +25,29 @@ import ./rewind
 // Only a rewind and its dry run can get at a half-rewound copy.
 claim never uses replica.open except [database.open, compare, run_rewind]
 claim never uses disks.open except [replica.open]
+
+// No copy is edited, trimmed or reviewed unless its pages have been found to be its log's, or a
+// damaged one has kept that from being told. Apart from a rewind, nothing else changes a copy.
+claim before Database.apply(opened, _, _) { is_checked(opened.replica) }
+claim before Database.trim(opened, _) { is_checked(opened.replica) }
+claim before review.write_sheet(opened, _, _) { is_checked(opened.replica) }
+
+claim never uses files except [
+  files.read,
+  replica.open,
+  database.create,
+  Database.clone,
+  Database.apply,
+  Database.trim,
+  rewind.run,
+]
+
+spec fn is_checked(opened: Replica) -> Bool {
+  (any Replica.check_pages(checked) returned _ { identical(checked.control, opened.control) })
+    or any Replica.check_pages(checked) failed Problem.damaged_page(_, _) {
+      identical(checked.control, opened.control)
+    }
+}
 
 // The source only answers over the link, and there's one link, so its count is the whole run's.
 claim never uses remote.answer except [Remote.ask]
