@@ -26,6 +26,7 @@
 13. A review changes nothing.
 14. A rewind that's refused for its size changes neither copy, and writes no export.
 15. A rewind that's within its limit prints, exports and sends just what it would without one.
+16. No edit, replay or trim changes a copy whose pages are all intact but aren't its log's.
 
 ## Other rules
 - Any copy accepts edits. Promoting a standby is just starting to edit it.
@@ -38,7 +39,11 @@
 - In the export, a `'` goes before what a spreadsheet would run as a formula or change as a number.
   What looks like a date, such as `MAR12` or `1 Jan`, isn't marked.
 - A copy whose pages aren't the ones that its log describes, as when only some files are restored
-  from a backup, is refused, even if they're only older.
+  from a backup, is refused by every command but `show`, even if they're only older. That's only
+  sure if no page is damaged or lost, and the copy isn't half-rewound. Its log ends where its
+  control file says, so records after that don't count.
+- `edit`, `replay`, `trim` and `review` take a pages file that's too short, but is intact and holds
+  a whole tree, for an older one. To the other commands, it has lost pages.
 - On a damaged copy, an intact page that the source doesn't have differs from the source's, even if
   it's past the end that the copy's control file gives.
 - A rewind can resume from a source that has moved on, or from another copy of the same database. If
@@ -88,5 +93,5 @@
 - Only spaces are dropped from around a cell's text. A tab or a line break is a control character.
 - In a sheet or an export, a `'` that no export adds, as in `'tis`, `'12` or `' 007`, isn't a mark.
 - A `record` is only digits, so `07` repeats `7`. One of 2^63 or more, which no log has, is refused.
-- `review` reads every page, as `show` does, so any damaged one refuses it. `replay` reads only the
-  pages of the taken rows, as `edit` does, and is refused if any page is lost.
+- `review` reads every page, as `show` does, so any damaged one refuses it. `replay`, like `edit`, is
+  only refused for damage to the pages of its own rows, or if any page is lost.

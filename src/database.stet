@@ -19,6 +19,22 @@ pub fn open(folder: Path, name: Str, access: Access) -> Database {
   Database { replica: opened }
 }
 
+// Opens a copy for a command that builds on its rows, and refuses one whose pages are all intact
+// but aren't its log's. A damaged page is left for that command to find, if it needs the page.
+pub fn open_checked(folder: Path, name: Str, access: Access) -> Database {
+  opened = open(folder, name, access)
+  opened.replica.check_pages() catch Problem(problem) {
+    :damaged_page(_, first) = problem else fail problem
+
+    // No page is ever freed. So a short file that holds a whole tree wasn't cut short: it's older.
+    if first >= opened.replica.disk.page_count() and opened.has_whole_tree() {
+      fail Problem.wrong_pages(name)
+    }
+  }
+
+  opened
+}
+
 pub fn create(folder: Path, name: Str, id: u64, copy_id: u64) {
   root = PageBatch { numbers: [0], images: tree.empty_root_image() }
   var blank = disk.create(folder, name)
@@ -55,6 +71,11 @@ pub fn Database.each_row<E>(self, visit: fn([u8], [u8]) fails E) {
   tree.each_row(number => @read_page(number), visit) catch DamagedPage { number } {
     fail Problem.damaged_page(@replica.name(), number)
   }
+}
+
+fn Database.has_whole_tree(self) -> Bool {
+  tree.each_row(number => @read_page(number), (_, _) => {}) catch DamagedPage(_) { return false }
+  true
 }
 
 // Returns the value of each key's row, or "" if it has none. It finds the same damage that an edit

@@ -115,7 +115,7 @@ fn create(disk: cli.File) {
 fn change(disk: cli.File, file: cli.File?) {
   input = io.reader_or_stdin(file?.path()).read_all()
   parsed = edits.parse(input)
-  var opened = database.open(disk.path(), disk.text(), :to_write)
+  var opened = database.open_checked(disk.path(), disk.text(), :to_write)
   count = opened.apply(parsed, new_stamp())
   Console.print("Made {count.with_noun("change", "changes")}.")
 }
@@ -131,7 +131,7 @@ fn clone(disk: cli.File, standby: cli.File) {
 }
 
 fn trim(disk: cli.File, options: Trim) {
-  var opened = database.open(disk.path(), disk.text(), :to_write)
+  var opened = database.open_checked(disk.path(), disk.text(), :to_write)
   Console.print("Dropped {opened.trim(options.keep).with_noun("record", "records")}.")
 }
 
@@ -196,7 +196,7 @@ fn run_review(disk: cli.File, export: cli.File) {
   claim never uses files except [files.read, replica.open]
 
   changes = review.parse(io.reader(export.path()).read_all())
-  opened = database.open(disk.path(), disk.text(), :to_read)
+  opened = database.open_checked(disk.path(), disk.text(), :to_read)
   io.with_stdout(add => review.write_sheet(opened, changes, add))
 }
 
@@ -205,7 +205,7 @@ fn run_replay(disk: cli.File, file: cli.File) {
   claim replay.run.calls.size <= 1
 
   sheet = replay.parse(io.reader(file.path()).read_all())
-  var opened = database.open(disk.path(), disk.text(), :to_write)
+  var opened = database.open_checked(disk.path(), disk.text(), :to_write)
   Console.print(report.replayed(replay.run(edit opened, sheet, new_stamp())))
 }
 
