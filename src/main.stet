@@ -21,10 +21,27 @@ import ./replica { Replica }
 import ./report
 import ./review
 import ./rewind
+import ./export
 
 // Only a rewind and its dry run can get at a half-rewound copy.
 claim never uses replica.open except [database.open, compare, run_rewind]
 claim never uses disks.open except [replica.open]
+
+// A path may come to name another copy, so no file is written by its path but the export.
+claim never uses files except [
+  files.read,
+  export.save,
+  io.make_folders,
+  io.Folder.open_to_edit,
+  io.Folder.lock,
+  io.Folder.sync,
+  io.Folder.open_to_write,
+  io.Folder.save,
+  io.Folder.save_with,
+  io.File.write_at,
+  io.File.resize,
+  io.File.sync,
+]
 
 // No copy is edited, trimmed or reviewed unless its pages have been found to be its log's, or a
 // damaged one has kept that from being told. Apart from a rewind, nothing else changes a copy.
