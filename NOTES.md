@@ -26,7 +26,8 @@
 13. A review changes nothing.
 14. A rewind that's refused for its size changes neither copy, and writes no export.
 15. A rewind that's within its limit prints, exports and sends just what it would without one.
-16. No edit, replay or trim changes a copy whose pages are all intact but aren't its log's.
+16. No command writes to a copy that it didn't open. No edit, replay or trim changes one whose pages
+    are all intact but aren't its log's.
 
 ## Other rules
 - Any copy accepts edits. Promoting a standby is just starting to edit it.
@@ -78,6 +79,9 @@
 - A run that's interrupted before it marks the copy half-rewound hasn't begun, even if it has saved
   its export. So the next run is held to its `--max-pages`.
 - A command never waits for another. It exits with 3 if a copy is in use.
+- A command finishes on a copy that's moved once it's open. It exits with 3 if it finds that the
+  copy has been deleted, or that something else has replaced or touched its control file.
+- A copy's folder may be a symbolic link, but its three files may not.
 - A key has no spaces and at most 255 bytes, and a value has 1 to 1,000, so that rows fit in pages.
   Both are UTF-8 with no ASCII control characters. Deleting a missing row refuses the whole edit.
 - An edit that fails with a disk error may still have been made, but never in part.

@@ -14,13 +14,19 @@ const copy_size = 1 << 20
 
 pub type Access = to_read | to_write
 
-// Holds the folder's lock, which readers share and a writer doesn't.
+// A copy was taken away while it was in use. It isn't a Problem, so that nothing that works around
+// damage can catch it by mistake.
+pub data Replaced { name: Text }
+
+// Holds the folder's lock, which readers share and a writer doesn't. It holds the folder itself
+// too, and not its path, since another copy may be put there.
 pub type Disk {
   pub readonly name: Text,
   pub writes_until_power_cut: Size? = none,
-  folder: Path,
+  folder: io.Folder,
   lock: io.Lock,
-  pages: io.File?,  // none if the file has been lost, which is like losing every page in it
+  control: io.Stat? = none,  // as it was opened or last saved, or none on a blank disk
+  pages: io.File? = none,    // none if the file is lost, which is like losing every page in it
 }
 
 // The images of some pages, one after another. The numbers rise.
@@ -43,39 +49,92 @@ pub fn each_run<E>(numbers: [PageNumber], visit: fn(Int, Int) fails E) {
   }
 }
 
-pub fn open(folder: Path, name: Str, access: Access) -> Disk {
-  if not io.exists("{folder}/control") { fail Problem.not_a_database(name) }
-  lock = take_lock(folder, name, access)
+pub fn open(path: Path, name: Str, access: Access) -> Disk {
+  if not io.exists("{path}/control") { fail Problem.not_a_database(name) }
+  var disk = lock_folder(path, name, access)
 
   // The last writer may have been killed before its control file's name was durable. Nobody may
   // build on that file, or be shown it, while a power cut could still undo it.
-  io.sync(folder)
-  Disk { name, folder, lock, pages: open_unless_missing("{folder}/pages") }
-}
-
-fn open_unless_missing(path: Path) -> io.File? {
-  io.open(path) catch io.Error { reason: :missing, .. } { none }
+  disk.folder.sync()
+  disk.control = disk.folder.stat("control") else fail Replaced { name }
+  disk.pages = disk.open_unless_missing("pages")
+  disk
 }
 
 // Makes a blank disk, which isn't a database until it has a control file.
-pub fn create(folder: Path, name: Str) -> Disk {
-  io.make_folders(folder)
-  lock = take_lock(folder, name, :to_write)
-  if not io.list_names(folder).is_empty() { fail Problem.not_empty(name) }
-  Disk { name, folder, lock, pages: io.open_to_write("{folder}/pages") }
+pub fn create(path: Path, name: Str) -> Disk {
+  io.make_folders(path)
+  var disk = lock_folder(path, name, :to_write)
+  names = disk.folder.list_names() catch io.Error { reason: :missing, .. } {
+    fail Replaced { name }
+  }
+
+  if not names.is_empty() { fail Problem.not_empty(name) }
+  disk.pages = disk.unless_replaced(() => disk.folder.open_to_write("pages"))
+  disk
 }
 
-fn take_lock(folder: Path, name: Str, access: Access) -> io.Lock {
-  io.lock("{folder}/", wait: 0s, shared: access is :to_read) catch io.Error { reason: :busy, .. } {
-    fail Problem.in_use(name)
+fn lock_folder(path: Path, name: Str, access: Access) -> Disk {
+  {
+    folder = match access {
+      :to_read => io.Folder.open_to_read(path)
+      :to_write => io.Folder.open_to_edit(path)
+    }
+
+    lock = folder.lock(wait: 0s, shared: access is :to_read)
+    Disk { name, folder, lock }
+  } catch error {
+    match error.reason {
+      :busy => fail Problem.in_use(name)
+      :missing => fail Replaced { name }
+      else => fail error
+    }
   }
 }
 
-pub fn Disk.read_control(self) -> List<u8> { io.read("{@folder}/control") }
+// Uses a file, unless the copy has been deleted, or another's files have been put in its folder.
+fn Disk.unless_replaced<T: Owned, E>(self, use_file: fn() -> T fails E | io.Error) -> T {
+  @check_not_replaced()
+  use_file() catch io.Error(error) {
+    // A save whose draft has been deleted says that it's busy.
+    if error.reason is :missing | :busy {
+      if @control is none { fail Replaced { name: @name } }  // It has only just been made.
+      @check_not_replaced()
+    }
+
+    fail error
+  }
+}
+
+fn Disk.check_not_replaced(self) {
+  if @folder.stat("control") != @control { fail Replaced { name: @name } }
+}
+
+fn Disk.open_unless_missing(self, file: Str) -> io.File? {
+  opened = @folder.open(file) catch io.Error { reason: :missing, .. } { none }
+  @check_not_replaced()
+  opened
+}
+
+fn Disk.open_to_write(self, file: Str) -> io.File {
+  @unless_replaced(() => @folder.open_to_write(file, create: false))
+}
+
+// Resolves the path at which the disk was opened, which still has to lead to it.
+pub fn Disk.real_path(self, path: Path) -> Text {
+  moved = Replaced { name: @name }
+  resolved = io.real_path(path) catch io.Error { reason: :missing, .. } { fail moved }
+  (some(found), some(opened)) = (io.stat(path), @folder.stat()) else fail moved
+  if not found.is_same_file(opened) { fail moved }
+  resolved
+}
+
+pub fn Disk.read_control(self) -> List<u8> { @unless_replaced(() => @folder.read("control")) }
 
 pub fn Disk.write_control(edit self, bytes: [u8]) {
   if not @use_power() { fail Problem.power_cut(@name) }
-  io.save("{@folder}/control", bytes)
+  @unless_replaced(() => @folder.save("control", bytes))
+  @control = @folder.stat("control") else fail Replaced { name: @name }
 }
 
 // Counts a write, and returns false if it's the one that the simulated power cut interrupts.
@@ -108,51 +167,56 @@ pub fn Disk.read_pages(self, first: PageNumber, edit images: [u8]) {
 // Refuses to leave a hole where pages have been lost. If a sync failed while that was being filled,
 // `cut_pages` wouldn't drop the spoiled block.
 pub fn Disk.write_pages(edit self, batch: PageBatch) {
-  file = io.open_to_write("{@folder}/pages", create: false)
+  file = @open_to_write("pages")
   each_run(batch.numbers, (start, end) => {
     at = Int(batch.numbers[start]) * page_size
     if at > file.size() { fail Problem.damaged_page(@name, @page_count()) }
     @write_in_place(file, at, batch.images[start * page_size..end * page_size])
   })
 
-  file.sync()
+  @unless_replaced(() => file.sync())
 }
 
 // Drops any pages from `count` on. Do that before adding pages again after a failure: a block that
 // was new when a sync failed may never reach the disk, however often it's written.
 pub fn Disk.cut_pages(edit self, count: Size) {
-  if @pages is none { @pages = io.open_to_write("{@folder}/pages") }
-  file = io.open_to_write("{@folder}/pages", create: false)
+  if @pages is none {
+    @pages = @unless_replaced(() => @folder.open_to_write("pages"))
+  }
+
+  file = @open_to_write("pages")
   if file.size() > count * page_size { file.resize(count * page_size) }
-  file.sync()
+  @unless_replaced(() => file.sync())
 }
 
 // Returns the log between two offsets, or none if the file doesn't hold all of that.
 pub fn Disk.read_log(self, from: Size, to: Size) -> List<u8>? {
-  file = try open_unless_missing("{@folder}/log")
+  file = try @open_unless_missing("log")
   file.read_exact(try position_in_log(file, from), to - from)
 }
 
 // Writes the bytes at an offset that the log reaches, in place of anything that's after it.
 pub fn Disk.write_log(edit self, at: Size, bytes: [u8]) {
-  file = io.open_to_write("{@folder}/log", create: false)
+  file = @open_to_write("log")
   position = position_in_log(file, at) else fail Problem.log_cut_short(@name)
   file.resize(position)
   @write_in_place(file, position, bytes)
-  file.sync()
+  @unless_replaced(() => file.sync())
 }
 
 // Replaces the log with an empty one that starts at this offset.
-pub fn Disk.start_log(edit self, at: Size) { io.save("{@folder}/log", u64(at).le_bytes()) }
+pub fn Disk.start_log(edit self, at: Size) {
+  @unless_replaced(() => @folder.save("log", u64(at).le_bytes()))
+}
 
 // Replaces the log with the part of the other disk's log that's between two offsets.
 pub fn Disk.copy_log(self, other: Disk, from: Size, to: Size) {
-  io.save_with("{@folder}/log", add => {
+  @unless_replaced(() => @folder.save_with("log", add => {
     add(u64(from).le_bytes())
     for at in from..to by copy_size {
       add(other.read_log(at, min(at + copy_size, to)) else fail Problem.log_cut_short(other.name))
     }
-  })
+  }))
 }
 
 // Returns where an offset in the log is in its file, or none if the file doesn't reach it.

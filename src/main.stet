@@ -245,6 +245,9 @@ fn main() -> u8 {
   perform(command) catch failure {
     (outcome, message) = match failure {
       Problem(found) => found.explain()
+      disks.Replaced { name } => {
+        (Outcome.try_again, "{name} was moved, replaced or deleted while it was in use")
+      }
       io.Error(error) => (Outcome.broken, error.unquoted())
     }
 

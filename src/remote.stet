@@ -2,7 +2,6 @@
 // all that's asked or answered is encoded and sent over the link, so no byte goes uncounted.
 import bitset { BitSet }
 import bytes { Bytes }
-import io
 import ./control { Control, PageCount }
 import ./database { Database }
 import ./disk { PageBatch }
@@ -46,8 +45,9 @@ pub type Remote { pub readonly link: Link, pub readonly path: Text, source: Data
 // A damaged source is refused now, before anything has been overwritten with its pages.
 pub fn connect(folder: Path, name: Str, take link: Link) -> Remote {
   source = database.open(folder, name, :to_read)
+  path = source.replica.disk.real_path(folder)
   source.replica.check_pages()
-  Remote { link, path: io.real_path(folder), source }
+  Remote { link, path, source }
 }
 
 pub fn Remote.name(self) -> Str { @source.replica.name() }

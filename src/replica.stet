@@ -13,7 +13,7 @@ const chunk_size = 256 * 1024
 pub type Replica { pub disk: Disk, pub readonly control: Control }
 
 pub fn open(folder: Path, name: Str, access: Access) -> Replica {
-  claim never uses files except [files.read, io.lock, io.sync]
+  claim never uses files except [files.read, io.Folder.open_to_edit, io.Folder.lock, io.Folder.sync]
 
   opened = disk.open(folder, name, access)
   saved = control.decode(opened.read_control()) else fail Problem.damaged_control(name)
