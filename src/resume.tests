@@ -1,0 +1,80 @@
+// Tests a half-rewound copy whose log is spoiled, and whose rewind may be interrupted again.
+import server/scenarios { read_file, remove_file, run_command, write_file }
+import ./scene { contents, control_of, exported, needs_first_source, play, replicated, run }
+
+with scenarios
+
+const from_hq = "run office --from hq --export a.csv"
+const from_spare = "run office --from spare --export b.csv"
+
+fn items(count: Int) -> Text {
+  List.filled_by(count, i => "set item-{i + 1} 100 boxes in Amman\n").join("")
+}
+
+fn interrupt(fault: Str) { expect run_command("{from_hq} {fault}").exit_code == 3 }
+
+fn cut_log_short() {
+  log = contents("office/log")
+  write_file("office/log", log[..log.size - 1])
+}
+
+fn expect_spare_refused() {
+  before = (contents("office/control"), contents("office/pages"))
+  expect run_command(from_spare) == needs_first_source("spare")
+  expect (contents("office/control"), contents("office/pages")) == before
+  expect read_file("b.csv") is none
+}
+
+// Leaves office half-rewound from hq. They share a row that spare never had.
+fn stop_with_water() {
+  _ = run("create office")
+  _ = run("edit office", items(500))
+  _ = run("clone office spare")
+  _ = run("edit office", "set water 500")
+  _ = run("clone office hq")
+  _ = run("edit hq", "set item-1 250 boxes")
+  interrupt("--drop-after 2000")
+}
+
+test "another source is refused, however many tries it takes to fetch the lost log again" {
+  play(() => {
+    stop_with_water()
+    if each(false, true) { remove_file("office/log") } else { cut_log_short() }
+    expect_spare_refused()
+    interrupt(each("--drop-after 2000", "--cut-power-after 1"))
+
+    // What hq does from here on was never in office's pages, so it needn't be fetched first.
+    _ = run("edit hq", scene.large_rows(0, each(0, 20), "a"))
+    while control_of("office").head.number < 502 {
+      expect_spare_refused()
+      interrupt("--drop-after 6000")
+    }
+
+    _ = run(from_spare)
+    expect exported("b.csv")[0] == "insert|water||500"
+    expect replicated("office") == replicated("spare")
+  })
+}
+
+test "another source is refused though office needs no page, and its new log is empty" {
+  play(() => {
+    _ = run("create office")
+    _ = run("clone office spare")
+    tanks = List.filled_by(39, i => "tank {i + 1} has 500 litres").join(", ")
+    expect run("edit office", "set water {tanks}\n") == "Made 1 change.\n"
+    _ = run("clone office hq")
+    interrupt("--cut-power-after 1")
+    write_file("office/log", "")
+
+    stopped = run_command("{from_hq} --drop-after 700")
+    expect stopped.exit_code == 3 and stopped.stderr.contains("dropped")
+    expect stopped.stdout == """
+      office is half-rewound.
+      The logs no longer meet, so the pages' checksums were compared.
+      office needs 0 of 1 page.
+      Nothing more to export.
+
+      """
+    expect_spare_refused()
+  })
+}
