@@ -55,7 +55,8 @@
   the source's starts or is gone or cut short.
 - Another source is refused if it may lack records that a half-rewound copy has trimmed, lost or
   can't read. There's no override. If the first source is gone, the way on is to `clone` the other
-  into a new folder, and the message says so.
+  into a new folder, and the message says so. Lost records stay lost, for this, until the log has
+  been fetched again as far as it went, or as far as the source's does.
 - A folder that's duplicated by hand can be rewound from its original, like any other copy.
 - A copy whose control file is gone or damaged can't resume. There's no second control file.
 - No plan is saved partway, so a try only makes progress if the link carries the opening questions

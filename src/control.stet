@@ -17,6 +17,7 @@ pub data Control {
   state: State,
   // Chosen at random by each `create` and `clone`, and never changed. Older builds chose none.
   copy_id: u64? = none,
+  page_marks: PageMarks? = none,  // only while it's half-rewound, and older builds saved none
 } where base.end <= head.end, base.number <= head.number
 
 pub type PageCount = Int where 1 <= it <= 1 << 32
@@ -34,6 +35,12 @@ pub type State =
   | half_rewound(stale: BitSet, fetched_after: Mark)
 
 Control is Bytes { is_saved = true }
+
+// Where a half-rewound copy's pages stand. Its log can't say, since it goes back if it's spoiled.
+pub data PageMarks {
+  goal: Mark,        // the source's head. Each page that isn't stale is as the source had it then
+  unexported: Mark,  // the pages' changes up to here were left out of the export
+}
 
 // Which copy a source is, and the real path at which it was found.
 pub data Identity { copy_id: u64?, path: Text }
@@ -55,6 +62,13 @@ pub fn Control.with_stale(self, take stale: BitSet) -> Control {
   :half_rewound_from(source, _, fetched_after) =
     @state else panic("only a half-rewound copy has stale pages")
   Control { ..self, state: :half_rewound_from(source, stale, fetched_after) }
+}
+
+// Returns the marks if the pages may hold a change that's in no export, and that the log has yet to
+// fetch again. If the source has dropped such a change since, it was the one to export it.
+pub fn Control.marks_past_log(self) -> PageMarks? {
+  marks = try @page_marks
+  if @head.end < min(marks.unexported.end, marks.goal.end) { marks } else { none }
 }
 
 pub fn encode(control: Control) -> List<u8> {

@@ -84,6 +84,14 @@ pub fn make(target: Replica, edit source: Remote) -> Plan {
     result.stranded_after.number == 0 or remote.is_shared(result.stranded_after)
   }
 
+  // Nor is it trusted to have had the changes that are in the pages, and no longer in the log.
+  claim if succeeds
+      and target.control.state is :half_rewound_from(first_source, _, _)
+      and target.control.page_marks is some(marks)
+      and is_another_copy(result.goal.copy_id, source.path, first_source) {
+    is_safe(marks.unexported, target.control.head) or is_safe(marks.goal, target.control.head)
+  }
+
   // It needs just the source's pages that are stale here, or that either copy has touched since.
   claim if succeeds and result.fork is some(shared) {
     Replica.pages_touched_since(_, shared) returned result.target_changes.pages
@@ -108,6 +116,13 @@ pub fn make(target: Replica, edit source: Remote) -> Plan {
   if goal.id != target.control.id { fail Problem.unrelated(target.name(), source.name()) }
 
   identity = Identity { copy_id: goal.copy_id, path: source.path }
+  if target.control.state is :half_rewound_from(first_source, _, _)
+      and not identity.matches(first_source)
+      and target.control.marks_past_log() is some(marks)
+      and source.count_unshared([marks.goal, marks.unexported]) == 2 {
+    fail Problem.needs_first_source(target.name(), source.name(), first_source?.path)
+  }
+
   from_logs(target, edit source, goal) catch Problem(problem) {
     if problem is :damaged_record(name, number)
         and name == target.name()
@@ -142,6 +157,9 @@ fn from_logs(target: Replica, edit source: Remote, take goal: Control) -> Plan {
 
   fail Problem.log_trimmed(target.name(), target.control.base.number)
 }
+
+// Whether the log reaches a mark, or else the source has it.
+spec fn is_safe(mark: Mark, head: Mark) -> Bool { mark.end <= head.end or remote.is_shared(mark) }
 
 spec fn is_another_copy(copy_id: u64?, path: Str, than: Identity?) -> Bool {
   match than {

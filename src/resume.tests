@@ -78,3 +78,15 @@ test "another source is refused though office needs no page, and its new log is 
     expect_spare_refused()
   })
 }
+
+test "a source that has all of the pages' changes is accepted before the log is fetched again" {
+  play(() => {
+    stop_with_water()
+    _ = run("clone hq standby")
+    _ = run("edit {each("hq", "standby")}", "set rice 9")
+    cut_log_short()
+    interrupt("--drop-after 2000")
+    expect run("run office --from standby --export b.csv").contains("Nothing more to export.")
+    expect replicated("office") == replicated("standby")
+  })
+}

@@ -1,10 +1,10 @@
 // Carries out a plan.
 //
 // A half-rewound copy has a valid log that its source once had too, and a set of stale pages. Every
-// other page is as the log says it should be. Each step keeps that true and then saves it in the
-// control file, so resuming takes nothing more than a new plan.
+// other page is as the source had it, which is ahead of a log that's being fetched again. Each step
+// keeps that true and then saves it in the control file, so resuming takes only a new plan.
 import bitset { BitSet }
-import ./control { Control, Identity }
+import ./control { Control, Identity, PageMarks }
 import ./disk { Disk }
 import ./export
 import ./log { DamagedRecord }
@@ -57,6 +57,7 @@ pub fn run(
       base: plan.kept.base,
       state: :settled,
       copy_id: old target.control.copy_id,
+      page_marks: none,
     })
   }
 
@@ -88,8 +89,17 @@ fn overwrite(edit target: Replica, edit source: Remote, plan: Plan) {
 
   KeptLog { base, fetched_after, head, .. } = plan.kept
   identity = Identity { copy_id: plan.goal.copy_id, path: source.path }
+  unexported = target.control.marks_past_log()?.unexported else plan.stranded_after
+  page_marks = PageMarks { goal: plan.goal.head, unexported }
   state = control.State.half_rewound_from(identity, plan.needed, fetched_after)
-  target.save(Control { ..plan.goal, base, head, state, copy_id: target.control.copy_id })
+  target.save(Control {
+    ..plan.goal,
+    base,
+    head,
+    state,
+    copy_id: target.control.copy_id,
+    page_marks,
+  })
 
   // The log comes first, since it has to list every change that's in a page that isn't stale.
   fetch_log(edit target, edit source, plan.goal.head)
@@ -99,7 +109,7 @@ fn overwrite(edit target: Replica, edit source: Remote, plan: Plan) {
     target.check_pages()
   }
 
-  target.save(Control { ..target.control, state: :settled })
+  target.save(Control { ..target.control, state: :settled, page_marks: none })
 }
 
 // Fetches the pages that differ although neither log says so, as after damage to the disk.
