@@ -1,6 +1,8 @@
 // Tests a half-rewound copy whose log is spoiled, and whose rewind may be interrupted again.
 import server/scenarios { read_file, remove_file, run_command, write_file }
-import ./scene { contents, control_of, exported, needs_first_source, play, replicated, run }
+import ./scene {
+  contents, control_of, exported, flip_bit, needs_first_source, play, replicated, run,
+}
 
 with scenarios
 
@@ -88,5 +90,20 @@ test "a source that has all of the pages' changes is accepted before the log is 
     interrupt("--drop-after 2000")
     expect run("run office --from standby --export b.csv").contains("Nothing more to export.")
     expect replicated("office") == replicated("standby")
+  })
+}
+
+test "a copy resumes from its own source, though that has dropped a record that's now damaged" {
+  play(() => {
+    _ = run("create hq")
+    for disk in ["office", "spare"] { _ = run("clone hq {disk}") }
+    _ = run("edit office", "set rice 7")
+    _ = run("edit hq", "set tents 12")
+    interrupt("--drop-after 2000")
+    _ = run("run hq --from spare --export b.csv")
+    flip_bit("office/log", 30)
+
+    expect run("run office --from hq --export c.csv").contains("Nothing more to export.")
+    expect replicated("office") == replicated("hq") and read_file("c.csv") is none
   })
 }
