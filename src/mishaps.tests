@@ -66,6 +66,12 @@ fn History.try_rewind(edit self) {
 
   result = run_command("run office --from {source} --export {@step}.csv {fault}")
   @note_export()
+
+  // Nothing but an interruption stops a resume from its own source.
+  if @own_source == source and (fault == "" or result.exit_code != 3) {
+    expect result.stderr == "" and result.exit_code == 0
+  }
+
   if result.exit_code != 0 and control_of("office") == control { return }
 
   // No source is accepted that lacks a row of office's, until that's been exported.
