@@ -28,6 +28,10 @@
 15. A rewind that's within its limit prints, exports and sends just what it would without one.
 16. No command writes to a copy that it didn't open. No edit, replay or trim changes one whose pages
     are all intact but aren't its log's.
+17. However often a rewind is interrupted, no other source overwrites a change that it lacks until
+    that's exported.
+18. A half-rewound copy resumes from its own undamaged source, whatever has happened to the copy's
+    log.
 
 ## Other rules
 - Any copy accepts edits. Promoting a standby is just starting to edit it.
@@ -53,6 +57,9 @@
   and takes the source's log in place of its own. Its own is exported whole, as changes that may be
   stranded. That's skipped if the source is the same one, which had them, and the log ends before
   the source's starts or is gone or cut short.
+- A copy also resumes by checksums from its own source if damage to its log hides the fork, or a
+  record that the source has dropped. The dropped records that can be read are exported, as changes
+  that may be stranded. Those between two damaged ones may not be readable.
 - Another source is refused if it may lack records that a half-rewound copy has trimmed, lost or
   can't read. There's no override. If the first source is gone, the way on is to `clone` the other
   into a new folder, and the message says so. Lost records stay lost, for this, until the log has

@@ -161,7 +161,7 @@ pub fn Database.trim(edit self, keep: Size) -> Int {
   (old_base, head) = (@replica.control.base, @replica.control.head)
   var walk = Walk(head)
   while walk.mark.end > old_base.end and head.number - walk.mark.number < keep {
-    @replica.walk_back(edit walk)
+    @replica.walk_back(edit walk, old_base)
   }
 
   base = walk.mark

@@ -1,31 +1,18 @@
 // Exports the stranded changes as a spreadsheet, for someone to review.
 import csv
 import io
-import ./log { Mark, Record }
+import ./log { Mark, Record, Stretch }
 import ./problem { Problem }
 import ./replica { Replica, Scan }
 
 // Without this, Excel misreads any letter that isn't ASCII.
 pub const byte_order_mark = "\u{feff}"
 
-// Returns a row for each record after the mark, oldest first.
-pub fn changes_since(target: Replica, from: Mark) -> List<u8> {
-  // The records are read in an unbroken chain, from the mark to the log's head.
-  claim before log.read_record(_, previous) { log.is_read_up_to(from, previous) }
-  claim if succeeds { log.is_read_up_to(from, target.control.head) }
-
-  // Each of them gets the next row, and no row is left out of the result.
-  claim before add_row(_, _, mark, record) {
-    mark.number == from.number + add_row.calls.size + 1
-      and last log.read_record returned found
-      and found.0 == mark
-      and found.1 == record
-  }
-
-  claim if succeeds {
-    add_row.calls.size == target.control.head.number - from.number
-  }
-
+// Returns a row for each record in these stretches of the log, in order.
+pub fn changes_in(target: Replica, stretches: [Stretch]) -> List<u8> {
+  // Each stretch gets its rows in turn, and no row is left out of the result.
+  claim before add_rows(_, _, _, stretch) { stretches.get(add_rows.calls.size) == stretch }
+  claim if succeeds { add_rows.calls.size == stretches.size }
   claim if succeeds {
     every add_row(so_far, _, _, _) returned _ { result.starts_with(so_far) }
   }
@@ -33,17 +20,37 @@ pub fn changes_since(target: Replica, from: Mark) -> List<u8> {
   var sheet = csv.Writer.for_people(',', [:general, :general, :general, :words, :words, :words])
   sheet.write_row(["record", "time", "change", "key", "before", "after"])
   var contents = concat([byte_order_mark, sheet.take_text()])
-  var scan = Scan(from)
-  while target.visit_next(
-    edit scan,
-    (mark, record) => add_row(edit contents, edit sheet, mark, record),
-  ) {
-    decreases target.control.head.end - scan.mark.end
-    invariant log.is_read_up_to(from, scan.mark)
-    invariant add_row.calls.size == scan.mark.number - from.number
+  for stretch in stretches { add_rows(edit contents, edit sheet, target, stretch) }
+  contents
+}
+
+fn add_rows(edit contents: List<u8>, edit sheet: csv.Writer, target: Replica, stretch: Stretch) {
+  // The records are read in an unbroken chain, from one end of the stretch to the other.
+  claim before log.read_record(_, previous) { log.is_read_up_to(stretch.from, previous) }
+  claim if succeeds { log.is_read_up_to(stretch.from, stretch.to) }
+
+  // Each of them gets the next row.
+  claim before add_row(_, _, mark, record) {
+    mark.number == stretch.from.number + add_row.calls.size + 1
+      and last log.read_record returned found
+      and found.0 == mark
+      and found.1 == record
   }
 
-  contents
+  claim if succeeds {
+    add_row.calls.size == stretch.to.number - stretch.from.number
+  }
+
+  var scan = Scan(stretch.from)
+  while target.visit_next(
+    edit scan,
+    stretch.to,
+    (mark, record) => add_row(edit contents, edit sheet, mark, record),
+  ) {
+    decreases stretch.to.end - scan.mark.end
+    invariant log.is_read_up_to(stretch.from, scan.mark)
+    invariant add_row.calls.size == scan.mark.number - stretch.from.number
+  }
 }
 
 fn add_row(edit contents: List<u8>, edit sheet: csv.Writer, mark: Mark, record: Record) {

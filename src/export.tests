@@ -12,7 +12,7 @@ fn export_of(lines: Str) -> Text {
   _ = office.apply(edits.parse("set tents 12"), stamp)
   fork = copy office.replica.control.head
   _ = office.apply(edits.parse(lines), stamp)
-  changes_since(office.replica, fork).utf8_lossy()
+  changes_in(office.replica, [Stretch { from: fork, to: office.replica.control.head }]).utf8_lossy()
 }
 
 test "each change has its row, with the values before and after" {

@@ -2,8 +2,8 @@
 // has to be so, and has to stay so when the power is lost.
 import server/scenarios { power_loss, remove_file, run_command, write_file }
 import ./scene {
-  contents, diverge, exported, failure, files, flip_bit, large_rows, play, replicated, run,
-  run_with_failing_syncs,
+  contents, diverge, exported, failure, files, flip_bit, large_rows, play, record_ends, replicated,
+  run, run_with_failing_syncs,
 }
 
 with scenarios
@@ -80,17 +80,6 @@ test "lost pages come back for good, wherever an edit stopped and whichever sync
     _ = run(rewind_office)
     expect_identical_for_good()
   })
-}
-
-// Returns where each record ends in an untrimmed log's file, after where the first one starts.
-fn record_ends(log: [u8]) -> List<Int> {
-  var ends: List<Int> = [8], at = 8
-  while at < log.size {
-    at += Int(log.load_le16(at))
-    ends.push(at)
-  }
-
-  ends
 }
 
 test "damage to the copy's log is only refused if it hides a stranded change, and is never kept" {

@@ -1,6 +1,6 @@
 // Finds the last record that two logs share. Both the reading and the round trips depend on how far
 // back that is, and not on how long the logs are.
-import ./log { Mark }
+import ./log { Mark, Stretch }
 import ./problem { Problem }
 import ./remote { Remote, is_shared, is_unshared }
 import ./replica { Replica, Walk }
@@ -20,24 +20,25 @@ pub spec fn is_out_of_reach(target_base: Mark, source_base: Mark) -> Bool {
   any Replica.has_mark(_, mark) returned false { mark.end <= max(target_base.end, source_base.end) }
 }
 
-// Returns none if the logs share no mark, because one of them has been trimmed past the fork.
-pub fn find(target: Replica, edit source: Remote, source_base: Mark) -> Mark? {
+// Searches a stretch of the target's log. Returns none if the source shares no mark of that,
+// because it or the source's log starts after the fork.
+pub fn find(target: Replica, edit source: Remote, searched: Stretch, source_base: Mark) -> Mark? {
   claim never uses Replica.has_mark except [Remote.count_unshared]
   claim if succeeds {
     match result {
-      some(found) => is_last_shared(found, target.control.head)
-      none => is_out_of_reach(target.control.base, source_base)
+      some(found) => is_last_shared(found, searched.to)
+      none => is_out_of_reach(searched.from, source_base)
     }
   }
 
   // The source would deny an older mark even if it had once been shared.
-  oldest = max(target.control.base.end, source_base.end)
+  oldest = max(searched.from.end, source_base.end)
 
   // These are the target's marks, newest first. The first `unshared` are known not to be shared.
-  var walk = Walk(target.control.head), marks: List<Mark> = [walk.mark], unshared = 0
+  var walk = Walk(searched.to), marks: List<Mark> = [walk.mark], unshared = 0
   while source.count_unshared([walk.mark]) == 1 {
     decreases walk.mark.end
-    invariant 0 <= unshared < marks.size and is_walked(marks, target.control.head, walk.mark)
+    invariant 0 <= unshared < marks.size and is_walked(marks, searched.to, walk.mark)
     invariant unshared == 0 or is_unshared(marks[unshared - 1])
 
     if walk.mark.end <= oldest { return none }
@@ -46,11 +47,11 @@ pub fn find(target: Replica, edit source: Remote, source_base: Mark) -> Mark? {
     while walk.mark.end > oldest and marks.size < unshared * fan_out {
       decreases walk.mark.end
       invariant unshared == marks.size or walk.mark.end < denied.end
-      invariant unshared <= marks.size and is_walked(marks, target.control.head, walk.mark)
+      invariant unshared <= marks.size and is_walked(marks, searched.to, walk.mark)
       invariant unshared < marks.size or walk.mark.end > oldest
 
       // Damage only matters once every mark after it has been denied.
-      target.walk_back(edit walk) catch Problem(problem) {
+      target.walk_back(edit walk, searched.from) catch Problem(problem) {
         if marks.size == unshared or problem is not :damaged_record(_, _) { fail problem }
         break
       }

@@ -27,6 +27,9 @@ pub const max_record_size = 4096
 // one's hash. Trimming a log doesn't change its marks.
 pub data Mark { number: Size, end: Size, hash: u64 }
 
+// The records between two marks of one history.
+pub data Stretch { from: Mark, to: Mark } where from.number <= to.number
+
 pub data Stamp { time: Moment, edit_id: u32 }
 
 // A row's value is never empty.

@@ -2,7 +2,7 @@
 import bitset { BitSet }
 import ./control { Control, Identity, PageCount }
 import ./fork
-import ./log { Mark }
+import ./log { Mark, Stretch }
 import ./problem { Problem }
 import ./remote { Remote }
 import ./replica { Replica, Scan }
@@ -16,6 +16,11 @@ pub data Plan {
   source_changes: Changes,
   needed: BitSet,  // the pages to fetch
   kept: KeptLog,
+  before_damage: List<Stretch> = [],  // older records that can be read, and may be stranded too
+}
+
+pub fn Plan.export_size(self) -> Int {
+  @target_changes.records + @before_damage.sum(stretch => stretch.to.number - stretch.from.number)
 }
 
 // The part of the copy's log that stays. The source's records go after it.
@@ -65,9 +70,11 @@ pub fn make(target: Replica, edit source: Remote) -> Plan {
     result.kept.head == result.stranded_after
   }
 
-  // With no fork, the copy's whole log is stranded, unless it's lost or ends before the source's.
+  // With no fork, the copy's whole log is stranded, unless it's lost or damaged, or ends before the
+  // source's.
   claim if succeeds and result.fork is none {
     Replica.has_whole_log returned false
+      or from_logs failed Problem.damaged_record(_, _)
       or (fork.is_out_of_reach(target.control.base, result.goal.base)
         and (result.stranded_after == target.control.base
           or target.control.head.end < result.goal.base.end))
@@ -126,8 +133,11 @@ pub fn make(target: Replica, edit source: Remote) -> Plan {
   from_logs(target, edit source, goal) catch Problem(problem) {
     if problem is :damaged_record(name, number)
         and name == target.name()
-        and target.control.state is :half_rewound_from(first_source, _, _)
-        and not identity.matches(first_source) {
+        and target.control.state is :half_rewound_from(first_source, _, fetched_after) {
+      if identity.matches(first_source) {
+        return past_damage(target, edit source, goal, fetched_after)
+      }
+
       fail Problem.unreadable_for_other_source(name, number, source.name(), first_source?.path)
     }
 
@@ -142,13 +152,17 @@ fn from_logs(target: Replica, edit source: Remote, take goal: Control) -> Plan {
   may_hide_rows = not is_resuming and has_damaged_page(target)
 
   has_log = target.has_whole_log()
-  if has_log and fork.find(target, edit source, goal.base) is some(shared) {
+  whole_log = Stretch { from: target.control.base, to: target.control.head }
+  if has_log and fork.find(target, edit source, whole_log, goal.base) is some(shared) {
     plan = from_fork(target, edit source, goal, shared)
     if may_hide_rows { check_unnamed_pages(target, edit source, plan) }
     return plan
   }
 
-  if is_resuming { return without_fork(target, edit source, goal, has_log) }
+  if is_resuming {
+    stranded_after = last_safe_mark(target, edit source, goal, has_log)
+    return without_fork(target, edit source, goal, stranded_after)
+  }
 
   if not has_log { fail Problem.log_cut_short(target.name()) }
   if goal.base.end > target.control.base.end {
@@ -263,8 +277,12 @@ fn log_to_keep(target: Replica, edit source: Remote, source_base: Mark, shared: 
 }
 
 // A half-rewound copy can't go back, so it has to be able to finish even though log has gone.
-fn without_fork(target: Replica, edit source: Remote, take goal: Control, has_log: Bool) -> Plan {
-  stranded_after = last_safe_mark(target, edit source, goal, has_log)
+fn without_fork(
+  target: Replica,
+  edit source: Remote,
+  take goal: Control,
+  stranded_after: Mark,
+) -> Plan {
   source_changes = Changes {
     records: goal.head.number - goal.base.number,
     pages: source.pages_touched_since(goal.base),
@@ -284,6 +302,26 @@ fn without_fork(target: Replica, edit source: Remote, take goal: Control, has_lo
     needed,
     kept,
   }
+}
+
+// Resumes from the copy's own source, when damage hides the fork or a record after it. That source
+// had the records that can't be read, so only the others are exported.
+fn past_damage(
+  target: Replica,
+  edit source: Remote,
+  take goal: Control,
+  fetched_after: Mark,
+) -> Plan {
+  intact = target.intact_log_around([target.control.base, fetched_after, target.control.head])
+  var stranded = List<Stretch>()
+  for stretch in reverse intact {
+    shared = fork.find(target, edit source, stretch, goal.base)
+    stranded.insert(0, Stretch { from: shared else stretch.from, to: stretch.to })
+    if shared is not none { break }
+  }
+
+  newest = stranded.pop() else panic("the last stretch ends at the head")
+  Plan { ..without_fork(target, edit source, goal, newest.from), before_damage: stranded }
 }
 
 // Returns the mark after which a half-rewound copy's records may be stranded, when there's no fork.

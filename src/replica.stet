@@ -3,7 +3,7 @@ import bitset { BitSet }
 import io
 import ./control { Control, PageCount }
 import ./disk { Access, Disk, PageBatch }
-import ./log { DamagedRecord, Mark, Record }
+import ./log { DamagedRecord, Mark, Record, Stretch }
 import ./page { PageNumber, page_size }
 import ./problem { Problem }
 
@@ -135,14 +135,14 @@ pub type Scan { pub readonly mark: Mark, bytes: List<u8> = [], at: Size = 0 }
 // `mark` has to be one of the log's.
 pub fn Scan.new(mark: Mark) -> Scan { Scan { mark } }
 
-// Visits the next record and moves the scan past it, or returns false at the end of the log. The
-// log only ends at its head, so its hashes tie every record to the control file.
-pub fn Replica.visit_next(self, edit scan: Scan, visit: fn(Mark, Record)) -> Bool {
-  (from, head) = (scan.mark, @control.head)
-  if from == head { return false }
-  if from.end >= head.end { fail Problem.damaged_record(@name(), head.number) }
-  if scan.bytes.size - scan.at < min(log.max_record_size, head.end - from.end) {
-    scan.bytes = @read_log(from.end, min(from.end + chunk_size, head.end))
+// Visits the next record and moves the scan past it, or returns false at `to`. A scan only
+// ends at that very mark, so its hashes tie every record to it.
+pub fn Replica.visit_next(self, edit scan: Scan, to: Mark, visit: fn(Mark, Record)) -> Bool {
+  from = scan.mark
+  if from == to { return false }
+  if from.end >= to.end { fail Problem.damaged_record(@name(), to.number) }
+  if scan.bytes.size - scan.at < min(log.max_record_size, to.end - from.end) {
+    scan.bytes = @read_log(from.end, min(from.end + chunk_size, to.end))
     scan.at = 0
   }
 
@@ -160,7 +160,9 @@ pub fn Replica.visit_next(self, edit scan: Scan, visit: fn(Mark, Record)) -> Boo
 pub fn Replica.scan_to_head(self, edit scan: Scan) {
   claim if succeeds { scan.mark == @control.head }
 
-  while @visit_next(edit scan, (_, _) => {}) { decreases @control.head.end - scan.mark.end }
+  while @visit_next(edit scan, @control.head, (_, _) => {}) {
+    decreases @control.head.end - scan.mark.end
+  }
 }
 
 pub fn Replica.pages_touched_since(self, from: Mark) -> BitSet {
@@ -172,7 +174,11 @@ pub fn Replica.pages_touched_since(self, from: Mark) -> BitSet {
   claim if succeeds { is_every_page_read(result) }
 
   var touched = BitSet.new(), scan = Scan(from)
-  while @visit_next(edit scan, (_, record) => add_pages(edit touched, record.pages)) {
+  while @visit_next(
+    edit scan,
+    @control.head,
+    (_, record) => add_pages(edit touched, record.pages),
+  ) {
     decreases @control.head.end - scan.mark.end
     invariant log.read_record.calls.size == scan.mark.number - from.number
   }
@@ -207,13 +213,13 @@ pub type Walk { pub readonly mark: Mark, start: Size, bytes: List<u8> }
 // `mark` has to be one of the log's.
 pub fn Walk.new(mark: Mark) -> Walk { Walk { mark, start: mark.end, bytes: [] } }
 
-// Moves a walk to the mark before the one that it's at.
-pub fn Replica.walk_back(self, edit walk: Walk) {
-  require walk.mark.end > @control.base.end
+// Moves a walk to the mark before the one that it's at, and reads nothing before `base`.
+pub fn Replica.walk_back(self, edit walk: Walk, base: Mark) {
+  require walk.mark.end > base.end
   claim if succeeds { log.is_stepped(old walk.mark, walk.mark) }
   claim if succeeds { walk.mark.end < old walk.mark.end }
 
-  (base, end) = (@control.base, walk.mark.end)
+  end = walk.mark.end
   if walk.start > base.end and end - walk.start < log.max_record_size + log.hash_size {
     walk.start = max(base.end, end - chunk_size)
     walk.bytes = @read_log(walk.start, end)
@@ -231,10 +237,24 @@ pub fn Replica.start_of_intact_log(self, up_to: Mark) -> Mark {
   while walk.mark.end > @control.base.end {
     decreases walk.mark.end
 
-    @walk_back(edit walk) catch Problem(_) { break }
+    @walk_back(edit walk, @control.base) catch Problem(_) { break }
   }
 
   walk.mark
+}
+
+// Returns the intact log on either side of each of these marks, which rise.
+pub fn Replica.intact_log_around(self, marks: [Mark]) -> List<Stretch> {
+  var stretches = List<Stretch>()
+  for mark in marks {
+    if stretches.last() is some(last) and (last.to == mark or last.to.end > mark.end) { continue }
+
+    var scan = Scan(mark)
+    @scan_to_head(edit scan) catch Problem(_) {}
+    stretches.push(Stretch { from: @start_of_intact_log(up_to: mark), to: scan.mark })
+  }
+
+  stretches
 }
 
 // Writes records after the head. They don't count until a control file with a new head is saved.

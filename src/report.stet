@@ -40,7 +40,7 @@ fn summary(changes: Changes) -> Text {
 }
 
 pub fn exported(plan: Plan, file: Str) -> Text {
-  count = plan.target_changes.records
+  count = plan.export_size()
   if count == 0 {
     if plan.is_resuming { "Nothing more to export." } else { "Nothing to export." }
   } else if plan.fork is none {

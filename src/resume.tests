@@ -107,3 +107,26 @@ test "a copy resumes from its own source, though that has dropped a record that'
     expect replicated("office") == replicated("hq") and read_file("c.csv") is none
   })
 }
+
+test "each record that its source has dropped is still exported, if it can be read" {
+  play(() => {
+    // All three copies have records 1 and 2. office has 3 to 5 as well, and fetches 6 to 8.
+    _ = run("create hq")
+    for number in 1..=8 {
+      _ = run("edit hq", "set row-{number} v")
+      if number == 2 { _ = run("clone hq spare") }
+      if number == 5 { _ = run("clone hq office") }
+    }
+
+    interrupt("--drop-after 2000")
+    _ = run("run hq --from spare --export b.csv")
+    ends = scene.record_ends(contents("office/log"))
+    damaged = [each(0..=5), each(0, 6, 7, 8)].filter(number => number > 0)
+    for number in damaged { flip_bit("office/log", ends[number] - 11) }
+
+    rows = [3, 4, 5, 6, 7, 8].filter(n => not damaged.has(n)).map(n => "insert|row-{n}||v")
+    expect run(from_hq).contains("Exported {rows.size} ") and exported("a.csv") == rows
+    expect contents("office/pages") == contents("hq/pages")
+    _ = run("clone office depot")
+  })
+}

@@ -7,7 +7,7 @@ import bitset { BitSet }
 import ./control { Control, Identity, PageMarks }
 import ./disk { Disk }
 import ./export
-import ./log { DamagedRecord }
+import ./log { DamagedRecord, Mark, Stretch }
 import ./page { PageNumber, page_size }
 import ./plan { KeptLog, Plan, differing_pages }
 import ./problem { Problem }
@@ -31,8 +31,8 @@ pub fn run(
 ) {
   // Nothing is written to a copy until the stranded changes are durably in the export.
   claim never uses files except [files.read, export.save, Replica.settle, overwrite]
-  claim before Replica.settle(_) { is_exported(plan, export_to) }
-  claim before overwrite(_, _, _) { is_exported(plan, export_to) }
+  claim before Replica.settle(_) { is_exported(plan, old target.control.head, export_to) }
+  claim before overwrite(_, _, _) { is_exported(plan, old target.control.head, export_to) }
 
   // No page but the plan's crosses the link, unless the pages have failed their check.
   claim before Remote.read_pages(_, wanted) {
@@ -61,8 +61,9 @@ pub fn run(
     })
   }
 
-  if plan.target_changes.records > 0 {
-    export.save(export_to, export_name, export.changes_since(target, plan.stranded_after))
+  if plan.export_size() > 0 {
+    newest = Stretch { from: plan.stranded_after, to: target.control.head }
+    export.save(export_to, export_name, export.changes_in(target, plan.before_damage + [newest]))
   }
 
   Console.print(report.exported(plan, export_name))
@@ -70,10 +71,13 @@ pub fn run(
   overwrite(edit target, edit source, plan)
 }
 
-spec fn is_exported(plan: Plan, path: Path) -> Bool {
-  plan.target_changes.records == 0 or any export.changes_since(_, from) returned contents {
-    from == plan.stranded_after and export.save(path, _, contents) returned _
-  }
+spec fn is_exported(plan: Plan, head: Mark, path: Path) -> Bool {
+  (plan.target_changes.records == 0
+      and every older in plan.before_damage { older.from.number == older.to.number })
+    or any export.changes_in(_, stretches) returned contents {
+      stretches == plan.before_damage + [Stretch { from: plan.stranded_after, to: head }]
+        and export.save(path, _, contents) returned _
+    }
 }
 
 // The pages and the log are only overwritten while the saved control file says this.
@@ -120,7 +124,7 @@ fn repair(edit target: Replica, edit source: Remote) {
   Console.print(report.repaired(wrong.count()))
 }
 
-fn fetch_log(edit target: Replica, edit source: Remote, goal: log.Mark) {
+fn fetch_log(edit target: Replica, edit source: Remote, goal: Mark) {
   proved require is_marked(target.control)
   claim is_marked(target.control)
   claim before Replica.write_records(written, _) { is_marked(written.control) }

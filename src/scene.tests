@@ -78,6 +78,17 @@ pub fn edit_and_list_pages(disk: Str, lines: Str) -> List<Int> {
   pages
 }
 
+// Returns where each record ends in an untrimmed log's file, after where the first one starts.
+pub fn record_ends(log: [u8]) -> List<Int> {
+  var ends: List<Int> = [8], at = 8
+  while at < log.size {
+    at += Int(log.load_le16(at))
+    ends.push(at)
+  }
+
+  ends
+}
+
 pub fn rename(from: Str, to: Str) {
   io.rename("./{from}", "./{to}") catch e { panic("{e}") }
 }
