@@ -130,3 +130,23 @@ test "each record that its source has dropped is still exported, if it can be re
     _ = run("clone office depot")
   })
 }
+
+test "a rewind that needs one page still does, after the link drops while its log is replaced" {
+  play(() => {
+    _ = run("create office")
+    _ = run("edit office", items(50_000))
+    _ = run("clone office hq")
+    _ = run("edit hq", "set tents 12")
+    interrupt("--drop-after 2000")
+    cut_log_short()
+    stopped = run_command("{from_hq} --drop-after 20000")
+    expect stopped.exit_code == 3 and stopped.stdout.contains("office needs 1 of 737 pages.")
+
+    (change, needed) = each(("", 1), ("set item-1 250 boxes", 2))
+    _ = run("edit hq", change)
+    report = run(from_hq)
+    expect report.contains("office needs {needed} of 737 pages.")
+    expect scene.bytes_sent(report) < 3_200_000 and not report.contains("checksum")
+    expect replicated("office") == replicated("hq")
+  })
+}

@@ -2,17 +2,13 @@ import server/scenarios {
   check_concurrent, power_loss, read_file, remove_file, run_command, write_file,
 }
 import ./scene {
-  contents, diverge, exported, failure, files, flip_bit, large_rows, pages_needed, play, replicated,
+  bytes_sent, contents, diverge, exported, failure, files, flip_bit, large_rows, pages_needed, play,
+  replicated,
 }
 
 with scenarios
 
 const rewind_office = "run office --from hq --export out.csv"
-
-fn bytes_sent(report: Str) -> Int {
-  (_, some(rest)) = report.cut_text("This run sent ") else panic("there's no cost in the report")
-  rest.cut(' ').0.replace(",", "").to_int() else panic("the cost isn't a number")
-}
 
 const stranded: List<Text> = [
   "update|tents|12|7, sent to Azraq",

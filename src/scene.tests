@@ -117,6 +117,11 @@ pub fn pages_needed() -> Int {
   rest.cut(' ').0.to_int() else panic("the count isn't a number")
 }
 
+pub fn bytes_sent(report: Str) -> Int {
+  (_, some(rest)) = report.cut_text("This run sent ") else panic("there's no cost in the report")
+  rest.cut(' ').0.replace(",", "").to_int() else panic("the cost isn't a number")
+}
+
 // Returns the change, key and values of each row of an export.
 pub fn exported(path: Str) -> List<Text> {
   text = read_file(path) else return []
