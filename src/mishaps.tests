@@ -64,6 +64,7 @@ fn History.try_rewind(edit self) {
     else => "--cut-power-after {@rng.below(8)}"
   }
 
+  compared = run_command("compare office --from {source}")
   result = run_command("run office --from {source} --export {@step}.csv {fault}")
   @note_export()
 
@@ -78,6 +79,9 @@ fn History.try_rewind(edit self) {
   source_pages = contents("{source}/pages")
   expect @unexported.filter(key => pages.contains(key) and not source_pages.contains(key)) == []
   if result.exit_code == 0 { expect contents("office/pages") == source_pages }
+
+  // An interruption adds nothing to the pages that are needed.
+  expect scene.pages_needed(source) <= scene.count_needed(compared.stdout)
   @own_source = if result.exit_code == 0 { none } else { source }
 }
 

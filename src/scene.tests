@@ -109,11 +109,12 @@ pub fn diverge() {
   _ = run("edit hq", large_rows(4, 5, "b") + large_rows(11, 13, "b") + "set tents 40")
 }
 
-pub fn pages_needed() -> Int {
-  (_, some(rest)) = run("compare office --from hq").cut_text("office needs ") else {
-    panic("there's no count in the report")
-  }
+pub fn pages_needed(source: Str = "hq") -> Int {
+  count_needed(run("compare office --from {source}"))
+}
 
+pub fn count_needed(report: Str) -> Int {
+  (_, some(rest)) = report.cut_text("office needs ") else panic("there's no count in the report")
   rest.cut(' ').0.to_int() else panic("the count isn't a number")
 }
 
