@@ -66,6 +66,8 @@
   been fetched again as far as it went, or as far as the source's does.
 - A folder that's duplicated by hand can be rewound from its original, like any other copy.
 - A copy whose control file is gone or damaged can't resume. There's no second control file.
+- On an unchanged source, an interruption alone never adds to the pages needed. The report's counts
+  of changes go by the log, so while that's being fetched again they may name pages that aren't needed.
 - No plan is saved partway, so a try only makes progress if the link carries the opening questions
   and one page. The questions take 2 or 3 bytes for each page that the source changed, or about 9
   for every page if checksums are needed. To begin on a damaged copy adds about a bit for each page.

@@ -99,17 +99,17 @@ pub fn make(target: Replica, edit source: Remote) -> Plan {
     is_safe(marks.unexported, target.control.head) or is_safe(marks.goal, target.control.head)
   }
 
-  // It needs just the source's pages that are stale here, or that either copy has touched since.
+  // It needs just the source's pages that are stale here, or that either copy has changed since.
   claim if succeeds and result.fork is some(shared) {
     Replica.pages_touched_since(_, shared) returned result.target_changes.pages
       and Remote.pages_touched_since(_, shared) returned result.source_changes.pages
+      and last changed_at_source(_, _, _, since_fork) returned changed
+      and since_fork == result.source_changes.pages
       and any Replica.stale_pages returned stale {
         every page: Size {
           result.needed.has(page)
             == (page < result.goal.page_count
-              and (stale.has(page)
-                or result.target_changes.pages.has(page)
-                or result.source_changes.pages.has(page)))
+              and (stale.has(page) or result.target_changes.pages.has(page) or changed.has(page)))
         }
       }
   }
@@ -222,7 +222,8 @@ fn from_fork(target: Replica, edit source: Remote, take goal: Control, shared: M
   // and a hole that's being filled when a sync fails may never reach the disk.
   var changed_here = target.stale_pages()
   changed_here.add_all(target_changes.pages)
-  needed = pages_to_fetch(changed_here, source_changes.pages, goal.page_count)
+  changed_there = changed_at_source(target, edit source, goal, source_changes.pages)
+  needed = pages_to_fetch(changed_here, changed_there, goal.page_count)
   kept = log_to_keep(target, edit source, goal.base, shared)
   is_resuming = target.control.state is :half_rewound_from(_, _, _)
   Plan {
@@ -234,6 +235,34 @@ fn from_fork(target: Replica, edit source: Remote, take goal: Control, shared: M
     source_changes,
     needed,
     kept,
+  }
+}
+
+// Returns the pages that the source has changed since the copy's were its own. A half-rewound
+// copy's may be far newer than its log, so not all that were touched since the fork are needed.
+fn changed_at_source(
+  target: Replica,
+  edit source: Remote,
+  goal: Control,
+  since_fork: BitSet,
+) -> BitSet {
+  claim if succeeds {
+    match target.control.page_marks {
+      none => result == since_fork
+      some(marks) if marks.goal == goal.head => every page: Size { not result.has(page) }
+      some(marks) if target.control.head.end >= min(marks.goal.end, marks.unexported.end) =>
+        result == since_fork
+      some(marks) =>
+        Remote.pages_touched_since(_, marks.goal) returned result or differing_pages returned result
+    }
+  }
+
+  if target.control.page_marks?.goal == goal.head { return BitSet.new() }
+  marks = target.control.marks_past_log() else return copy since_fork
+  if source.count_unshared([marks.goal]) == 0 {
+    source.pages_touched_since(marks.goal)
+  } else {
+    differing_pages(target, edit source, goal.page_count)
   }
 }
 
