@@ -20,7 +20,12 @@ pub fn changes_in(target: Replica, stretches: [Stretch]) -> List<u8> {
   var sheet = csv.Writer.for_people(',', [:general, :general, :general, :words, :words, :words])
   sheet.write_row(["record", "time", "change", "key", "before", "after"])
   var contents = concat([byte_order_mark, sheet.take_text()])
-  for stretch in stretches { add_rows(edit contents, edit sheet, target, stretch) }
+  for stretch in stretches {
+    invariant every add_row(so_far, _, _, _) returned _ { contents.starts_with(so_far) }
+
+    add_rows(edit contents, edit sheet, target, stretch)
+  }
+
   contents
 }
 
@@ -40,6 +45,9 @@ fn add_rows(edit contents: List<u8>, edit sheet: csv.Writer, target: Replica, st
   claim if succeeds {
     add_row.calls.size == stretch.to.number - stretch.from.number
   }
+
+  claim contents.starts_with(old contents)
+  claim every add_row(so_far, _, _, _) returned _ { contents.starts_with(so_far) }
 
   var scan = Scan(stretch.from)
   while target.visit_next(

@@ -49,69 +49,30 @@ pub fn make(target: Replica, edit source: Remote) -> Plan {
     result.is_resuming == (target.control.state is :half_rewound_from(_, _, _))
   }
 
-  // No rewind begins until the pages have passed one of the two checks for unlogged rows.
-  claim if succeeds and target.control.state is not :half_rewound_from(_, _, _) {
-    Replica.check_pages returned _
-      or (last check_unnamed_pages(_, _, checked) returned _ and identical(checked, result))
-  }
-
-  // Every record after `stranded_after` is counted as stranded, and that's the fork if there's one.
+  // Every record after `stranded_after` is counted as stranded.
   claim if succeeds {
     result.target_changes.records == target.control.head.number - result.stranded_after.number
   }
 
-  claim if succeeds and result.fork is some(shared) { result.stranded_after == shared }
-  claim if succeeds and result.fork is some(shared) {
-    fork.is_last_shared(shared, target.control.head)
-  }
-
-  // The records that are dropped from the log's end are the stranded ones, unless it's damaged.
-  claim if succeeds and result.fork is not none and not result.kept.was_end_damaged {
-    result.kept.head == result.stranded_after
-  }
-
-  // With no fork, the copy's whole log is stranded, unless it's lost or damaged, or ends before the
-  // source's.
-  claim if succeeds and result.fork is none {
-    Replica.has_whole_log returned false
-      or from_logs failed Problem.damaged_record(_, _)
-      or (fork.is_out_of_reach(target.control.base, result.goal.base)
-        and (result.stranded_after == target.control.base
-          or target.control.head.end < result.goal.base.end))
-  }
-
-  // No other copy is trusted to have had a record, wherever it is and whatever log has gone.
   claim if succeeds {
     last Remote.describe returned described and identical(described, result.goal)
   }
 
-  claim if succeeds
-      and target.control.state is :half_rewound_from(first_source, _, _)
-      and is_another_copy(result.goal.copy_id, source.path, first_source) {
-    result.stranded_after.number == 0 or remote.is_shared(result.stranded_after)
+  // The plan is made from the logs, unless one is damaged and this is the copy's own source.
+  claim if succeeds {
+    (last from_logs returned planned and identical(planned, result))
+      or (result.fork is none
+        and from_logs failed Problem.damaged_record(_, _)
+        and target.control.state is :half_rewound_from(first_source, _, _)
+        and not is_another_copy(result.goal.copy_id, source.path, first_source))
   }
 
-  // Nor is it trusted to have had the changes that are in the pages, and no longer in the log.
+  // No other copy is trusted to have had the changes that are in the pages, and not in the log.
   claim if succeeds
       and target.control.state is :half_rewound_from(first_source, _, _)
       and target.control.page_marks is some(marks)
       and is_another_copy(result.goal.copy_id, source.path, first_source) {
     is_safe(marks.unexported, target.control.head) or is_safe(marks.goal, target.control.head)
-  }
-
-  // It needs just the source's pages that are stale here, or that either copy has changed since.
-  claim if succeeds and result.fork is some(shared) {
-    Replica.pages_touched_since(_, shared) returned result.target_changes.pages
-      and Remote.pages_touched_since(_, shared) returned result.source_changes.pages
-      and last changed_at_source(_, _, _, since_fork) returned changed
-      and since_fork == result.source_changes.pages
-      and any Replica.stale_pages returned stale {
-        every page: Size {
-          result.needed.has(page)
-            == (page < result.goal.page_count
-              and (stale.has(page) or result.target_changes.pages.has(page) or changed.has(page)))
-        }
-      }
   }
 
   // A stale page may read back correctly and yet not be on the disk, so every plan fetches it.
@@ -147,6 +108,54 @@ pub fn make(target: Replica, edit source: Remote) -> Plan {
 
 fn from_logs(target: Replica, edit source: Remote, take goal: Control) -> Plan {
   claim if succeeds { identical(result.goal, goal) }
+  claim source.path == old source.path
+
+  // No rewind begins until the pages have passed one of the two checks for unlogged rows.
+  claim if succeeds and target.control.state is not :half_rewound_from(_, _, _) {
+    Replica.check_pages returned _
+      or (last check_unnamed_pages(_, _, checked) returned _ and identical(checked, result))
+  }
+
+  // If there's a fork, the stranded records are the ones after it.
+  claim if succeeds and result.fork is some(shared) { result.stranded_after == shared }
+  claim if succeeds and result.fork is some(shared) {
+    fork.is_last_shared(shared, target.control.head)
+  }
+
+  // The records that are dropped from the log's end are the stranded ones, unless it's damaged.
+  claim if succeeds and result.fork is not none and not result.kept.was_end_damaged {
+    result.kept.head == result.stranded_after
+  }
+
+  // With no fork, the copy's whole log is stranded, unless it's lost or ends before the source's.
+  claim if succeeds and result.fork is none {
+    Replica.has_whole_log returned false
+      or (fork.is_out_of_reach(target.control.base, result.goal.base)
+        and (result.stranded_after == target.control.base
+          or target.control.head.end < result.goal.base.end))
+  }
+
+  // No other copy is trusted to have had a record, wherever it is and whatever log has gone.
+  claim if succeeds
+      and target.control.state is :half_rewound_from(first_source, _, _)
+      and is_another_copy(result.goal.copy_id, source.path, first_source) {
+    result.stranded_after.number == 0 or remote.is_shared(result.stranded_after)
+  }
+
+  // It needs just the source's pages that are stale here, or that either copy has changed since.
+  claim if succeeds and result.fork is some(shared) {
+    Replica.pages_touched_since(_, shared) returned result.target_changes.pages
+      and Remote.pages_touched_since(_, shared) returned result.source_changes.pages
+      and last changed_at_source(_, _, _, since_fork) returned changed
+      and since_fork == result.source_changes.pages
+      and any Replica.stale_pages returned stale {
+        every page: Size {
+          result.needed.has(page)
+            == (page < result.goal.page_count
+              and (stale.has(page) or result.target_changes.pages.has(page) or changed.has(page)))
+        }
+      }
+  }
 
   is_resuming = target.control.state is :half_rewound_from(_, _, _)
   may_hide_rows = not is_resuming and has_damaged_page(target)
@@ -341,6 +350,19 @@ fn past_damage(
   take goal: Control,
   fetched_after: Mark,
 ) -> Plan {
+  claim source.path == old source.path
+  claim if succeeds {
+    identical(result.goal, goal) and result.is_resuming and result.fork is none
+  }
+
+  claim if succeeds {
+    result.target_changes.records == target.control.head.number - result.stranded_after.number
+  }
+
+  claim if succeeds and target.control.state is :half_rewound_from(_, stale, _) {
+    every page in 0..result.goal.page_count { result.needed.has(page) or not stale.has(page) }
+  }
+
   intact = target.intact_log_around([target.control.base, fetched_after, target.control.head])
   var stranded = List<Stretch>()
   for stretch in reverse intact {
