@@ -17,7 +17,6 @@ pub data Control {
   state: State,
   // Chosen at random by each `create` and `clone`, and never changed. Older builds chose none.
   copy_id: u64? = none,
-  page_marks: PageMarks? = none,  // only while it's half-rewound, and older builds saved none
 } where base.end <= head.end, base.number <= head.number
 
 pub type PageCount = Int where 1 <= it <= 1 << 32
@@ -27,12 +26,13 @@ pub type State =
   // An edit has been made, but these pages of it may not be in place yet.
   | committed(pages: PageBatch, old_page_count: Size)
   // A rewind hasn't finished. The page count and the digest are already the source's, and the log
-  // after `fetched_after` came over the link. `source` is a copy that had all of the log, or none
-  // if an older build didn't save that.
-  | half_rewound_from(source: Identity?, stale: BitSet, fetched_after: Mark)
+  // after `fetched_after` came over the link. `source` is a copy that had all of the log. It and
+  // `marks` are none if an older build didn't save them.
+  | mid_rewind(source: Identity?, stale: BitSet, fetched_after: Mark, marks: PageMarks?)
   // These are how older builds saved that state. `decode` converts them.
   | rewinding(stale: BitSet)
   | half_rewound(stale: BitSet, fetched_after: Mark)
+  | half_rewound_from(source: Identity?, stale: BitSet, fetched_after: Mark)
 
 Control is Bytes { is_saved = true }
 
@@ -59,15 +59,15 @@ pub fn Identity.matches(self, remembered: Identity?) -> Bool {
 }
 
 pub fn Control.with_stale(self, take stale: BitSet) -> Control {
-  :half_rewound_from(source, _, fetched_after) =
+  :mid_rewind(source, _, fetched_after, marks) =
     @state else panic("only a half-rewound copy has stale pages")
-  Control { ..self, state: :half_rewound_from(source, stale, fetched_after) }
+  Control { ..self, state: :mid_rewind(source, stale, fetched_after, marks) }
 }
 
 // Returns the marks if the pages may hold a change that's in no export, and that the log has yet to
 // fetch again. If the source has dropped such a change since, it was the one to export it.
 pub fn Control.marks_past_log(self) -> PageMarks? {
-  marks = try @page_marks
+  :mid_rewind(_, _, _, some(marks)) = @state else return none
   if @head.end < min(marks.unexported.end, marks.goal.end) { marks } else { none }
 }
 
@@ -83,18 +83,22 @@ pub fn decode(saved: [u8]) -> Control? {
   checked = try saved.slice(0, saved.size - checksum_size)
   if saved.le64(checked.size) != xxh.xxh64(checked) { return none }
   found = try bytes.try_decode<Control>(try checked.strip_prefix(magic))
-  match found.state {
-    :rewinding(stale) => Control { ..found, state: :half_rewound_from(none, stale, found.base) }
-    :half_rewound(stale, mark) => Control { ..found, state: :half_rewound_from(none, stale, mark) }
-    else => found
+  state: State = match found.state {
+    :rewinding(stale) => :mid_rewind(none, stale, found.base, none)
+    :half_rewound(stale, mark) => :mid_rewind(none, stale, mark, none)
+    :half_rewound_from(source, stale, mark) => :mid_rewind(source, stale, mark, none)
+    else => return found
   }
+
+  Control { ..found, state }
 }
 
 test "a control file reads back, unless a byte has changed" (head: Mark, at: u16, flip: u8) {
   pages = PageBatch { numbers: [1], images: List.filled(4096, u8(7)) }
   source = Identity { copy_id: 4, path: "/hq" }
+  marks = PageMarks { goal: head, unexported: head }
   state =
-    each(State.settled, :committed(pages, 1), :half_rewound_from(source, BitSet.of([0, 70]), head))
+    each(State.settled, :committed(pages, 1), :mid_rewind(source, BitSet.of([0, 70]), head, marks))
   control = Control { id: 1, base: head, head, page_count: 71, digest: 2, state, copy_id: 3 }
   var saved = encode(control)
   saved[Int(at) % saved.size] ^= flip

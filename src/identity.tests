@@ -142,7 +142,7 @@ test "a control file that a build with no ids wrote still reads" {
     + "0183241f766b14b90000010183241f766b14b9000001025bf21eb060792092"
   mark = Mark { number: 0, end: 0, hash: 1 }
   source = Identity { copy_id: none, path: "/hq" }
-  state = control.State.half_rewound_from(source, BitSet.of([0]), mark)
+  state = control.State.mid_rewind(source, BitSet.of([0]), mark, none)
   expect control.decode(codec.from_hex(hex) else panic("it's hex"))
     == Control { id: 1, base: mark, head: mark, page_count: 1, digest: 2, state, copy_id: none }
 }

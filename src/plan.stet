@@ -42,11 +42,11 @@ pub fn make(target: Replica, edit source: Remote) -> Plan {
 
   // There's no plan for another database, and only a rewind that has begun can do without a fork.
   claim if succeeds { result.goal.id == target.control.id }
-  claim if succeeds and result.fork is none { target.control.state is :half_rewound_from(_, _, _) }
+  claim if succeeds and result.fork is none { target.control.state is :mid_rewind(_, _, _, _) }
 
   // It says that it's resuming just when the copy is half-rewound.
   claim if succeeds {
-    result.is_resuming == (target.control.state is :half_rewound_from(_, _, _))
+    result.is_resuming == (target.control.state is :mid_rewind(_, _, _, _))
   }
 
   // Every record after `stranded_after` is counted as stranded.
@@ -63,20 +63,19 @@ pub fn make(target: Replica, edit source: Remote) -> Plan {
     (last from_logs returned planned and identical(planned, result))
       or (result.fork is none
         and from_logs failed Problem.damaged_record(_, _)
-        and target.control.state is :half_rewound_from(first_source, _, _)
+        and target.control.state is :mid_rewind(first_source, _, _, _)
         and not is_another_copy(result.goal.copy_id, source.path, first_source))
   }
 
   // No other copy is trusted to have had the changes that are in the pages, and not in the log.
   claim if succeeds
-      and target.control.state is :half_rewound_from(first_source, _, _)
-      and target.control.page_marks is some(marks)
+      and target.control.state is :mid_rewind(first_source, _, _, some(marks))
       and is_another_copy(result.goal.copy_id, source.path, first_source) {
     is_safe(marks.unexported, target.control.head) or is_safe(marks.goal, target.control.head)
   }
 
   // A stale page may read back correctly and yet not be on the disk, so every plan fetches it.
-  claim if succeeds and target.control.state is :half_rewound_from(_, stale, _) {
+  claim if succeeds and target.control.state is :mid_rewind(_, stale, _, _) {
     every page in 0..result.goal.page_count { result.needed.has(page) or not stale.has(page) }
   }
 
@@ -84,7 +83,7 @@ pub fn make(target: Replica, edit source: Remote) -> Plan {
   if goal.id != target.control.id { fail Problem.unrelated(target.name(), source.name()) }
 
   identity = Identity { copy_id: goal.copy_id, path: source.path }
-  if target.control.state is :half_rewound_from(first_source, _, _)
+  if target.control.state is :mid_rewind(first_source, _, _, _)
       and not identity.matches(first_source)
       and target.control.marks_past_log() is some(marks)
       and source.count_unshared([marks.goal, marks.unexported]) == 2 {
@@ -94,7 +93,7 @@ pub fn make(target: Replica, edit source: Remote) -> Plan {
   from_logs(target, edit source, goal) catch Problem(problem) {
     if problem is :damaged_record(name, number)
         and name == target.name()
-        and target.control.state is :half_rewound_from(first_source, _, fetched_after) {
+        and target.control.state is :mid_rewind(first_source, _, fetched_after, _) {
       if identity.matches(first_source) {
         return past_damage(target, edit source, goal, fetched_after)
       }
@@ -111,7 +110,7 @@ fn from_logs(target: Replica, edit source: Remote, take goal: Control) -> Plan {
   claim source.path == old source.path
 
   // No rewind begins until the pages have passed one of the two checks for unlogged rows.
-  claim if succeeds and target.control.state is not :half_rewound_from(_, _, _) {
+  claim if succeeds and target.control.state is not :mid_rewind(_, _, _, _) {
     Replica.check_pages returned _
       or (last check_unnamed_pages(_, _, checked) returned _ and identical(checked, result))
   }
@@ -137,7 +136,7 @@ fn from_logs(target: Replica, edit source: Remote, take goal: Control) -> Plan {
 
   // No other copy is trusted to have had a record, wherever it is and whatever log has gone.
   claim if succeeds
-      and target.control.state is :half_rewound_from(first_source, _, _)
+      and target.control.state is :mid_rewind(first_source, _, _, _)
       and is_another_copy(result.goal.copy_id, source.path, first_source) {
     result.stranded_after.number == 0 or remote.is_shared(result.stranded_after)
   }
@@ -157,7 +156,7 @@ fn from_logs(target: Replica, edit source: Remote, take goal: Control) -> Plan {
       }
   }
 
-  is_resuming = target.control.state is :half_rewound_from(_, _, _)
+  is_resuming = target.control.state is :mid_rewind(_, _, _, _)
   may_hide_rows = not is_resuming and has_damaged_page(target)
 
   has_log = target.has_whole_log()
@@ -234,7 +233,7 @@ fn from_fork(target: Replica, edit source: Remote, take goal: Control, shared: M
   changed_there = changed_at_source(target, edit source, goal, source_changes.pages)
   needed = pages_to_fetch(changed_here, changed_there, goal.page_count)
   kept = log_to_keep(target, edit source, goal.base, shared)
-  is_resuming = target.control.state is :half_rewound_from(_, _, _)
+  is_resuming = target.control.state is :mid_rewind(_, _, _, _)
   Plan {
     goal,
     is_resuming,
@@ -256,17 +255,22 @@ fn changed_at_source(
   since_fork: BitSet,
 ) -> BitSet {
   claim if succeeds {
-    match target.control.page_marks {
-      none => result == since_fork
-      some(marks) if marks.goal == goal.head => every page: Size { not result.has(page) }
-      some(marks) if target.control.head.end >= min(marks.goal.end, marks.unexported.end) =>
-        result == since_fork
-      some(marks) =>
-        Remote.pages_touched_since(_, marks.goal) returned result or differing_pages returned result
+    match target.control.state {
+      :mid_rewind(_, _, _, some(marks)) if marks.goal == goal.head => every page: Size {
+        not result.has(page)
+      }
+      :mid_rewind(_, _, _, some(marks))
+        if target.control.head.end < min(marks.goal.end, marks.unexported.end) =>
+          Remote.pages_touched_since(_, marks.goal) returned result
+            or differing_pages returned result
+      else => result == since_fork
     }
   }
 
-  if target.control.page_marks?.goal == goal.head { return BitSet.new() }
+  if target.control.state is :mid_rewind(_, _, _, some(saved)) and saved.goal == goal.head {
+    return BitSet.new()
+  }
+
   marks = target.control.marks_past_log() else return copy since_fork
   if source.count_unshared([marks.goal]) == 0 {
     source.pages_touched_since(marks.goal)
@@ -281,13 +285,13 @@ fn changed_at_source(
 fn log_to_keep(target: Replica, edit source: Remote, source_base: Mark, shared: Mark) -> KeptLog {
   claim if succeeds and not result.was_end_damaged { result.head == shared }
   claim if succeeds
-      and target.control.state is :half_rewound_from(_, _, fetched)
+      and target.control.state is :mid_rewind(_, _, fetched, _)
       and fetched.end < shared.end {
     Scan.new(fetched) called and result.was_end_damaged == (not Replica.scan_to_head returned _)
   }
 
   fetched_after = match target.control.state {
-    :half_rewound_from(_, _, saved) if saved.end < shared.end => saved
+    :mid_rewind(_, _, saved, _) if saved.end < shared.end => saved
     else => shared
   }
 
@@ -359,7 +363,7 @@ fn past_damage(
     result.target_changes.records == target.control.head.number - result.stranded_after.number
   }
 
-  claim if succeeds and target.control.state is :half_rewound_from(_, stale, _) {
+  claim if succeeds and target.control.state is :mid_rewind(_, stale, _, _) {
     every page in 0..result.goal.page_count { result.needed.has(page) or not stale.has(page) }
   }
 
@@ -379,7 +383,7 @@ fn past_damage(
 fn last_safe_mark(target: Replica, edit source: Remote, goal: Control, has_log: Bool) -> Mark {
   Control { base, head, state, .. } = target.control
   identity = Identity { copy_id: goal.copy_id, path: source.path }
-  if state is :half_rewound_from(first_source, _, _) and not identity.matches(first_source) {
+  if state is :mid_rewind(first_source, _, _, _) and not identity.matches(first_source) {
     if has_log and base.number == 0 { return base }
     if not has_log and source.count_unshared([head]) == 0 { return head }
     fail Problem.needs_first_source(target.name(), source.name(), first_source?.path)

@@ -56,7 +56,7 @@ pub fn Remote.name(self) -> Str { @source.replica.name() }
 pub fn Remote.describe(edit self) -> Control {
   claim never uses files except [Remote.ask]
   claim if succeeds {
-    identical(result, Control { ..@source.replica.control, state: :settled, page_marks: none })
+    identical(result, Control { ..@source.replica.control, state: :settled })
   }
 
   :description(Description { id, base, head, page_count, digest, copy_id }) = @ask(:describe) else {

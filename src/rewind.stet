@@ -57,7 +57,6 @@ pub fn run(
       base: plan.kept.base,
       state: :settled,
       copy_id: old target.control.copy_id,
-      page_marks: none,
     })
   }
 
@@ -81,7 +80,7 @@ spec fn is_exported(plan: Plan, head: Mark, path: Path) -> Bool {
 }
 
 // The pages and the log are only overwritten while the saved control file says this.
-spec fn is_marked(control: Control) -> Bool { control.state is :half_rewound_from(_, _, _) }
+spec fn is_marked(control: Control) -> Bool { control.state is :mid_rewind(_, _, _, _) }
 
 fn overwrite(edit target: Replica, edit source: Remote, plan: Plan) {
   claim never uses files except [files.read, Replica.save, fetch_log, fetch_pages]
@@ -94,16 +93,9 @@ fn overwrite(edit target: Replica, edit source: Remote, plan: Plan) {
   KeptLog { base, fetched_after, head, .. } = plan.kept
   identity = Identity { copy_id: plan.goal.copy_id, path: source.path }
   unexported = target.control.marks_past_log()?.unexported else plan.stranded_after
-  page_marks = PageMarks { goal: plan.goal.head, unexported }
-  state = control.State.half_rewound_from(identity, plan.needed, fetched_after)
-  target.save(Control {
-    ..plan.goal,
-    base,
-    head,
-    state,
-    copy_id: target.control.copy_id,
-    page_marks,
-  })
+  marks = PageMarks { goal: plan.goal.head, unexported }
+  state = control.State.mid_rewind(identity, plan.needed, fetched_after, marks)
+  target.save(Control { ..plan.goal, base, head, state, copy_id: target.control.copy_id })
 
   // The log comes first, since it has to list every change that's in a page that isn't stale.
   fetch_log(edit target, edit source, plan.goal.head)
@@ -113,7 +105,7 @@ fn overwrite(edit target: Replica, edit source: Remote, plan: Plan) {
     target.check_pages()
   }
 
-  target.save(Control { ..target.control, state: :settled, page_marks: none })
+  target.save(Control { ..target.control, state: :settled })
 }
 
 // Fetches the pages that differ although neither log says so, as after damage to the disk.
@@ -173,7 +165,7 @@ spec fn is_left_to_fetch(left: BitSet, stale: BitSet) -> Bool {
 
 fn fetch_pages(edit target: Replica, edit source: Remote, stale: BitSet) {
   // A page is saved as stale before it's written, or one whose sync failed could pass for fetched.
-  proved require target.control.state is :half_rewound_from(_, listed, _) and listed == stale
+  proved require target.control.state is :mid_rewind(_, listed, _, _) and listed == stale
   claim before Replica.save(_, saved) { is_marked(saved) }
   claim identical(target.control, Control { ..old target.control, state: target.control.state })
 
@@ -188,7 +180,7 @@ fn fetch_pages(edit target: Replica, edit source: Remote, stale: BitSet) {
   claim before Remote.read_pages(_, _) { Replica.save.calls.size == Remote.read_pages.calls.size }
   claim before Replica.save(_, _) { Disk.write_pages.calls.size == Remote.read_pages.calls.size }
   claim before Replica.save(_, saved) {
-    saved.state is :half_rewound_from(_, left, _) and is_left_to_fetch(left, stale)
+    saved.state is :mid_rewind(_, left, _, _) and is_left_to_fetch(left, stale)
   }
 
   // The requests come to an end, and then every page has been written.

@@ -499,8 +499,12 @@ test "a copy that an older build left half-rewound has all of its log checked" {
     diverge()
     _ = stop_after_the_log()
     saved = control.decode(contents("office/control")) else panic("it has just been saved")
-    :half_rewound_from(_, stale, _) = saved.state else panic("the rewind was stopped")
-    state = each(control.State.rewinding(stale), :half_rewound(stale, saved.base))
+    :mid_rewind(source, stale, _, _) = saved.state else panic("the rewind was stopped")
+    state = each(
+      control.State.rewinding(stale),
+      :half_rewound(stale, saved.base),
+      :half_rewound_from(source, stale, saved.base),
+    )
     write_file("office/control", control.encode(Control { ..saved, state }))
     expect run_command("show office") == failure(1, half_rewound)
     flip_bit("office/log", 100)
