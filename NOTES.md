@@ -1,10 +1,7 @@
 # Notes
 
 ## Open questions about the spec
-- Should `--max-pages` refuse a copy that's already half-rewound? It doesn't, since rule 3 says that
-  running a rewind again finishes it, and a refusal would leave the copy unopenable night after
-  night. So if the source makes a bulk change between an interruption and the next run, that run
-  fetches it all, with nobody asked. The same goes for resuming from another source.
+None.
 
 ## Rules that must always hold
 1. Nothing on my copy is overwritten until every stranded change is safely in the export, and no
@@ -38,7 +35,8 @@
 - The same change, made separately on both copies, isn't shared, so it's exported too.
 - "Identical" means the same pages, byte for byte, and the same history. Each copy keeps as much of
   the log from before they parted as it had, and its own id.
-- A log may be trimmed up to the last shared record, but not past it.
+- A rewind works if a log is trimmed up to the last shared record, unless the source's is damaged
+  just before that. It's refused if one is trimmed further, which `trim` doesn't prevent.
 - With nothing stranded, no export file is written. An export can't go inside either copy. If one
   is needed and its file exists with other contents, the rewind is refused.
 - In the export, a `'` goes before what a spreadsheet would run as a formula or change as a number.
@@ -55,7 +53,7 @@
   that strands more changes, they need a new export file.
 - If the logs no longer meet on resuming, the copy finds the pages that it needs by their checksums,
   and takes the source's log in place of its own. Its own is exported whole, as changes that may be
-  stranded. That's skipped if the source is the same one, which had them, and the log ends before
+  stranded. That's skipped if the source is the same one, or a backup of it, and the log ends before
   the source's starts or is gone or cut short.
 - A copy also resumes by checksums from its own source if damage to its log hides the fork, or a
   record that the source has dropped. The dropped records that can be read are exported, as changes
@@ -64,10 +62,12 @@
   can't read. There's no override. If the first source is gone, the way on is to `clone` the other
   into a new folder, and the message says so. Lost records stay lost, for this, until the log has
   been fetched again as far as it went, or as far as the source's does.
-- A folder that's duplicated by hand can be rewound from its original, like any other copy.
+- A folder that's duplicated by hand can be rewound from its original, like any other copy, unless
+  they share their files by hard links.
 - A copy whose control file is gone or damaged can't resume. There's no second control file.
 - On an unchanged source, an interruption alone never adds to the pages needed. The report's counts
-  of changes go by the log, so while that's being fetched again they may name pages that aren't needed.
+  of changes go by the log, so while that's being fetched again they may name pages that aren't
+  needed.
 - No plan is saved partway, so a try only makes progress if the link carries the opening questions
   and one page. The questions take 2 or 3 bytes for each page that the source changed, or about 9
   for every page if checksums are needed. To begin on a damaged copy adds about a bit for each page.
@@ -78,14 +78,17 @@
   it, the copy takes the source's log in place of its own.
 - The one exception to rule 6 is a page that's damaged, or on a half-rewound copy isn't what the log
   says. It's fetched too, and reported. So are pages that are lost because their file is gone or cut
-  short. A source with such a page is refused, and so is an edit to a copy that has lost pages.
+  short. A source with such a page is refused, unless it has only lost zeros. So is an edit to a
+  copy that has lost pages.
 - A copy that an older build made never gets an id, and no copy that has one is taken for it. If an
   older build left a copy half-rewound and saved no source, the next one with no id counts as its
-  own. An older build calls a control file that this one has written damaged.
+  own. An older build calls the control file damaged if this one has left the copy half-rewound. One
+  from before ids does so whenever this one has written it.
 - The bytes reported are this run's, in both directions, and include the source's newer log. A full
   copy is the source's pages and all the log that it has kept.
 - `--max-pages` is only digits, as many as you like. A rewind that's over it is refused after
-  anything that `compare` would refuse, and before the export's file is looked at.
+  anything that `compare` would refuse, and before the export's file is looked at. It never refuses
+  a half-rewound copy, from any source.
 - A run that's interrupted before it marks the copy half-rewound hasn't begun, even if it has saved
   its export. So the next run is held to its `--max-pages`.
 - A command never waits for another. It exits with 3 if a copy is in use.
@@ -101,11 +104,12 @@
   repeated or isn't a whole number, a key twice in a sheet, an empty or unknown decision, or a key
   or value that `edit` wouldn't allow. A skipped row's key is checked, and its values aren't.
 - A row with more or fewer cells than the header is broken CSV, unless they're all empty, since a
-  lost cell would pass for a delete. A row that spans lines is named by its first.
+  lost cell would pass for a delete. A last cell that's cut short isn't noticed, unless it's quoted.
+  A row that spans lines is named by its first.
 - The header is the first row that isn't empty, and its names are in lower case. If it has both
   commas and semicolons, the separator is the one that gives more of the needed columns.
 - Only spaces are dropped from around a cell's text. A tab or a line break is a control character.
 - In a sheet or an export, a `'` that no export adds, as in `'tis`, `'12` or `' 007`, isn't a mark.
 - A `record` is only digits, so `07` repeats `7`. One of 2^63 or more, which no log has, is refused.
-- `review` reads every page, as `show` does, so any damaged one refuses it. `replay`, like `edit`, is
-  only refused for damage to the pages of its own rows, or if any page is lost.
+- `review` reads every page, as `show` does, so any damaged one refuses it. `replay`, like `edit`,
+  is only refused for damage to the pages of its own rows, or if any page is lost.

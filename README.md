@@ -57,9 +57,21 @@ restored from a backup. If a page is damaged or lost, that's told by an intact p
 from the source's, though neither log names it since the fork. So an unlogged row on a page that a
 log names, or on the damaged page itself, can then go unseen, and is overwritten with no export.
 
+`edit`, `replay`, `trim` and `review` read every page first, and refuse a copy whose pages are all
+intact but aren't its log's. `show` doesn't, so that its rows can be rescued. If a page is damaged
+or lost too, they can't tell, and go ahead unless that page itself stops them. The check takes about
+0.1 s for 250 MB of pages in the system's cache.
+
+A command finishes on the copies that it opened, even if they're moved and others take their place,
+or else it exits with 3. Either way, the newcomer is untouched.
+
+A half-rewound copy resumes from its own source, whatever its log file now holds, and exports what
+it can read of any changes that the source has dropped. Another source is refused until the copy can
+export all that it may lack.
+
 The exit code is 1 for a refusal, 2 for a wrong command line, 3 if the command was interrupted or a
-copy was in use (run it again), and 4 for damage or a file that can't be read or written. If
-only the report can't be printed, it's 101, or 141 for a closed pipe.
+copy was in use or taken away (run it again), and 4 for damage or a file that can't be read or
+written. If only the report can't be printed, it's 101, or 141 for a closed pipe.
 
 On a 620 MB database of 4 million rows, a rewind after 3,000 changes took 0.3 s of real time and
 13 MB of memory, and sent 12.5 MB. After a million changes on each side, it took 2 s and 170 MB.
@@ -130,11 +142,44 @@ a change that both copies had, and that hq has since undone.
 A million changes to as many rows took 2 s and 380 MB to review, and 2 s and 590 MB to replay. Half
 a million with the largest keys and values took 8 s and 2.3 GB, and then 10 s and 5.5 GB.
 
+## Known limits
+**Backups and duplicates**
+- A source that's restored from a backup is still trusted by a copy that's half-rewound from it, so
+  a row that it no longer has can be overwritten with no export.
+- If a copy's control file and pages are restored and its log isn't, the newer records look like an
+  edit that crashed, and a rewind, an edit, a replay or a trim erases them with no export.
+- A control file that was backed up in mid-rewind makes the copy half-rewound again, and the next
+  run overwrites its newer rows with no export. One from mid-edit can undo later changes to that
+  edit's pages.
+- A snapshot that's made of hard links, as by `cp -al`, changes along with its original.
+- Replace a copy that's in use by moving its folder, since files that are put inside it are only
+  noticed between one write and the next.
+
+**Logs and damage**
+- `trim` doesn't warn that dropping a change that the source lacks bars a rewind for good, so that
+  the change can't be exported.
+- A source whose pages file is cut short is accepted if only zeros were lost, so the rows are right
+  but the two files differ in size.
+- Damage to the source's log just before the fork can be refused as log that the copy has dropped,
+  though both have the last shared record. Trimming the source up to that record gets past it.
+- If the disk refuses to read a half-rewound copy's log, delete that file to resume.
+- If an earlier build was interrupted while it fetched a lost log again, resume from the same
+  source, since it didn't save what another would have to have.
+
+**Exports and sheets**
+- A nightly run with the same `--export` is refused the second time that it has stranded changes,
+  until the last export is moved away.
+- A resume doesn't notice that an earlier try's export has been deleted, and doesn't write it again.
+- `review` may not notice an export that's cut short, and then takes the last row's shortened value,
+  or a delete, for what was wanted.
+- A sheet isn't tied to a database or marked as used, so replaying it later can bring back a row
+  that has since been deleted.
+
 ## How sure it is
 The proofs say what a run does if it succeeds, and what it never does. That it succeeds when it
 should is only tested. So is what reaches a copy's files: that its pages, log and control file are
 written as asked and read back the same, and what a crash leaves of them. That a rewound copy's
-pages are the source's is checked on every run. REVIEWS.md lists the known bugs.
+pages are the source's is checked on every run.
 
 **Proved:**
 - **The last shared record.** The source has said that it has the record that's found, and that it
@@ -152,10 +197,16 @@ pages are the source's is checked on every run. REVIEWS.md lists the known bugs.
   order, with its number, time, key and values as they were logged. The word for the kind of change,
   the CSV's quoting, and that an edit logs the right values are only tested.
 - **The export on resuming.** If no shared record is found, the copy's whole log is exported, unless
-  its file is incomplete or it ends before the source's starts. On resuming from another source,
-  each record up to where the copy's log now ends is exported, unless that source has it. But an
-  earlier resume may have replaced the log with a shorter one, and **a row can then be overwritten
-  with no export** (bug 1 in REVIEWS.md).
+  it's incomplete or damaged, or ends before the source's starts. On resuming from another source,
+  each record up to where the copy's log now ends is exported, unless that source has it. If the
+  control file says that the pages go further than the log, that source has to have their last
+  unexported record, or the previous source's last. Saving those two, and finding what can be read
+  of a damaged log, are only tested.
+- **Partly restored copies.** No copy is edited, replayed to, trimmed or reviewed until its pages
+  have passed their check, or that check has found one damaged or lost. What the check finds, and
+  telling an older pages file from one that's cut short, are only tested.
+- **Copies that move.** No file but the export is written by its path, and the rest are written
+  through an open folder. That it's the folder that was locked and read is only tested.
 - **Which copy is which.** A rewind never changes the id that tells a copy from the others.
   Remembering the source's id, and that the other commands keep an id or choose a new one, are only
   tested. That random ids differ is assumed.
@@ -166,10 +217,13 @@ pages are the source's is checked on every run. REVIEWS.md lists the known bugs.
   Only `run` and `compare` can open a copy on which that mark is found. Reading the mark back, and
   the check itself, are only tested.
 - **The pages sent.** With a shared record, a rewind plans to fetch just those of the source's pages
-  that either log names since then, or that the copy lists as missing. It asks for no others unless
-  the final check fails. The plan always has the pages that an interrupted run had left to fetch, if
-  the source has them. It's only tested that the copy lists the right pages as missing, that the
-  source's list crosses the link unchanged, and that checksums pick out the right pages.
+  that either log names since then, or that the copy lists as missing. But on resuming, the source's
+  log adds none if it hasn't changed since the last plan. If it has, and the copy's log is behind
+  its pages, it adds those named since that plan, or those whose checksums differ. Choosing between
+  those two is only tested. A rewind asks for no other pages unless the final check fails. The plan
+  always has the pages that an interrupted run had left to fetch, if the source has them. It's only
+  tested that the copy lists the right pages as missing, that the source's list crosses the link
+  unchanged, and that checksums pick out the right pages.
 - **Finishing.** Every loop of a rewind ends, as long as the disk answers. Its progress is saved
   after each reply of log or pages, and each reply of pages is written first. A rewind that succeeds
   has written every planned page and passed the final check, and its control file is the source's,
@@ -199,12 +253,15 @@ attacker. The source's log from before the fork isn't checked.
 link that drops once or on every try, after the source has been edited or trimmed, and after the
 copy's pages or log have been damaged or lost. A failure of each sync is tried together with those
 mishaps. Other tests damage each record, mix a copy's files from three backups in every way, or
-damage the pages of a copy that has been partly restored.
+damage the pages of a copy that has been partly restored. Each command's copies are moved, replaced
+or deleted before each of its file operations.
 
 Random histories of three copies are compared with a model, for the shared record, the export, the
 number of pages, the refusals for missing log or for size, and the final files. Others leave rewinds
-unfinished, rename and replace copies, and resume from any of them. There are also tests of the byte
-counts, the B+tree and commands that run at once.
+unfinished, rename and replace copies, and resume from any of them. Others again spoil the log
+between tries, and check that no row is lost, that the copy's own source is never refused, and that
+an interruption adds no pages. There are also tests of the byte counts, the B+tree and commands that
+run at once.
 
 Reviews of random exports are compared with a model. Replays are tried with a kill, a power loss or
 a failing disk at each file operation, beside other commands, and twice in a row. That an untouched

@@ -1,4 +1,6 @@
 # Reviews
+Bugs 1, 2, 4, 5 and 6, and question 6, have since been fixed. The owner has kept the rest as they
+are, and README.md gives them as limits.
 
 ## 2027-01-08, of 2a76204
 Three bugs, none of them in `--max-pages`. The first loses a row. Each needs a damaged file.
