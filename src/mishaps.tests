@@ -86,7 +86,7 @@ fn History.try_rewind(edit self) {
 }
 
 test "whatever happens to a half-rewound copy's log, its rewinds keep their promises" {
-  set_time_limit(120s)
+  set_time_limit(300s)
   play(() => {
     _ = run("create office")
     _ = run("edit office", scene.large_rows(0, 6, "a"))

@@ -90,6 +90,10 @@ fn overwrite(edit target: Replica, edit source: Remote, plan: Plan) {
     saved.digest == plan.goal.digest and (is_marked(saved) or last Replica.check_pages returned _)
   }
 
+  claim if succeeds {
+    target.control.base == plan.kept.base and target.control.head == plan.goal.head
+  }
+
   KeptLog { base, fetched_after, head, .. } = plan.kept
   identity = Identity { copy_id: plan.goal.copy_id, path: source.path }
   unexported = target.control.marks_past_log()?.unexported else plan.stranded_after
