@@ -2,20 +2,16 @@
 // has to be so, and has to stay so when the power is lost.
 import server/scenarios { power_loss, remove_file, run_command, write_file }
 import ./scene {
-  contents, diverge, exported, failure, files, flip_bit, large_rows, play, record_ends, replicated,
-  run, run_with_failing_syncs,
+  contents, cut_short, diverge, exported, failure, files, flip_bit, large_rows, lose_last_byte,
+  play, record_ends, replicated, rewind_office, run, run_with_failing_syncs,
 }
 
 with scenarios
-
-const rewind_office = "run office --from hq --export out.csv"
 
 fn expect_identical_for_good() {
   power_loss()
   expect replicated("office") == replicated("hq")
 }
-
-fn cut_short(path: Str, size: Int) { write_file(path, contents(path)[..size]) }
 
 // What may happen while a rewind waits to be resumed.
 type Mishap = nothing | source_edited | source_trimmed | log_lost | log_damaged | last_byte_lost
@@ -30,7 +26,7 @@ fn Mishap.happen(self) {
     }
     :log_lost => remove_file("office/log")
     :log_damaged => flip_bit("office/log", contents("office/log").size - 20)
-    :last_byte_lost => cut_short("office/pages", contents("office/pages").size - 1)
+    :last_byte_lost => lose_last_byte("office/pages")
   }
 }
 

@@ -1,11 +1,10 @@
 import server/scenarios { CommandResult, read_file, remove_file, run_command, write_file }
 import ./scene {
-  contents, diverge, exported, failure, files, flip_bit, large_rows, play, replicated, run,
+  contents, control_of, cut_short, diverge, exported, failure, files, flip_bit, large_rows,
+  pages_needed, play, replicated, rewind_office, run, run_with_failing_syncs, small_rows,
 }
 
 with scenarios
-
-const rewind_office = "run office --from hq --export out.csv"
 
 fn rewind_within(max_pages: Str, options: Str = "") -> CommandResult {
   run_command("{rewind_office} --max-pages {max_pages} {options}")
@@ -24,7 +23,7 @@ test "a rewind is refused if it's over its limit, and goes ahead if it's just at
     _ = run("create office")
     _ = run("clone office hq")
     _ = run("edit office", "set rice 7\n")
-    _ = run("edit hq", List.filled_by(5, i => "set note-{i + 1} {"x".repeat(1000)}\n").join(""))
+    _ = run("edit hq", small_rows(5, "note", "x".repeat(1000)))
     comparison = """
       The last shared record is number 0. Since then:
         office has made 1 change to 1 page
@@ -136,15 +135,15 @@ fn diverge_with(condition: Condition) -> Int {
   match condition {
     :sound => {}
     :page_damaged => flip_bit("office/pages", 4096 + 100)
-    :pages_lost => write_file("office/pages", contents("office/pages")[..4096])
+    :pages_lost => cut_short("office/pages", 4096)
     :edit_unsettled => {
-      _ = scene.run_with_failing_syncs("edit office", after: 4, input: "set rice 1")
-      expect scene.control_of("office").state is :committed(_, _)
+      _ = run_with_failing_syncs("edit office", after: 4, input: "set rice 1")
+      expect control_of("office").state is :committed(_, _)
     }
     :log_damaged => flip_bit("office/log", 100)
   }
 
-  scene.pages_needed()
+  pages_needed()
 }
 
 test "whatever state a copy is in, and whatever fails, a refusal changes nothing" {

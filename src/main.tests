@@ -2,7 +2,7 @@
 import server/scenarios {
   check_all_or_nothing, check_concurrent, run_command, start_command, write_file,
 }
-import ./scene { contents, control_of, failure, files, flip_bit, large_rows, play, replicated, run }
+import ./scene { contents, control_of, failure, flip_bit, large_rows, play, replicated, run }
 
 with scenarios
 

@@ -3,7 +3,9 @@
 // pages say which changes a copy holds, with no help from its log.
 import random
 import server/scenarios { read_file_bytes, remove_file, run_command, write_file }
-import ./scene { contents, control_of, exported, flip_bit, play, run }
+import ./scene {
+  contents, control_of, count_needed, exported, flip_bit, large_rows, pages_needed, play, run,
+}
 
 with scenarios
 
@@ -81,7 +83,7 @@ fn History.try_rewind(edit self) {
   if result.exit_code == 0 { expect contents("office/pages") == source_pages }
 
   // An interruption adds nothing to the pages that are needed.
-  expect scene.pages_needed(source) <= scene.count_needed(compared.stdout)
+  expect pages_needed(source) <= count_needed(compared.stdout)
   @own_source = if result.exit_code == 0 { none } else { source }
 }
 
@@ -89,7 +91,7 @@ test "whatever happens to a half-rewound copy's log, its rewinds keep their prom
   set_time_limit(300s)
   play(() => {
     _ = run("create office")
-    _ = run("edit office", scene.large_rows(0, 6, "a"))
+    _ = run("edit office", large_rows(0, 6, "a"))
     for source in sources { _ = run("clone office {source}") }
     var history = History { rng: random.new(each(0..300)) }
     for step in 0..50 {

@@ -2,9 +2,10 @@
 // each one's history as a list. The model learns which pages an edit changed by comparing the
 // files, so it doesn't depend on the log.
 import random
-import server/scenarios { read_file, run_command, write_file }
+import server/scenarios { read_file, run_command }
 import ./scene {
-  contents, control_of, exported, files, flip_bit, pages_of, play, rename, replicated, run,
+  contents, control_of, cut_short, edit_and_list_pages, exported, files, flip_bit, pages_of, play,
+  rename, replicated, run,
 }
 
 with scenarios
@@ -31,7 +32,7 @@ fn World.change_row(edit self, at: Int) {
   after = if is_delete { "" } else { "v{@next_id}".pad_end(@rng.between(700, 1000), 'v') }
 
   lines = if is_delete { "delete {key}" } else { "set {key} {after}" }
-  pages = scene.edit_and_list_pages(names[at], lines)
+  pages = edit_and_list_pages(names[at], lines)
 
   kind = if is_delete { "delete" } else if before == "" { "insert" } else { "update" }
   edit site = @sites[at]
@@ -179,7 +180,7 @@ fn World.damage_pages(edit self, at: Int) {
   if size > 0 and @rng.chance(0.5) {
     flip_bit(path, @rng.below(size))
   } else {
-    write_file(path, contents(path)[..@rng.below(size + 1)])
+    cut_short(path, @rng.below(size + 1))
   }
 }
 

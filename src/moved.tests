@@ -2,11 +2,9 @@
 import io
 import sim
 import server/scenarios { CommandResult, read_file_bytes, run_command, write_file }
-import ./scene { diverge, exported, files, play, rename, replicated, run }
+import ./scene { diverge, exported, files, play, rename, replicated, rewind_office, run }
 
 with scenarios
-
-const rewind_office = "run office --from hq --export out.csv"
 
 // Makes office and hq, and a third copy with a row of its own.
 fn make_copies() {

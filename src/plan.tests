@@ -1,14 +1,16 @@
 import server/scenarios { read_file, remove_file, run_command, write_file }
-import ./scene { contents, diverge, failure, files, flip_bit, large_rows, play, replicated, run }
+import ./scene {
+  contents, cut_short, diverge, failure, files, flip_bit, large_rows, lose_last_byte, play,
+  replicated, rewind_office, run, run_with_failing_syncs, small_rows,
+}
 
 with scenarios
 
 fn expect_refusal(exit_code: Int, message: Str) {
   before = (files("office"), files("hq"))
   expect run_command("compare office --from hq") == failure(exit_code, message)
-  expect run_command("run office --from hq --export out.csv") == failure(exit_code, message)
-  expect run_command("run office --from hq --export out.csv --max-pages 0")
-    == failure(exit_code, message)
+  expect run_command(rewind_office) == failure(exit_code, message)
+  expect run_command("{rewind_office} --max-pages 0") == failure(exit_code, message)
   expect (files("office"), files("hq")) == before and read_file("out.csv") is none
 }
 
@@ -75,12 +77,13 @@ test "a log that's damaged, cut short or gone is refused" {
   play(() => {
     diverge()
     (disk, last_record) = each(("office", 15), ("hq", 16))
-    log = contents("{disk}/log")
-    flip_bit("{disk}/log", log.size - 20)
+    at = contents("{disk}/log").size - 20
+    flip_bit("{disk}/log", at)
     expect_refusal(4, "record {last_record} of {disk}'s log is damaged")
+    flip_bit("{disk}/log", at)  // It's intact again.
 
     missing = "missing log: {disk}'s log file is gone or cut short"
-    write_file("{disk}/log", log[..log.size - 1])
+    lose_last_byte("{disk}/log")
     expect_refusal(1, missing)
     remove_file("{disk}/log")
     expect run_command("compare office --from hq") == failure(1, missing)
@@ -127,10 +130,7 @@ test "a copy with a change that its log doesn't have is refused" {
 test "a damaged page doesn't hide a change that the log doesn't have" {
   play(() => {
     _ = run("create office")
-    _ = run(
-      "edit office",
-      List.filled_by(500, i => "set item-{i + 1} 100 boxes in Amman\n").join(""),
-    )
+    _ = run("edit office", small_rows(500))
     _ = run("clone office hq")
     (control, log) = (contents("office/control"), contents("office/log"))
     _ = run("edit office", "set item-499 own")
@@ -150,7 +150,7 @@ test "a log that has no records isn't missed" {
     _ = run("clone office hq")
     _ = run("edit hq", "set tents 12")
     remove_file("office/log")
-    _ = run("run office --from hq --export out.csv")
+    _ = run(rewind_office)
     expect replicated("office") == replicated("hq")
   })
 }
@@ -172,7 +172,7 @@ test "a shared edit whose pages aren't in place yet needs nothing from the sourc
     _ = run("create office")
     _ = simulate(() => run_command("edit office", input: large_rows(0, 6, "a")))
     _ = run("clone office hq")
-    report = run("run office --from hq --export out.csv")
+    report = run(rewind_office)
     expect report.contains("office needs 0 of") and not report.contains("checksum")
     expect replicated("office") == replicated("hq")
   })
@@ -182,12 +182,12 @@ test "a shared edit's pages are planned for if lost pages keep it from settling"
   play(() => {
     _ = run("create office")
     _ = run("edit office", large_rows(0, 11, "a"))
-    edited = scene.run_with_failing_syncs("edit office", after: 4, input: "set blankets 300")
+    edited = run_with_failing_syncs("edit office", after: 4, input: "set blankets 300")
     expect edited.stderr.contains("office/pages")
     _ = run("clone office hq")
-    write_file("office/pages", contents("office/pages")[..5 * 4096])
+    cut_short("office/pages", 5 * 4096)
 
-    report = run("run office --from hq --export out.csv")
+    report = run(rewind_office)
     expect report.contains("office needs 2 of 6 pages.") and not report.contains("checksum")
     expect replicated("office") == replicated("hq")
   })

@@ -3,7 +3,7 @@ import server/scenarios {
   CommandResult, check_all_or_nothing, check_concurrent, run_command, write_file,
 }
 import ./scene {
-  contents, diverge, exported, failure, files, flip_bit, large_rows, play, replicated,
+  cut_short, diverge, exported, failure, files, flip_bit, play, replicated, rewind_office,
 }
 
 with scenarios
@@ -112,7 +112,7 @@ test "a bad sheet is refused at its first bad line" {
 test "an unreadable sheet, and a missing, half-rewound or damaged copy, are refused as by edit" {
   play(() => {
     diverge()
-    expect run_command("run office --from hq --export out.csv --drop-after 12000").exit_code == 3
+    expect run_command("{rewind_office} --drop-after 12000").exit_code == 3
     expect run_command("replay hq nothing") == failure(4, "nothing: no such file or folder")
 
     // Damage is reported even if the sheet is out of date too.
@@ -120,7 +120,7 @@ test "an unreadable sheet, and a missing, half-rewound or damaged copy, are refu
     if each(false, true) {
       flip_bit("hq/pages", 2 * 4096 + 60)
     } else {
-      write_file("hq/pages", contents("hq/pages")[..4 * 4096])
+      cut_short("hq/pages", 4 * 4096)
     }
 
     for (disk, exit_code) in [("depot", 1), ("office", 1), ("hq", 4)] {
@@ -163,7 +163,7 @@ test "no command gets between a replay's check and its changes" {
 test "a later rewind fetches or exports a replay's changes like any others" {
   play(() => {
     diverge()
-    _ = scene.run("run office --from hq --export out.csv")
+    _ = scene.run(rewind_office)
     sheet = scene.run("review hq out.csv")
     write_file("sheet.csv", sheet)
     expect run_command("replay hq sheet.csv")
@@ -236,7 +236,7 @@ test "if the source has changed nothing, an untouched sheet gives back my rows e
     for _ in 0..2 { _ = scene.run("edit office", awkward_edits(edit rng, keys)) }
     mine = scene.run("show office")
 
-    _ = scene.run("run office --from hq --export out.csv")
+    _ = scene.run(rewind_office)
     write_file("sheet.csv", scene.run("review hq out.csv"))
     _ = scene.run("replay hq sheet.csv")
     _ = scene.run("run office --from hq --export again.csv")

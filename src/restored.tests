@@ -1,28 +1,24 @@
 // Tests the commands that build on a copy's rows, when only some of its files have been restored.
 import random
 import server/scenarios { run_command, write_file }
-import ./scene { contents, failure, files, flip_bit, large_rows, play, run }
+import ./scene { contents, cut_short, failure, files, flip_bit, large_rows, play, run, small_rows }
 
 with scenarios
 
 const wrong_pages = "office's pages aren't the ones that its log describes"
 
-fn rows(count: Int, name: Str, value: Str) -> Text {
-  List.filled_by(count, i => "set {name}-{i + 1} {value}\n").join("")
-}
-
 test "a copy with an older control file isn't changed, and its rows can still be shown" {
   play(() => {
     _ = run("create office")
-    _ = run("edit office", rows(500, "item", "100 boxes in Amman"))
+    _ = run("edit office", small_rows(500))
     backup = contents("office/control")
-    _ = run("edit office", rows(200, "water", "500 litres in Azraq"))
+    _ = run("edit office", small_rows(200, "water", "500 litres in Azraq"))
     write_file("office/control", backup)
     write_file("sheet.csv", "key,wanted,now,decision\nblankets,20,,take\n")
 
     before = files("office")
     command = each("edit office", "replay office sheet.csv", "trim office --keep 500")
-    expect run_command(command, input: rows(200, "blanket", "20 bales in Zaatari"))
+    expect run_command(command, input: small_rows(200, "blanket", "20 bales in Zaatari"))
       == failure(4, wrong_pages)
     expect files("office") == before
     expect run_command("show office").stdout.starts_with("item-1 100 boxes in Amman\n")
@@ -97,7 +93,7 @@ test "a damaged or lost page only refuses the commands that need it" {
     _ = run("edit office", large_rows(0, 11, "a"))
     is_lost = each(false, true)
     if is_lost {
-      write_file("office/pages", contents("office/pages")[..5 * 4096])
+      cut_short("office/pages", 5 * 4096)
     } else {
       flip_bit("office/pages", 5 * 4096 + 100)
     }

@@ -1,7 +1,8 @@
 // Tests a half-rewound copy whose log is spoiled, and whose rewind may be interrupted again.
-import server/scenarios { read_file, remove_file, run_command, write_file }
+import server/scenarios { read_file, remove_file, run_command }
 import ./scene {
-  contents, control_of, exported, flip_bit, needs_first_source, play, replicated, run,
+  bytes_sent, contents, control_of, cut_short, exported, flip_bit, large_rows, lose_last_byte,
+  needs_first_source, play, record_ends, replicated, run, small_rows,
 }
 
 with scenarios
@@ -9,16 +10,7 @@ with scenarios
 const from_hq = "run office --from hq --export a.csv"
 const from_spare = "run office --from spare --export b.csv"
 
-fn items(count: Int) -> Text {
-  List.filled_by(count, i => "set item-{i + 1} 100 boxes in Amman\n").join("")
-}
-
 fn interrupt(fault: Str) { expect run_command("{from_hq} {fault}").exit_code == 3 }
-
-fn cut_log_short() {
-  log = contents("office/log")
-  write_file("office/log", log[..log.size - 1])
-}
 
 fn expect_spare_refused() {
   before = (contents("office/control"), contents("office/pages"))
@@ -30,7 +22,7 @@ fn expect_spare_refused() {
 // Leaves office half-rewound from hq. They share a row that spare never had.
 fn stop_with_water() {
   _ = run("create office")
-  _ = run("edit office", items(500))
+  _ = run("edit office", small_rows(500))
   _ = run("clone office spare")
   _ = run("edit office", "set water 500")
   _ = run("clone office hq")
@@ -41,12 +33,12 @@ fn stop_with_water() {
 test "another source is refused, however many tries it takes to fetch the lost log again" {
   play(() => {
     stop_with_water()
-    if each(false, true) { remove_file("office/log") } else { cut_log_short() }
+    if each(false, true) { remove_file("office/log") } else { lose_last_byte("office/log") }
     expect_spare_refused()
     interrupt(each("--drop-after 2000", "--cut-power-after 1"))
 
     // What hq does from here on was never in office's pages, so it needn't be fetched first.
-    _ = run("edit hq", scene.large_rows(0, each(0, 20), "a"))
+    _ = run("edit hq", large_rows(0, each(0, 20), "a"))
     while control_of("office").head.number < 502 {
       expect_spare_refused()
       interrupt("--drop-after 6000")
@@ -66,7 +58,7 @@ test "another source is refused though office needs no page, and its new log is 
     expect run("edit office", "set water {tanks}\n") == "Made 1 change.\n"
     _ = run("clone office hq")
     interrupt("--cut-power-after 1")
-    write_file("office/log", "")
+    cut_short("office/log", 0)
 
     stopped = run_command("{from_hq} --drop-after 700")
     expect stopped.exit_code == 3 and stopped.stderr.contains("dropped")
@@ -86,7 +78,7 @@ test "a source that has all of the pages' changes is accepted before the log is 
     stop_with_water()
     _ = run("clone hq standby")
     _ = run("edit {each("hq", "standby")}", "set rice 9")
-    cut_log_short()
+    lose_last_byte("office/log")
     interrupt("--drop-after 2000")
     expect run("run office --from standby --export b.csv").contains("Nothing more to export.")
     expect replicated("office") == replicated("standby")
@@ -120,7 +112,7 @@ test "each record that its source has dropped is still exported, if it can be re
 
     interrupt("--drop-after 2000")
     _ = run("run hq --from spare --export b.csv")
-    ends = scene.record_ends(contents("office/log"))
+    ends = record_ends(contents("office/log"))
     damaged = [each(0..=5), each(0, 6, 7, 8)].filter(number => number > 0)
     for number in damaged { flip_bit("office/log", ends[number] - 11) }
 
@@ -134,11 +126,11 @@ test "each record that its source has dropped is still exported, if it can be re
 test "a rewind that needs one page still does, after the link drops while its log is replaced" {
   play(() => {
     _ = run("create office")
-    _ = run("edit office", items(50_000))
+    _ = run("edit office", small_rows(50_000))
     _ = run("clone office hq")
     _ = run("edit hq", "set tents 12")
     interrupt("--drop-after 2000")
-    cut_log_short()
+    lose_last_byte("office/log")
     stopped = run_command("{from_hq} --drop-after 20000")
     expect stopped.exit_code == 3 and stopped.stdout.contains("office needs 1 of 737 pages.")
 
@@ -146,7 +138,7 @@ test "a rewind that needs one page still does, after the link drops while its lo
     _ = run("edit hq", change)
     report = run(from_hq)
     expect report.contains("office needs {needed} of 737 pages.")
-    expect scene.bytes_sent(report) < 3_200_000 and not report.contains("checksum")
+    expect bytes_sent(report) < 3_200_000 and not report.contains("checksum")
     expect replicated("office") == replicated("hq")
   })
 }

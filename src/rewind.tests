@@ -2,13 +2,11 @@ import server/scenarios {
   check_concurrent, power_loss, read_file, remove_file, run_command, write_file,
 }
 import ./scene {
-  bytes_sent, contents, diverge, exported, failure, files, flip_bit, large_rows, pages_needed, play,
-  replicated,
+  bytes_sent, contents, cut_short, diverge, exported, failure, files, flip_bit, large_rows,
+  needs_first_source, pages_needed, play, replicated, rewind_office, run_with_failing_syncs,
 }
 
 with scenarios
-
-const rewind_office = "run office --from hq --export out.csv"
 
 const stranded: List<Text> = [
   "update|tents|12|7, sent to Azraq",
@@ -249,7 +247,7 @@ test "a lost page is fetched over a link that couldn't carry every page's checks
     _ = scene.run("create office")
     _ = scene.run("edit office", large_rows(0, 300, "a"))
     _ = scene.run("clone office hq")
-    write_file("office/pages", contents("office/pages")[..149 * 4096])
+    cut_short("office/pages", 149 * 4096)
     expect scene.run("{rewind_office} --drop-after 4700").contains("office needs 1 of 150 pages.")
     expect replicated("office") == replicated("hq")
   })
@@ -337,7 +335,7 @@ test "a page whose sync failed is fetched again, even if the logs no longer meet
   play(() => {
     diverge()
     _ = stop_after_the_log()
-    expect scene.run_with_failing_syncs(rewind_office, after: 6).stderr.contains("office/pages")
+    expect run_with_failing_syncs(rewind_office, after: 6).stderr.contains("office/pages")
     _ = scene.run("edit hq", "set rice 9")
     _ = scene.run("trim hq --keep 0")
     _ = scene.run(rewind_office)
@@ -365,7 +363,7 @@ test "a rewind resumes after the copy has lost its own log" {
     expect run_command("{rewind_office} --drop-after 12000").exit_code == 3
     match each(0..3) {
       0 => remove_file("office/log")
-      1 => write_file("office/log", contents("office/log")[..9000])
+      1 => cut_short("office/log", 9000)
       else => flip_bit("office/log", 0)  // Now the file says that it starts too late.
     }
 
@@ -517,11 +515,7 @@ test "a rewind resumes after the copy has lost its pages, whatever else fails" {
   play(() => {
     diverge()
     expect run_command("{rewind_office} --drop-after 12000").exit_code == 3
-    if each(false, true) {
-      remove_file("office/pages")
-    } else {
-      write_file("office/pages", contents("office/pages")[..5000])
-    }
+    if each(false, true) { remove_file("office/pages") } else { cut_short("office/pages", 5000) }
 
     expect run_command("show office") == failure(1, half_rewound)
 
@@ -536,12 +530,12 @@ test "lost pages are fetched for good, even if a later page's edit hadn't settle
   play(() => {
     _ = scene.run("create office")
     _ = scene.run("edit office", large_rows(0, 11, "a"))
-    edited = scene.run_with_failing_syncs("edit office", after: 4, input: "set tents 1")
+    edited = run_with_failing_syncs("edit office", after: 4, input: "set tents 1")
     expect edited.stderr.contains("office/pages")
     _ = scene.run("clone office hq")
-    write_file("office/pages", contents("office/pages")[..4096])
+    cut_short("office/pages", 4096)
 
-    _ = scene.run_with_failing_syncs(rewind_office, after: 3)
+    _ = run_with_failing_syncs(rewind_office, after: 3)
     _ = scene.run(rewind_office)
     power_loss()
     expect scene.run("show office") == scene.run("show hq")
@@ -554,7 +548,7 @@ test "pages that are past the end of the file are planned for, and only those" {
     _ = scene.run("edit hq", large_rows(0, 11, "a"))
     _ = scene.run("clone hq office")
     (size, needed) = each((0, "6 of 6"), (2 * 4096, "4 of 6"), (6 * 4096 - 1, "1 of 6"))
-    write_file("office/pages", contents("office/pages")[..size])
+    cut_short("office/pages", size)
     expect scene.run(rewind_office).contains("office needs {needed} pages.")
     expect replicated("office") == replicated("hq")
   })
@@ -598,12 +592,11 @@ test "another source is refused if the log that it may strand is trimmed, cut sh
   play(() => {
     loss = each(0..3)
     stop_with_a_change_that_depot_lacks(keep: loss)
-    if loss == 1 { write_file("office/log", contents("office/log")[..60]) }
+    if loss == 1 { cut_short("office/log", 60) }
     if loss == 2 { remove_file("office/log") }
 
     before = (contents("office/control"), contents("office/pages"))
-    expect run_command("run office --from depot --export more.csv")
-      == scene.needs_first_source("depot")
+    expect run_command("run office --from depot --export more.csv") == needs_first_source("depot")
     expect (contents("office/control"), contents("office/pages")) == before
 
     _ = scene.run("run office --from ./hq/ --export out.csv")

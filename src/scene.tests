@@ -7,6 +7,8 @@ import server/scenarios {
 import ./control { Control }
 import ./main
 
+pub const rewind_office = "run office --from hq --export out.csv"
+
 pub fn play(scene: fn()) { scenarios.run(main.main, autostart: false, scene) }
 
 // Runs a command that has to succeed, and returns what it printed.
@@ -37,6 +39,11 @@ pub fn needs_first_source(
   reason = "missing log: office can't export all that {other} may lack"
   way_on = "If that's gone, clone {other} into a new folder"
   failure(1, "{reason}. Resume its rewind from {first}. {way_on}")
+}
+
+// Returns edits that set the rows from NAME-1 to NAME-COUNT.
+pub fn small_rows(count: Int, name: Str = "item", value: Str = "100 boxes in Amman") -> Text {
+  List.filled_by(count, i => "set {name}-{i + 1} {value}\n").join("")
 }
 
 // Returns edits that set the rows from item-FROM up to item-TO to values of the largest size, so
@@ -98,6 +105,10 @@ pub fn flip_bit(path: Str, at: Int) {
   bytes[at] ^= 1
   write_file(path, bytes)
 }
+
+pub fn cut_short(path: Str, size: Int) { write_file(path, contents(path)[..size]) }
+
+pub fn lose_last_byte(path: Str) { cut_short(path, contents(path).size - 1) }
 
 // Makes office and hq, which share 12 records. Then office makes three changes, and hq makes four,
 // one of which splits a page.

@@ -3,8 +3,8 @@
 import random
 import server/scenarios { read_file, run_command, write_file }
 import ./scene {
-  contents, edit_and_list_pages, failure, files, flip_bit, large_rows, pages_of, play, replicated,
-  run,
+  cut_short, edit_and_list_pages, failure, files, flip_bit, large_rows, pages_of, play, replicated,
+  rewind_office, run,
 }
 
 with scenarios
@@ -25,7 +25,7 @@ fn spoil_a_page(edit rng: random.Rng, count: Int) {
   if rng.chance(0.7) {
     flip_bit("office/pages", start + rng.below(4096))
   } else {
-    write_file("office/pages", contents("office/pages")[..start + rng.below(8)])
+    cut_short("office/pages", start + rng.below(8))
   }
 }
 
@@ -55,7 +55,7 @@ test "a damaged copy is refused just if it would lose an intact page that neithe
 
     before = (files("office"), files("hq"))
     compared = run_command("compare office --from hq")
-    rewound = run_command("run office --from hq --export out.csv")
+    rewound = run_command(rewind_office)
     if would_lose_page {
       expect rewound == failure(4, "office's pages aren't the ones that its log describes")
       expect compared == rewound
