@@ -1,9 +1,10 @@
 // Tries every combination of some faults. Whatever they are, a copy that's been called identical
 // has to be so, and has to stay so when the power is lost.
-import server/scenarios { power_loss, remove_file, run_command, write_file }
+import server/scenarios { power_loss, remove_file, run_command }
 import ./scene {
-  contents, cut_short, diverge, exported, failure, files, flip_bit, large_rows, lose_last_byte,
-  play, record_ends, replicated, rewind_office, run, run_with_failing_syncs,
+  Files, contents, cut_short, diverge, exported, failure, files, flip_bit, large_rows,
+  lose_last_byte, play, record_ends, replicated, restore, rewind_office, run,
+  run_with_failing_syncs,
 }
 
 with scenarios
@@ -119,16 +120,16 @@ test "damage to the copy's log is only refused if it hides a stranded change, an
 test "with any mix of files from its backups, a copy's own rows are exported or left alone" {
   play(() => {
     diverge()
-    var backups = List<List<List<u8>>>()
+    var backups = List<Files>()
     for key in ["a-own", "item-004-own", "z-own"] {
       _ = run("edit office", "set {key} {"v".repeat(each(1, 1000))}")
       backups.push(files("office"))
     }
 
     (control, pages, log) = (each(0..3), each(0..3), each(0..3))
-    write_file("office/control", backups[control][0])
-    write_file("office/pages", backups[pages][1])
-    write_file("office/log", backups[log][2])
+    restore("office", backups[control], only: [:control])
+    restore("office", backups[pages], only: [:pages])
+    restore("office", backups[log], only: [:log])
     (before, rows) = (files("office"), run_command("show office").stdout)
 
     if run_command(rewind_office).exit_code != 0 {

@@ -5,7 +5,7 @@ import server/scenarios { read_file, run_command, write_file }
 import ./control { Control, Identity }
 import ./log { Mark }
 import ./scene {
-  contents, control_of, exported, files, needs_first_source, play, rename, replicated, run,
+  control_of, exported, files, needs_first_source, play, rename, replicated, restore, run,
 }
 
 with scenarios
@@ -92,7 +92,7 @@ test "a folder that's duplicated by hand counts as the same source" {
     make_copies()
     stop_rewind()
     trim_far_ahead("hq")
-    for name in ["control", "pages", "log"] { write_file("twin/{name}", contents("hq/{name}")) }
+    restore("twin", files("hq"))
     expect run("run office --from twin --export two.csv").contains("Nothing more to export.")
   })
 }

@@ -1,7 +1,7 @@
-import server/scenarios { CommandResult, read_file, remove_file, run_command, write_file }
+import server/scenarios { CommandResult, read_file, remove_file, run_command }
 import ./scene {
   contents, control_of, cut_short, diverge, exported, failure, files, flip_bit, large_rows,
-  pages_needed, play, replicated, rewind_office, run, run_with_failing_syncs, small_rows,
+  pages_needed, play, replicated, restore, rewind_office, run, run_with_failing_syncs, small_rows,
 }
 
 with scenarios
@@ -166,7 +166,7 @@ test "within its limit, a rewind prints, exports and sends just what it would wi
     expect unlimited.exit_code == if fault == "" { 0 } else { 3 }
     (rewound, export) = (files("office"), contents("out.csv"))
 
-    for i, name in ["control", "pages", "log"] { write_file("office/{name}", backup[i]) }
+    restore("office", backup)
     remove_file("out.csv")
     expect rewind_within("{needed + each(0, 1)}", fault) == unlimited
     expect files("office") == rewound and contents("out.csv") == export

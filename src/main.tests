@@ -2,7 +2,9 @@
 import server/scenarios {
   check_all_or_nothing, check_concurrent, run_command, start_command, write_file,
 }
-import ./scene { contents, control_of, failure, flip_bit, large_rows, play, replicated, run }
+import ./scene {
+  contents, control_of, failure, files, flip_bit, large_rows, play, replicated, restore, run,
+}
 
 with scenarios
 
@@ -105,14 +107,14 @@ test "each copy has its own id, which no command changes" {
 test "a damaged copy isn't cloned" {
   play(() => {
     _ = run("create office")
-    old_pages = contents("office/pages")
+    backup = files("office")
     _ = run("edit office", "set a 1\nset b 2")
 
     flip_bit("office/log", 60)
     expect run_command("clone office hq") == failure(4, "record 2 of office's log is damaged")
     flip_bit("office/pages", 60)
     expect run_command("clone office hq") == failure(4, "page 0 of office is damaged")
-    write_file("office/pages", old_pages)
+    restore("office", backup, only: [:pages])
     expect run_command("clone office hq")
       == failure(4, "office's pages aren't the ones that its log describes")
   })

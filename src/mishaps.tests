@@ -4,7 +4,8 @@
 import random
 import server/scenarios { read_file_bytes, remove_file, run_command, write_file }
 import ./scene {
-  contents, control_of, count_needed, exported, flip_bit, large_rows, pages_needed, play, run,
+  contents, control_of, count_needed, exported, files, flip_bit, large_rows, pages_needed, play,
+  restore, run,
 }
 
 with scenarios
@@ -49,7 +50,7 @@ fn History.spoil_log(edit self) {
   log = read_file_bytes("office/log") else []
   match @rng.below(6) {
     0 if log.size > 0 => remove_file("office/log")
-    1 => write_file("office/log", contents("{@any_source()}/log"))
+    1 => restore("office", files(@any_source()), only: [:log])
     2..=4 if log.size > 0 => {
       flip_bit("office/log", log.size - 1 - @rng.below(@rng.below(log.size) + 1))
     }

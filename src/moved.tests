@@ -2,7 +2,9 @@
 import io
 import sim
 import server/scenarios { CommandResult, read_file_bytes, run_command, write_file }
-import ./scene { diverge, exported, files, play, rename, replicated, rewind_office, run }
+import ./scene {
+  Files, diverge, exported, files, play, rename, replicated, restore, rewind_office, run,
+}
 
 with scenarios
 
@@ -36,18 +38,14 @@ test "a stalled rewind finishes on the copy that was moved aside, and the new on
 
 const copies: List<Text> = ["office", "hq", "newcomer"]
 const folders: List<Text> = ["office", "hq", "newcomer", "depot", "old"]
-const file_names: List<Text> = ["control", "pages", "log"]
 
 fn remove(path: Str) {
   io.remove_tree("./{path}") catch e { panic("{e}") }
 }
 
-fn restore(backups: [List<List<u8>>]) {
+fn start_again(backups: Map<Text, Files>) {
   for path in folders + ["out.csv"] { remove(path) }
-  for at, disk in copies {
-    for i, name in file_names { write_file("{disk}/{name}", backups[at][i]) }
-  }
-
+  for disk, backup in backups { restore(disk, backup) }
   io.make_folders("depot") catch e { panic("{e}") }
 }
 
@@ -97,19 +95,19 @@ test "whenever a copy is swapped, a command acts as if that came before it or af
     make_copies()
     write_file("sheet.csv", "key,wanted,now,decision\nsoap,1,,take\n")
     write_file("a.csv", "record,key,before,after\n1,water,,1\n")
-    backups = copies.map(name => files(name))
+    backups = Map.of(copies, name => (copy name, files(name)))
 
-    restore(backups)
+    start_again(backups)
     swap.happen(disk)
     swapped_first = outcome(run_command(command, input: "set soap 1"))
-    restore(backups)
+    start_again(backups)
     finished = run_command(command, input: "set soap 1")
     swap.happen(disk)
     swapped_last = outcome(finished)
 
     var is_open = false
     for operation in 1..Int.max_value() {
-      restore(backups)
+      start_again(backups)
       (result, swapped) = sim.pause_at_file_operation(
         operation,
         1m,
@@ -122,7 +120,7 @@ test "whenever a copy is swapped, a command acts as if that came before it or af
 
       is_open = true
       if result.exit_code != 3 { expect outcome(result) == swapped_last }
-      expect files(if swap is :moved_aside { "newcomer" } else { disk }) == backups[2]
+      expect files(if swap is :moved_aside { "newcomer" } else { disk }) == backups["newcomer"]
     }
 
     expect is_open
@@ -137,7 +135,7 @@ test "a stalled rewind stops if another copy's files are put in its folder" {
       100,
       1m,
       () => run_command(rewind_office),
-      _ => for i, name in file_names { write_file("{disk}/{name}", newcomer[i]) },
+      _ => restore(disk, newcomer),
     )
 
     expect result.exit_code == 3 and files(disk) == newcomer

@@ -1,7 +1,7 @@
-import server/scenarios { read_file, remove_file, run_command, write_file }
+import server/scenarios { read_file, remove_file, run_command }
 import ./scene {
   contents, cut_short, diverge, failure, files, flip_bit, large_rows, lose_last_byte, play,
-  replicated, rewind_office, run, run_with_failing_syncs, small_rows,
+  replicated, restore, rewind_office, run, run_with_failing_syncs, small_rows,
 }
 
 with scenarios
@@ -98,7 +98,7 @@ test "a source with another copy's log, of the same size, is refused" {
     _ = run("clone office hq")
     _ = run("edit office", "set tents 12")
     _ = run("edit hq", "set tents 40")
-    write_file("hq/log", contents("office/log"))
+    restore("hq", files("office"), only: [:log])
 
     damaged = "record 1 of hq's log is damaged"
     expect_refusal(4, damaged)
@@ -109,9 +109,9 @@ test "a source with another copy's log, of the same size, is refused" {
 test "a log file that has lost its start is refused" {
   play(() => {
     diverge()
-    control = contents("office/control")
+    backup = files("office")
     _ = run("trim office --keep 2")
-    write_file("office/control", control)
+    restore("office", backup, only: [:control])
     expect_refusal(1, "missing log: office's log file is gone or cut short")
   })
 }
@@ -121,7 +121,7 @@ test "a copy with a change that its log doesn't have is refused" {
     _ = run("create office")
     _ = run("clone office hq")
     _ = run("edit office", "set insulin 40")
-    for name in ["control", "log"] { write_file("office/{name}", contents("hq/{name}")) }
+    restore("office", files("hq"), only: [:control, :log])
     expect_refusal(4, "office's pages aren't the ones that its log describes")
     expect run("show office") == "insulin 40\n"
   })
@@ -132,11 +132,10 @@ test "a damaged page doesn't hide a change that the log doesn't have" {
     _ = run("create office")
     _ = run("edit office", small_rows(500))
     _ = run("clone office hq")
-    (control, log) = (contents("office/control"), contents("office/log"))
+    backup = files("office")
     _ = run("edit office", "set item-499 own")
     _ = run("edit hq", "set item-1 hq")
-    write_file("office/control", control)
-    write_file("office/log", log)
+    restore("office", backup, only: [:control, :log])
     expect_refusal(4, "office's pages aren't the ones that its log describes")
 
     flip_bit("office/pages", 4200)

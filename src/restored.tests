@@ -1,7 +1,9 @@
 // Tests the commands that build on a copy's rows, when only some of its files have been restored.
 import random
 import server/scenarios { run_command, write_file }
-import ./scene { contents, cut_short, failure, files, flip_bit, large_rows, play, run, small_rows }
+import ./scene {
+  Files, cut_short, failure, files, flip_bit, large_rows, play, restore, run, small_rows,
+}
 
 with scenarios
 
@@ -11,9 +13,9 @@ test "a copy with an older control file isn't changed, and its rows can still be
   play(() => {
     _ = run("create office")
     _ = run("edit office", small_rows(500))
-    backup = contents("office/control")
+    backup = files("office")
     _ = run("edit office", small_rows(200, "water", "500 litres in Azraq"))
-    write_file("office/control", backup)
+    restore("office", backup, only: [:control])
     write_file("sheet.csv", "key,wanted,now,decision\nblankets,20,,take\n")
 
     before = files("office")
@@ -29,9 +31,9 @@ test "a review of older pages doesn't call a conflict clean" {
   play(() => {
     _ = run("create office")
     _ = run("edit office", "set item-90 100 boxes")
-    backup = contents("office/pages")
+    backup = files("office")
     _ = run("edit office", "set item-90 5 left")
-    write_file("office/pages", backup)
+    restore("office", backup, only: [:pages])
     write_file("a.csv", "record,key,before,after\n2,item-90,100 boxes,\n")
     expect run_command("review office a.csv") == failure(4, wrong_pages)
   })
@@ -41,7 +43,7 @@ test "a copy with another database's pages isn't edited" {
   play(() => {
     for disk in ["office", "other"] { _ = run("create {disk}") }
     _ = run("edit other", "set rice 1350")
-    write_file("office/pages", contents("other/pages"))
+    restore("office", files("other"), only: [:pages])
     expect run_command("edit office", input: "set tents 12\n") == failure(4, wrong_pages)
     expect run("show office") == "rice 1350\n"
   })
@@ -64,7 +66,7 @@ fn run_on_first_leaf(command: Str) -> scenarios.CommandResult {
 // A backup's pages may be as many as its control file counts, or more or fewer.
 test "any mix of backups is refused untouched, just if the pages aren't the control file's" {
   play(() => {
-    var rng = random.new(each(0..200)), backups = List<List<List<u8>>>()
+    var rng = random.new(each(0..200)), backups = List<Files>()
     _ = run("create office")
     for fill in ["a", "b", "c"] {
       first = rng.below(8)
@@ -73,9 +75,9 @@ test "any mix of backups is refused untouched, just if the pages aren't the cont
     }
 
     (control, pages) = (rng.below(3), rng.below(3))
-    write_file("office/control", backups[control][0])
-    write_file("office/pages", backups[pages][1])
-    write_file("office/log", backups[rng.between(control, 2)][2])
+    restore("office", backups[control], only: [:control])
+    restore("office", backups[pages], only: [:pages])
+    restore("office", backups[rng.between(control, 2)], only: [:log])
     before = files("office")
 
     result = run_on_first_leaf(commands[rng.below(commands.size)])

@@ -2,8 +2,9 @@ import server/scenarios {
   check_concurrent, power_loss, read_file, remove_file, run_command, write_file,
 }
 import ./scene {
-  bytes_sent, contents, cut_short, diverge, exported, failure, files, flip_bit, large_rows,
-  needs_first_source, pages_needed, play, replicated, rewind_office, run_with_failing_syncs,
+  Files, bytes_sent, contents, cut_short, diverge, exported, failure, files, flip_bit, large_rows,
+  needs_first_source, pages_needed, play, replicated, restore, rewind_office,
+  run_with_failing_syncs,
 }
 
 with scenarios
@@ -133,7 +134,7 @@ test "a copy isn't rewound to itself" {
 const half_rewound = "office is half-rewound. Run its rewind again to finish it"
 
 // Checks an interrupted rewind, and then finishes it. `before` is office's files at the start.
-fn check_and_resume(before: List<List<u8>>, rows_before: Str) {
+fn check_and_resume(before: Files, rows_before: Str) {
   if files("office") != before { expect exported("out.csv") == stranded }
   shown = run_command("show office")
   expect shown == failure(1, half_rewound) or shown.exit_code == 0
@@ -300,12 +301,12 @@ test "an intact page from an old backup doesn't pass for the source's" {
   play(() => {
     _ = scene.run("create hq")
     _ = scene.run("edit hq", large_rows(0, 11, "a"))
-    backup = contents("hq/pages")
+    backup = files("hq")
     _ = scene.run("edit hq", "set tents 12")
     _ = scene.run("clone hq office")
     _ = scene.run("edit hq", "set blankets 300")
     expect run_command("{rewind_office} --drop-after 1000").exit_code == 3
-    write_file("office/pages", backup)
+    restore("office", backup, only: [:pages])
     expect scene.run(rewind_office).contains("Also fetched 1 page")
     expect replicated("office") == replicated("hq")
   })
@@ -457,9 +458,9 @@ test "a log from an old backup doesn't pass for the one that was fetched" {
   play(() => {
     diverge()
     _ = scene.run("edit office", large_rows(20, 25, "z"))
-    backup = contents("office/log")
+    backup = files("office")
     _ = stop_after_the_log()
-    write_file("office/log", backup)
+    restore("office", backup, only: [:log])
     expect scene.run(rewind_office).contains("it needs hq's after record 12.")
     expect replicated("office") == replicated("hq") and exported("out.csv").size == 8
   })

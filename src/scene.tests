@@ -56,8 +56,27 @@ pub fn large_rows(from: Int, to: Int, fill: Str) -> Text {
 
 pub fn contents(path: Str) -> List<u8> { read_file_bytes(path) else panic("{path} is missing") }
 
-pub fn files(disk: Str) -> List<List<u8>> {
-  ["control", "pages", "log"].map(name => contents("{disk}/{name}"))
+pub type DiskFile = control | pages | log
+
+// The contents of a copy's files, to compare with later or to restore as a backup.
+pub data Files { control: List<u8>, pages: List<u8>, log: List<u8> }
+
+pub fn files(disk: Str) -> Files {
+  Files {
+    control: contents("{disk}/control"),
+    pages: contents("{disk}/pages"),
+    log: contents("{disk}/log"),
+  }
+}
+
+pub fn restore(disk: Str, backup: Files, only: [DiskFile] = [:control, :pages, :log]) {
+  for file in only {
+    write_file("{disk}/{file.name}", match file {
+      :control => backup.control
+      :pages => backup.pages
+      :log => backup.log
+    })
+  }
 }
 
 pub fn control_of(disk: Str) -> Control {

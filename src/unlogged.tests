@@ -1,10 +1,10 @@
 // Draws copies that have been partly restored from a backup and then damaged. What a rewind should
 // do is worked out from the bytes of the pages, with no help from a log or a checksum.
 import random
-import server/scenarios { read_file, run_command, write_file }
+import server/scenarios { read_file, run_command }
 import ./scene {
   cut_short, edit_and_list_pages, failure, files, flip_bit, large_rows, pages_of, play, replicated,
-  rewind_office, run,
+  restore, rewind_office, run,
 }
 
 with scenarios
@@ -40,8 +40,7 @@ test "a damaged copy is refused just if it would lose an intact page that neithe
 
     (backup, page_count) = (files("office"), pages_of("office").size)
     _ = run("edit office", new_rows(edit rng, "unlogged"))
-    write_file("office/control", backup[0])
-    write_file("office/log", backup[2])
+    restore("office", backup, only: [:control, :log])
     (intact, source) = (pages_of("office"), pages_of("hq"))
     if rng.chance(0.3) { flip_bit("office/pages", rng.below(intact.size * 4096)) }
     spoil_a_page(edit rng, page_count)
