@@ -2,9 +2,9 @@
 // has to be so, and has to stay so when the power is lost.
 import server/scenarios { power_loss, remove_file, run_command }
 import ./scene {
-  Files, contents, cut_short, diverge, exported, failure, files, flip_bit, large_rows,
+  Files, contents, cut_short, diverge, exported, failure, files, flip_bit, interrupt, large_rows,
   lose_last_byte, play, record_ends, replicated, restore, rewind_office, run,
-  run_with_failing_syncs,
+  run_with_failing_syncs, syncs_to_commit_an_edit,
 }
 
 with scenarios
@@ -34,7 +34,7 @@ fn Mishap.happen(self) {
 test "a rewind resumes after any sync has failed, whatever happens next" {
   play(() => {
     diverge()
-    expect run_command("{rewind_office} --drop-after 12000").exit_code == 3
+    interrupt(:after_one_page)
     syncs = each(0..=20)
     _ = run_with_failing_syncs(rewind_office, after: syncs)
     if run_command("show office").exit_code != 0 {
@@ -66,9 +66,13 @@ test "lost pages come back for good, wherever an edit stopped and whichever sync
     (pages_left, is_lost_first) = (each(1, 3, 5), each(false, true))
     if is_lost_first { cut_short("office/pages", pages_left * 4096) }
 
-    // This splits page 2, so it adds one at the end. After four syncs it counts, but isn't settled.
+    // This splits page 2, so it adds one at the end. It's left unsettled, or else it finishes.
     lines = large_rows(0, 3, "z").replace("item", "a")
-    _ = run_with_failing_syncs("edit office", after: each(4, 99), input: lines)
+    _ = run_with_failing_syncs(
+      "edit office",
+      after: each(syncs_to_commit_an_edit, 99),
+      input: lines,
+    )
     if not is_lost_first { cut_short("office/pages", pages_left * 4096) }
 
     syncs = each(0..=32)
@@ -83,9 +87,7 @@ test "damage to the copy's log is only refused if it hides a stranded change, an
   play(() => {
     diverge()
     is_resumed = each(false, true)
-    if is_resumed {
-      expect run_command("{rewind_office} --drop-after 12000").exit_code == 3
-    }
+    if is_resumed { interrupt(:after_one_page) }
 
     // These are in a record's size, its value, its second size and its hash.
     (number, ends) = (each(1..=15), record_ends(contents("office/log")))

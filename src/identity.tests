@@ -5,7 +5,8 @@ import server/scenarios { read_file, run_command, write_file }
 import ./control { Control, Identity }
 import ./log { Mark }
 import ./scene {
-  control_of, exported, files, needs_first_source, play, rename, replicated, restore, run,
+  Stage, control_of, exported, files, interrupt, needs_first_source, play, rename, replicated,
+  restore, rewind_office, run,
 }
 
 with scenarios
@@ -21,8 +22,8 @@ fn make_copies() {
 }
 
 fn stop_rewind() {
-  expect run_command("run office --from hq --export one.csv --drop-after 2000").exit_code == 3
-  expect exported("one.csv") == ["insert|rice||7"]
+  interrupt(:before_any_page)
+  expect exported("out.csv") == ["insert|rice||7"]
 }
 
 // Leaves a copy with a log that starts well after office's ends.
@@ -38,9 +39,9 @@ test "another copy isn't trusted because it has taken the source's place" {
     stop_rewind()
     rename("hq", "lost")
     rename("spare", "hq")
-    expect run("run office --from hq --export two.csv")
-      .contains("Exported 2 changes that may be stranded to two.csv.")
-    expect exported("two.csv") == ["insert|water||500", "insert|tents||12"]
+    expect run("run office --from hq --export more.csv")
+      .contains("Exported 2 changes that may be stranded to more.csv.")
+    expect exported("more.csv") == ["insert|water||500", "insert|tents||12"]
     expect replicated("office") == replicated("hq")
   })
 }
@@ -52,7 +53,7 @@ test "a trimmed copy resumes from its source after that has been edited, trimmed
     stop_rewind()
     trim_far_ahead("hq")
     rename("hq", "geneva")
-    expect run("run office --from geneva --export two.csv").contains("Nothing more to export.")
+    expect run("run office --from geneva --export more.csv").contains("Nothing more to export.")
     expect replicated("office") == replicated("geneva")
   })
 }
@@ -65,14 +66,14 @@ test "a refusal says how to go on, wherever the other source is" {
     expect run("trim office --keep 0") == "Dropped 1 record.\n"
     _ = run("clone office hq")
     _ = run("edit office", "set rice 7\n")
-    stopped = run_command("run office --from hq --export one.csv --drop-after 2000")
+    stopped = run_command("{rewind_office} {Stage.before_any_page.option}")
     expect stopped.exit_code == 3 and stopped.stderr.contains("dropped")
     expect stopped.stdout == """
       The last shared record is number 1. Since then:
         office has made 1 change to 1 page
         hq has made 0 changes to 0 pages
       office needs 1 of 1 page.
-      Exported 1 stranded change to one.csv.
+      Exported 1 stranded change to out.csv.
 
       """
 
@@ -81,8 +82,8 @@ test "a refusal says how to go on, wherever the other source is" {
     if other == "hq" { rename("spare", "hq") }
     before = (files("office"), files(other))
     expect run_command("compare office --from {other}") == needs_first_source(other)
-    expect run_command("run office --from {other} --export two.csv") == needs_first_source(other)
-    expect (files("office"), files(other)) == before and read_file("two.csv") is none
+    expect run_command("run office --from {other} --export more.csv") == needs_first_source(other)
+    expect (files("office"), files(other)) == before and read_file("more.csv") is none
     _ = run("clone {other} new-office")
   })
 }
@@ -93,7 +94,7 @@ test "a folder that's duplicated by hand counts as the same source" {
     stop_rewind()
     trim_far_ahead("hq")
     restore("twin", files("hq"))
-    expect run("run office --from twin --export two.csv").contains("Nothing more to export.")
+    expect run("run office --from twin --export more.csv").contains("Nothing more to export.")
   })
 }
 
@@ -110,12 +111,12 @@ test "an older build's source is known by its path, and no new copy passes for i
     rename("hq", "geneva")
     _ = run("clone geneva hq")
     for other in ["geneva", "hq"] {
-      expect run_command("run office --from {other} --export two.csv") == needs_first_source(other)
+      expect run_command("run office --from {other} --export more.csv") == needs_first_source(other)
     }
 
     rename("hq", "lost")
     rename("geneva", "hq")
-    expect run("run office --from hq --export two.csv").contains("Nothing more to export.")
+    expect run("run office --from hq --export more.csv").contains("Nothing more to export.")
     expect files("office") == files("hq")
   })
 }
@@ -130,9 +131,9 @@ test "if an older build saved no source, only an older build's copy is taken for
     write_file("office/control", control.encode(older))
     for disk in ["hq", "spare"] { trim_far_ahead(disk) }
 
-    expect run_command("run office --from spare --export two.csv")
+    expect run_command("run office --from spare --export more.csv")
       == needs_first_source("spare", first: "its own source")
-    expect run("run office --from hq --export two.csv").contains("Nothing more to export.")
+    expect run("run office --from hq --export more.csv").contains("Nothing more to export.")
     expect files("office") == files("hq")
   })
 }

@@ -1,7 +1,7 @@
 import server/scenarios { CommandResult, read_file, remove_file, run_command }
 import ./scene {
-  contents, control_of, cut_short, diverge, exported, failure, files, flip_bit, large_rows,
-  pages_needed, play, replicated, restore, rewind_office, run, run_with_failing_syncs, small_rows,
+  Stage, contents, cut_short, diverge, edit_without_settling, exported, failure, files, flip_bit,
+  interrupt, large_rows, pages_needed, play, replicated, restore, rewind_office, run, small_rows,
 }
 
 with scenarios
@@ -35,7 +35,7 @@ test "a rewind is refused if it's over its limit, and goes ahead if it's just at
     expect_refusal("2", "office needs 3 pages, and --max-pages is 2")
     expect run("show office") == "rice 7\n"
 
-    expect rewind_within("3", "--drop-after 2000") == CommandResult {
+    expect rewind_within("3", Stage.before_any_page.option) == CommandResult {
       ..failure(3, "the link dropped after 2,000 bytes. Run this again to resume"),
       stdout: "{comparison}Exported 1 stranded change to out.csv.\n",
     }
@@ -93,8 +93,8 @@ test "the limit isn't remembered" {
 test "the same command finishes an interrupted rewind, however many pages it has come to need" {
   play(() => {
     diverge()
-    fault = each("--drop-after 1000", "--drop-after 18000", "--cut-power-after 1")
-    expect rewind_within("5", fault).exit_code == 3
+    stage = each(Stage.before_the_log, :before_any_page, :after_three_pages)
+    interrupt(stage, "{rewind_office} --max-pages 5")
     _ = run("edit hq", large_rows(0, 40, "c"))
     if each(false, true) { _ = run("trim hq --keep 0") }  // Then the logs don't meet.
     expect run("{rewind_office} --max-pages 5").contains("office needs 20 of 20 pages.")
@@ -110,16 +110,16 @@ test "a half-rewound copy resumes under a lower limit, even from another source"
   play(() => {
     diverge()
     _ = run("clone hq standby")
-    expect run_command("{rewind_office} --drop-after 1000").exit_code == 3
+    interrupt(:before_any_page)
     _ = run("run office --from {each("hq", "standby")} --export out.csv --max-pages 0")
     expect replicated("office") == replicated("hq")
   })
 }
 
-test "a run that was interrupted before it marked the copy doesn't lift the limit" {
+test "a run that was interrupted before the copy was half-rewound doesn't lift the limit" {
   play(() => {
     diverge()
-    expect rewind_within("5", each("--drop-after 100", "--cut-power-after 0")).exit_code == 3
+    interrupt(each(Stage.while_planning, :after_the_export), "{rewind_office} --max-pages 5")
     _ = run("edit hq", large_rows(0, 40, "c"))
     expect_refusal("5", "office needs 20 pages, and --max-pages is 5")
     _ = run("show office")
@@ -136,10 +136,7 @@ fn diverge_with(condition: Condition) -> Int {
     :sound => {}
     :page_damaged => flip_bit("office/pages", 4096 + 100)
     :pages_lost => cut_short("office/pages", 4096)
-    :edit_unsettled => {
-      _ = run_with_failing_syncs("edit office", after: 4, input: "set rice 1")
-      expect control_of("office").state is :committed(_, _)
-    }
+    :edit_unsettled => edit_without_settling("office", "set rice 1")
     :log_damaged => flip_bit("office/log", 100)
   }
 
@@ -160,7 +157,7 @@ test "whatever state a copy is in, and whatever fails, a refusal changes nothing
 test "within its limit, a rewind prints, exports and sends just what it would without one" {
   play(() => {
     needed = diverge_with(each(Condition.all))
-    fault = each("", "--drop-after 12000")
+    fault = each("", Stage.after_one_page.option)
     backup = files("office")
     unlimited = run_command("{rewind_office} {fault}")
     expect unlimited.exit_code == if fault == "" { 0 } else { 3 }

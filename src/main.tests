@@ -3,7 +3,7 @@ import server/scenarios {
   check_all_or_nothing, check_concurrent, run_command, start_command, write_file,
 }
 import ./scene {
-  contents, control_of, failure, files, flip_bit, large_rows, play, replicated, restore, run,
+  Stage, contents, control_of, failure, files, flip_bit, large_rows, play, replicated, restore, run,
 }
 
 with scenarios
@@ -94,7 +94,7 @@ test "each copy has its own id, which no command changes" {
 
     for (command, exit_code) in [
       ("edit office", 0),
-      ("run hq --from office --export out.csv --drop-after 2000", 3),
+      ("run hq --from office --export out.csv {Stage.before_any_page.option}", 3),
       ("run hq --from office --export out.csv", 0),
       ("trim office --keep 0", 0),
     ] {

@@ -1,7 +1,7 @@
 import server/scenarios { read_file, remove_file, run_command }
 import ./scene {
-  contents, cut_short, diverge, failure, files, flip_bit, large_rows, lose_last_byte, play,
-  replicated, restore, rewind_office, run, run_with_failing_syncs, small_rows,
+  contents, cut_short, diverge, edit_without_settling, failure, files, flip_bit, large_rows,
+  lose_last_byte, play, replicated, restore, rewind_office, run, small_rows,
 }
 
 with scenarios
@@ -181,8 +181,7 @@ test "a shared edit's pages are planned for if lost pages keep it from settling"
   play(() => {
     _ = run("create office")
     _ = run("edit office", large_rows(0, 11, "a"))
-    edited = run_with_failing_syncs("edit office", after: 4, input: "set blankets 300")
-    expect edited.stderr.contains("office/pages")
+    edit_without_settling("office", "set blankets 300")
     _ = run("clone office hq")
     cut_short("office/pages", 5 * 4096)
 

@@ -3,7 +3,8 @@ import server/scenarios {
   CommandResult, check_all_or_nothing, check_concurrent, run_command, write_file,
 }
 import ./scene {
-  cut_short, diverge, exported, failure, files, flip_bit, play, replicated, rewind_office,
+  cut_short, diverge, exported, failure, files, flip_bit, interrupt, play, replicated,
+  rewind_office,
 }
 
 with scenarios
@@ -112,7 +113,7 @@ test "a bad sheet is refused at its first bad line" {
 test "an unreadable sheet, and a missing, half-rewound or damaged copy, are refused as by edit" {
   play(() => {
     diverge()
-    expect run_command("{rewind_office} --drop-after 12000").exit_code == 3
+    interrupt(:after_one_page)
     expect run_command("replay hq nothing") == failure(4, "nothing: no such file or folder")
 
     // Damage is reported even if the sheet is out of date too.

@@ -1,6 +1,6 @@
 import random
 import server/scenarios { CommandResult, check_concurrent, run_command, write_file }
-import ./scene { diverge, failure, files, flip_bit, large_rows, play, rewind_office, run }
+import ./scene { diverge, failure, files, flip_bit, interrupt, large_rows, play, run }
 
 with scenarios
 
@@ -122,7 +122,7 @@ test "a bad export is refused at its first bad line" {
 test "an unreadable export, and a missing, half-rewound or damaged copy, are refused" {
   play(() => {
     diverge()
-    expect run_command("{rewind_office} --drop-after 12000").exit_code == 3
+    interrupt(:after_one_page)
     expect run_command("review hq nothing") == failure(4, "nothing: no such file or folder")
     for disk in ["depot", "office"] {
       refusal = run_command("review {disk} out.csv")

@@ -2,12 +2,15 @@ import server/scenarios {
   check_concurrent, power_loss, read_file, remove_file, run_command, write_file,
 }
 import ./scene {
-  Files, bytes_sent, contents, cut_short, diverge, exported, failure, files, flip_bit, large_rows,
-  needs_first_source, pages_needed, play, replicated, restore, rewind_office,
-  run_with_failing_syncs,
+  Files, Stage, bytes_sent, contents, control_of, cut_short, diverge, edit_without_settling,
+  exported, failure, files, flip_bit, interrupt, large_rows, needs_first_source, pages_needed, play,
+  replicated, restore, rewind_office, run_with_failing_syncs,
 }
 
 with scenarios
+
+// This link carries the questions, and then one page or as much of the log.
+const link_for_one_page = "--drop-after 4700"
 
 const stranded: List<Text> = [
   "update|tents|12|7, sent to Azraq",
@@ -148,10 +151,29 @@ fn check_and_resume(before: Files, rows_before: Str) {
   expect replicated("office") == replicated("hq") and exported("out.csv") == stranded
 }
 
+test "each stage at which the tests interrupt a rewind is where its name says" {
+  play(() => {
+    diverge()
+    (stage, is_half_rewound, last_record, needed) = each(
+      (Stage.while_planning, false, 15, 5),
+      (Stage.after_the_export, false, 15, 5),
+      (Stage.before_the_log, true, 12, 5),
+      (Stage.before_any_page, true, 12, 5),
+      (Stage.after_one_page, true, 16, 4),
+      (Stage.after_three_pages, true, 16, 2),
+    )
+
+    interrupt(stage)
+    expect exported("out.csv").is_empty() == (stage is :while_planning)
+    expect (run_command("show office").exit_code == 1) == is_half_rewound
+    expect control_of("office").head.number == last_record and pages_needed() == needed
+  })
+}
+
 test "a half-rewound copy refuses every other command" {
   play(() => {
     diverge()
-    result = run_command("{rewind_office} --drop-after 12000")
+    result = run_command("{rewind_office} {Stage.after_one_page.option}")
     expect result.exit_code == 3
     expect result.stderr
       == "rewind: the link dropped after 12,000 bytes. Run this again to resume\n"
@@ -215,7 +237,7 @@ test "a link that only ever carries one page gets there in the end" {
   play(() => {
     diverge()
     var attempts = 1
-    while run_command("{rewind_office} --drop-after 4700").exit_code == 3 {
+    while run_command("{rewind_office} {link_for_one_page}").exit_code == 3 {
       attempts += 1
       expect attempts <= 7
     }
@@ -249,7 +271,7 @@ test "a lost page is fetched over a link that couldn't carry every page's checks
     _ = scene.run("edit office", large_rows(0, 300, "a"))
     _ = scene.run("clone office hq")
     cut_short("office/pages", 149 * 4096)
-    expect scene.run("{rewind_office} --drop-after 4700").contains("office needs 1 of 150 pages.")
+    expect scene.run("{rewind_office} {link_for_one_page}").contains("office needs 1 of 150 pages.")
     expect replicated("office") == replicated("hq")
   })
 }
@@ -257,7 +279,7 @@ test "a lost page is fetched over a link that couldn't carry every page's checks
 test "a rewind resumes after the source has moved on" {
   play(() => {
     diverge()
-    expect run_command("{rewind_office} --drop-after {each(1000, 18_000)}").exit_code == 3
+    interrupt(each(Stage.before_any_page, :after_three_pages))
     _ = scene.run("edit hq", large_rows(0, 20, "c"))
     _ = scene.run(rewind_office)
     expect replicated("office") == replicated("hq") and exported("out.csv") == stranded
@@ -268,7 +290,7 @@ test "resuming from another source strands more changes, which need their own ex
   play(() => {
     diverge()
     _ = scene.run("clone office depot")
-    expect run_command("{rewind_office} --drop-after 18000").exit_code == 3
+    interrupt(:after_three_pages)
     expect run_command("run office --from depot --export out.csv").exit_code == 1
     _ = scene.run("run office --from depot --export more.csv")
     expect replicated("office") == replicated("depot")
@@ -305,7 +327,7 @@ test "an intact page from an old backup doesn't pass for the source's" {
     _ = scene.run("edit hq", "set tents 12")
     _ = scene.run("clone hq office")
     _ = scene.run("edit hq", "set blankets 300")
-    expect run_command("{rewind_office} --drop-after 1000").exit_code == 3
+    interrupt(:before_any_page)
     restore("office", backup, only: [:pages])
     expect scene.run(rewind_office).contains("Also fetched 1 page")
     expect replicated("office") == replicated("hq")
@@ -315,7 +337,7 @@ test "an intact page from an old backup doesn't pass for the source's" {
 test "whatever fails, a rewind resumes after the source has trimmed the log that it needed" {
   play(() => {
     diverge()
-    expect run_command("{rewind_office} --drop-after 1000").exit_code == 3
+    interrupt(:before_any_page)
     _ = scene.run("edit hq", large_rows(13, 18, "c"))
     _ = scene.run("trim hq --keep 1")
     expect scene.run("compare office --from hq") == """
@@ -336,7 +358,9 @@ test "a page whose sync failed is fetched again, even if the logs no longer meet
   play(() => {
     diverge()
     _ = stop_after_the_log()
-    expect run_with_failing_syncs(rewind_office, after: 6).stderr.contains("office/pages")
+    syncs_before_a_page = 6
+    expect run_with_failing_syncs(rewind_office, after: syncs_before_a_page).stderr
+      .contains("office/pages")
     _ = scene.run("edit hq", "set rice 9")
     _ = scene.run("trim hq --keep 0")
     _ = scene.run(rewind_office)
@@ -361,7 +385,7 @@ test "a copy doesn't give up its log for a source's that's damaged" {
 test "a rewind resumes after the copy has lost its own log" {
   play(() => {
     diverge()
-    expect run_command("{rewind_office} --drop-after 12000").exit_code == 3
+    interrupt(:after_one_page)
     match each(0..3) {
       0 => remove_file("office/log")
       1 => cut_short("office/log", 9000)
@@ -377,7 +401,7 @@ test "a rewind resumes after the copy has lost its own log" {
 // it.
 fn stop_after_the_log() -> Int {
   fetched_from = contents("office/log").common_prefix(contents("hq/log")).size
-  expect run_command("{rewind_office} --drop-after 12000").exit_code == 3
+  interrupt(:after_one_page)
   expect contents("office/log") == contents("hq/log")
   fetched_from
 }
@@ -390,7 +414,7 @@ test "a fetched record that's damaged before the rewind resumes is fetched again
     (at, last_intact) = each((start, 12), (start + 2100, 13), (end - 20, 15), (end - 1, 15))
 
     // A second interrupted run mustn't forget where the fetched log starts.
-    expect run_command("{rewind_office} --drop-after 4700").exit_code == 3
+    expect run_command("{rewind_office} {link_for_one_page}").exit_code == 3
     flip_bit("office/log", at)
     if each(false, true) { _ = scene.run("edit hq", "set rice 9") }
     expect scene.run(rewind_office)
@@ -405,7 +429,7 @@ test "a record is checked again after a later one has been fetched again" {
     diverge()
     start = stop_after_the_log()
     flip_bit("office/log", start + 2100)
-    expect run_command("{rewind_office} --drop-after 6000").exit_code == 3
+    expect run_command("{rewind_office} --drop-after 6000").exit_code == 3  // just after the log
     flip_bit("office/log", start + 50)
     expect scene.run(rewind_office).contains("it needs hq's after record 12.")
     expect replicated("office") == replicated("hq")
@@ -421,10 +445,10 @@ test "log from a second source is checked again from where that source parted" {
     _ = scene.run("edit office", "set tents 12")
     _ = scene.run("clone office hq")
     _ = scene.run("edit hq", "set tents 40")
-    expect run_command("{rewind_office} --drop-after 2000").exit_code == 3
+    interrupt(:before_any_page)
 
     from_depot = "run office --from depot --export more.csv"
-    expect run_command("{from_depot} --drop-after 2000").exit_code == 3
+    interrupt(:before_any_page, from_depot)
     flip_bit("office/log", 60)
     expect scene.run(from_depot).contains("it needs depot's after record 1.")
     expect replicated("office") == replicated("depot")
@@ -515,7 +539,7 @@ test "a copy that an older build left half-rewound has all of its log checked" {
 test "a rewind resumes after the copy has lost its pages, whatever else fails" {
   play(() => {
     diverge()
-    expect run_command("{rewind_office} --drop-after 12000").exit_code == 3
+    interrupt(:after_one_page)
     if each(false, true) { remove_file("office/pages") } else { cut_short("office/pages", 5000) }
 
     expect run_command("show office") == failure(1, half_rewound)
@@ -531,11 +555,11 @@ test "lost pages are fetched for good, even if a later page's edit hadn't settle
   play(() => {
     _ = scene.run("create office")
     _ = scene.run("edit office", large_rows(0, 11, "a"))
-    edited = run_with_failing_syncs("edit office", after: 4, input: "set tents 1")
-    expect edited.stderr.contains("office/pages")
+    edit_without_settling("office", "set tents 1")
     _ = scene.run("clone office hq")
     cut_short("office/pages", 4096)
 
+    // If the rewind settled that edit, the first sync to fail would be that of the edit's page.
     _ = run_with_failing_syncs(rewind_office, after: 3)
     _ = scene.run(rewind_office)
     power_loss()
@@ -560,7 +584,7 @@ test "resuming from a source that shares none of the log exports all of it" {
     diverge()
     _ = scene.run("clone office depot")
     _ = scene.run("trim depot --keep 1")
-    expect run_command("{rewind_office} --drop-after 12000").exit_code == 3
+    interrupt(:after_one_page)
     expect scene.run("run office --from depot --export more.csv")
       .contains("Exported 16 changes that may be stranded to more.csv.")
     expect replicated("office") == replicated("depot") and exported("more.csv").size == 16
@@ -575,7 +599,7 @@ fn stop_with_a_change_that_depot_lacks(keep: Int = 9) {
   _ = scene.run("clone office hq")
   _ = scene.run("trim office --keep {keep}")
   _ = scene.run("edit hq", "set tents 12")
-  expect run_command("{rewind_office} --drop-after 1000").exit_code == 3
+  interrupt(:before_any_page)
 }
 
 test "a change that another source lacks is exported, however far that source has trimmed" {
@@ -620,7 +644,7 @@ test "a log that ends just where its source's starts is exported, and an earlier
     _ = scene.run("create office")
     for name in ["hq", "depot"] { _ = scene.run("clone office {name}") }
     _ = scene.run("edit hq", "set tents 12")
-    expect run_command("{rewind_office} --drop-after 1000").exit_code == 3
+    interrupt(:before_any_page)
     expect contents("office/log") == contents("hq/log")
 
     // The size of depot's record decides where hq's log starts once it's rewound and trimmed.

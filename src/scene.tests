@@ -27,6 +27,30 @@ pub fn run_with_failing_syncs(command: Str, after: Int, input: Str = "") -> Comm
   result
 }
 
+// An edit counts after this many syncs, and the next is the one that would put its pages in place.
+pub const syncs_to_commit_an_edit = 4
+
+pub fn edit_without_settling(disk: Str, lines: Str) {
+  edited = run_with_failing_syncs("edit {disk}", after: syncs_to_commit_an_edit, input: lines)
+  expect edited.stderr.contains("{disk}/pages") and control_of(disk).state is :committed(_, _)
+}
+
+// Where a rewind is interrupted, and the option that does it. The sizes suit the copies that
+// `diverge` makes, and a test checks them. `before_any_page` suits any small database: it
+// lets a few short records across, but `diverge`'s are too long.
+pub table Stage     | option: Str {
+  while_planning    | "--drop-after 100"
+  after_the_export  | "--cut-power-after 0"
+  before_the_log    | "--cut-power-after 1"
+  before_any_page   | "--drop-after 2000"
+  after_one_page    | "--drop-after 12000"
+  after_three_pages | "--drop-after 18000"
+}
+
+pub fn interrupt(stage: Stage, command: Str = rewind_office) {
+  expect run_command("{command} {stage.option}").exit_code == 3
+}
+
 pub fn failure(exit_code: Int, message: Str) -> CommandResult {
   CommandResult { exit_code, stderr: "rewind: {message}\n" }
 }
