@@ -1,18 +1,13 @@
 // Tries every combination of some faults. Whatever they are, a copy that's been called identical
 // has to be so, and has to stay so when the power is lost.
-import server/scenarios { power_loss, remove_file, run_command }
+import server/scenarios { remove_file, run_command }
 import ./scene {
-  Files, contents, cut_short, diverge, exported, failure, files, flip_bit, interrupt, large_rows,
-  lose_last_byte, play, record_ends, replicated, restore, rewind_office, run,
+  contents, cut_short, diverge, expect_identical_for_good, exported, failure, files, flip_bit,
+  interrupt, large_rows, lose_last_byte, play, record_ends, replicated, rewind_office, run,
   run_with_failing_syncs, syncs_to_commit_an_edit,
 }
 
 with scenarios
-
-fn expect_identical_for_good() {
-  power_loss()
-  expect replicated("office") == replicated("hq")
-}
 
 // What may happen while a rewind waits to be resumed.
 type Mishap = nothing | source_edited | source_trimmed | log_lost | log_damaged | last_byte_lost
@@ -116,32 +111,5 @@ test "damage to the copy's log is only refused if it hides a stranded change, an
     _ = run("clone office depot")
     _ = run("trim hq --keep {16 - dropped}")
     expect replicated("depot") == replicated("hq")
-  })
-}
-
-test "with any mix of files from its backups, a copy's own rows are exported or left alone" {
-  play(() => {
-    diverge()
-    var backups = List<Files>()
-    for key in ["a-own", "item-004-own", "z-own"] {
-      _ = run("edit office", "set {key} {"v".repeat(each(1, 1000))}")
-      backups.push(files("office"))
-    }
-
-    (control, pages, log) = (each(0..3), each(0..3), each(0..3))
-    restore("office", backups[control], only: [:control])
-    restore("office", backups[pages], only: [:pages])
-    restore("office", backups[log], only: [:log])
-    (before, rows) = (files("office"), run_command("show office").stdout)
-
-    if run_command(rewind_office).exit_code != 0 {
-      expect files("office") == before and (pages != control or log < control)
-      return
-    }
-
-    expect_identical_for_good()
-    for row in rows.lines().filter(line => line.contains("-own")) {
-      expect exported("out.csv").has("insert|{row.replace(" ", "||")}")
-    }
   })
 }

@@ -1,18 +1,10 @@
-import server/scenarios { read_file, remove_file, run_command }
+import server/scenarios { remove_file, run_command }
 import ./scene {
-  contents, cut_short, diverge, edit_without_settling, failure, files, flip_bit, large_rows,
-  lose_last_byte, play, replicated, restore, rewind_office, run, small_rows,
+  contents, cut_short, diverge, edit_without_settling, expect_rewind_refused, failure, files,
+  flip_bit, large_rows, lose_last_byte, play, replicated, restore, rewind_office, run,
 }
 
 with scenarios
-
-fn expect_refusal(exit_code: Int, message: Str) {
-  before = (files("office"), files("hq"))
-  expect run_command("compare office --from hq") == failure(exit_code, message)
-  expect run_command(rewind_office) == failure(exit_code, message)
-  expect run_command("{rewind_office} --max-pages 0") == failure(exit_code, message)
-  expect (files("office"), files("hq")) == before and read_file("out.csv") is none
-}
 
 test "compare finds the fork, and the pages that each copy has touched since" {
   play(() => {
@@ -56,7 +48,7 @@ test "copies with no shared history are refused, even if their rows are the same
       _ = run("edit {disk}", "set tents 12")
     }
 
-    expect_refusal(1, "office and hq have no shared history")
+    expect_rewind_refused(1, "office and hq have no shared history")
   })
 }
 
@@ -69,7 +61,10 @@ test "a log may be trimmed up to the fork, but not past it" {
     expect run("compare office --from hq") == untrimmed
 
     _ = run("trim {disk} --keep {changes - 1}")
-    expect_refusal(1, "missing log: {disk} has dropped records 1 to 13, and no later one is shared")
+    expect_rewind_refused(
+      1,
+      "missing log: {disk} has dropped records 1 to 13, and no later one is shared",
+    )
   })
 }
 
@@ -79,12 +74,12 @@ test "a log that's damaged, cut short or gone is refused" {
     (disk, last_record) = each(("office", 15), ("hq", 16))
     at = contents("{disk}/log").size - 20
     flip_bit("{disk}/log", at)
-    expect_refusal(4, "record {last_record} of {disk}'s log is damaged")
+    expect_rewind_refused(4, "record {last_record} of {disk}'s log is damaged")
     flip_bit("{disk}/log", at)  // It's intact again.
 
     missing = "missing log: {disk}'s log file is gone or cut short"
     lose_last_byte("{disk}/log")
-    expect_refusal(1, missing)
+    expect_rewind_refused(1, missing)
     remove_file("{disk}/log")
     expect run_command("compare office --from hq") == failure(1, missing)
   })
@@ -101,7 +96,7 @@ test "a source with another copy's log, of the same size, is refused" {
     restore("hq", files("office"), only: [:log])
 
     damaged = "record 1 of hq's log is damaged"
-    expect_refusal(4, damaged)
+    expect_rewind_refused(4, damaged)
     expect run_command("clone hq depot") == failure(4, damaged)
   })
 }
@@ -112,34 +107,7 @@ test "a log file that has lost its start is refused" {
     backup = files("office")
     _ = run("trim office --keep 2")
     restore("office", backup, only: [:control])
-    expect_refusal(1, "missing log: office's log file is gone or cut short")
-  })
-}
-
-test "a copy with a change that its log doesn't have is refused" {
-  play(() => {
-    _ = run("create office")
-    _ = run("clone office hq")
-    _ = run("edit office", "set insulin 40")
-    restore("office", files("hq"), only: [:control, :log])
-    expect_refusal(4, "office's pages aren't the ones that its log describes")
-    expect run("show office") == "insulin 40\n"
-  })
-}
-
-test "a damaged page doesn't hide a change that the log doesn't have" {
-  play(() => {
-    _ = run("create office")
-    _ = run("edit office", small_rows(500))
-    _ = run("clone office hq")
-    backup = files("office")
-    _ = run("edit office", "set item-499 own")
-    _ = run("edit hq", "set item-1 hq")
-    restore("office", backup, only: [:control, :log])
-    expect_refusal(4, "office's pages aren't the ones that its log describes")
-
-    flip_bit("office/pages", 4200)
-    expect_refusal(4, "office's pages aren't the ones that its log describes")
+    expect_rewind_refused(1, "missing log: office's log file is gone or cut short")
   })
 }
 

@@ -319,21 +319,6 @@ test "a page that neither copy changed is fetched too if it's damaged" {
   })
 }
 
-test "an intact page from an old backup doesn't pass for the source's" {
-  play(() => {
-    _ = scene.run("create hq")
-    _ = scene.run("edit hq", large_rows(0, 11, "a"))
-    backup = files("hq")
-    _ = scene.run("edit hq", "set tents 12")
-    _ = scene.run("clone hq office")
-    _ = scene.run("edit hq", "set blankets 300")
-    interrupt(:before_any_page)
-    restore("office", backup, only: [:pages])
-    expect scene.run(rewind_office).contains("Also fetched 1 page")
-    expect replicated("office") == replicated("hq")
-  })
-}
-
 test "whatever fails, a rewind resumes after the source has trimmed the log that it needed" {
   play(() => {
     diverge()

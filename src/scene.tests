@@ -2,7 +2,7 @@
 import csv
 import io
 import server/scenarios {
-  CommandResult, main_host, read_file, read_file_bytes, run_command, write_file,
+  CommandResult, main_host, power_loss, read_file, read_file_bytes, run_command, write_file,
 }
 import ./control { Control }
 import ./main
@@ -181,4 +181,19 @@ pub fn bytes_sent(report: Str) -> Int {
 pub fn exported(path: Str) -> List<Text> {
   text = read_file(path) else return []
   csv.rows(text, ',')[1..].map(row => row[2..].join("|"))
+}
+
+// Both `compare` and `run` have to refuse office, whatever the limit, and write nothing.
+pub fn expect_rewind_refused(exit_code: Int, message: Str) {
+  before = (files("office"), files("hq"))
+  expect run_command("compare office --from hq") == failure(exit_code, message)
+  expect run_command(rewind_office) == failure(exit_code, message)
+  expect run_command("{rewind_office} --max-pages 0") == failure(exit_code, message)
+  expect (files("office"), files("hq")) == before and read_file("out.csv") is none
+}
+
+// A copy that's been called identical has to stay so when the power is lost.
+pub fn expect_identical_for_good() {
+  power_loss()
+  expect replicated("office") == replicated("hq")
 }
