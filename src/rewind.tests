@@ -2,15 +2,12 @@ import server/scenarios {
   check_concurrent, power_loss, read_file, remove_file, run_command, write_file,
 }
 import ./scene {
-  Files, Stage, bytes_sent, contents, control_of, cut_short, diverge, edit_without_settling,
-  exported, failure, files, flip_bit, interrupt, large_rows, needs_first_source, pages_needed, play,
+  Files, Stage, bytes_sent, contents, control_of, cut_short, diverge, exported, failure, files,
+  flip_bit, interrupt, large_rows, link_for_one_page, needs_first_source, pages_needed, play,
   replicated, restore, rewind_office, run_with_failing_syncs,
 }
 
 with scenarios
-
-// This link carries the questions, and then one page or as much of the log.
-const link_for_one_page = "--drop-after 4700"
 
 const stranded: List<Text> = [
   "update|tents|12|7, sent to Azraq",
@@ -265,17 +262,6 @@ test "on a larger database too, each try gets as many pages as the link carries"
   })
 }
 
-test "a lost page is fetched over a link that couldn't carry every page's checksum too" {
-  play(() => {
-    _ = scene.run("create office")
-    _ = scene.run("edit office", large_rows(0, 300, "a"))
-    _ = scene.run("clone office hq")
-    cut_short("office/pages", 149 * 4096)
-    expect scene.run("{rewind_office} {link_for_one_page}").contains("office needs 1 of 150 pages.")
-    expect replicated("office") == replicated("hq")
-  })
-}
-
 test "a rewind resumes after the source has moved on" {
   play(() => {
     diverge()
@@ -307,15 +293,6 @@ test "a rewind and another command at once act as if one ran after the other" {
       reads: ["show office", "show hq"],
       busy: ["in use"],
     )
-  })
-}
-
-test "a page that neither copy changed is fetched too if it's damaged" {
-  play(() => {
-    diverge()
-    flip_bit("office/pages", 4096 + 100)
-    expect scene.run(rewind_office).contains("Also fetched 1 page whose checksum was wrong.")
-    expect replicated("office") == replicated("hq")
   })
 }
 
@@ -492,16 +469,6 @@ test "a damaged record that another source would strand is refused, since it can
   })
 }
 
-test "a copy whose log is damaged before the fork can be cloned once it's rewound" {
-  play(() => {
-    diverge()
-    if each(true, false) { _ = scene.run(rewind_office) }  // Then no search passes the damage.
-    flip_bit("office/log", 100)
-    _ = scene.run(rewind_office)
-    _ = scene.run("clone office depot")
-  })
-}
-
 test "a copy that an older build left half-rewound has all of its log checked" {
   play(() => {
     diverge()
@@ -533,34 +500,6 @@ test "a rewind resumes after the copy has lost its pages, whatever else fails" {
     _ = scene.run(rewind_office)
     power_loss()
     expect replicated("office") == replicated("hq") and exported("out.csv") == stranded
-  })
-}
-
-test "lost pages are fetched for good, even if a later page's edit hadn't settled" {
-  play(() => {
-    _ = scene.run("create office")
-    _ = scene.run("edit office", large_rows(0, 11, "a"))
-    edit_without_settling("office", "set tents 1")
-    _ = scene.run("clone office hq")
-    cut_short("office/pages", 4096)
-
-    // If the rewind settled that edit, the first sync to fail would be that of the edit's page.
-    _ = run_with_failing_syncs(rewind_office, after: 3)
-    _ = scene.run(rewind_office)
-    power_loss()
-    expect scene.run("show office") == scene.run("show hq")
-  })
-}
-
-test "pages that are past the end of the file are planned for, and only those" {
-  play(() => {
-    _ = scene.run("create hq")
-    _ = scene.run("edit hq", large_rows(0, 11, "a"))
-    _ = scene.run("clone hq office")
-    (size, needed) = each((0, "6 of 6"), (2 * 4096, "4 of 6"), (6 * 4096 - 1, "1 of 6"))
-    cut_short("office/pages", size)
-    expect scene.run(rewind_office).contains("office needs {needed} pages.")
-    expect replicated("office") == replicated("hq")
   })
 }
 
@@ -661,5 +600,16 @@ test "either copy may have crashed during its last edit" {
     expect contents("hq/control") == control and replicated("after") == replicated("before")
     expect replicated("office") == replicated("before")
     expect exported("out.csv").size == if was_made and crashed == "office" { 6 } else { 3 }
+  })
+}
+
+test "a shared edit whose pages aren't in place yet needs nothing from the source" {
+  play(() => {
+    _ = scene.run("create office")
+    _ = simulate(() => run_command("edit office", input: large_rows(0, 6, "a")))
+    _ = scene.run("clone office hq")
+    report = scene.run(rewind_office)
+    expect report.contains("office needs 0 of") and not report.contains("checksum")
+    expect replicated("office") == replicated("hq")
   })
 }

@@ -197,3 +197,6 @@ pub fn expect_identical_for_good() {
   power_loss()
   expect replicated("office") == replicated("hq")
 }
+
+// This link carries the questions, and then one page or as much of the log.
+pub const link_for_one_page = "--drop-after 4700"
