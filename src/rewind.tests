@@ -3,17 +3,11 @@ import server/scenarios {
 }
 import ./scene {
   Files, Stage, bytes_sent, contents, control_of, cut_short, diverge, exported, failure, files,
-  flip_bit, interrupt, large_rows, link_for_one_page, needs_first_source, pages_needed, play,
-  replicated, restore, rewind_office, run_with_failing_syncs,
+  flip_bit, half_rewound_refusal, interrupt, large_rows, link_for_one_page, pages_needed, play,
+  replicated, rewind_office, run_with_failing_syncs, stop_after_the_log, stranded_rows,
 }
 
 with scenarios
-
-const stranded: List<Text> = [
-  "update|tents|12|7, sent to Azraq",
-  "insert|blankets||٣٠٠",
-  "delete|tents|7, sent to Azraq|",
-]
 
 test "a rewind exports the stranded changes, and ends identical to its source" {
   play(() => {
@@ -37,7 +31,7 @@ test "a rewind exports the stranded changes, and ends identical to its source" {
       A full copy would send 44,384 bytes in 1.9 s: 28,672 of pages and 15,712 of log.
 
       """
-    expect exported("out.csv") == stranded
+    expect exported("out.csv") == stranded_rows
     expect replicated("office") == replicated("hq") and files("hq") == source
   })
 }
@@ -77,7 +71,7 @@ test "trimmed copies end with the same pages, and each keeps its own old log" {
     (trimmed, keep, other) = each(("office", 3, "hq"), ("hq", 4, "office"))
     _ = scene.run("trim {trimmed} --keep {keep}")
     _ = scene.run(rewind_office)
-    expect contents("office/pages") == contents("hq/pages") and exported("out.csv") == stranded
+    expect contents("office/pages") == contents("hq/pages") and exported("out.csv") == stranded_rows
     _ = scene.run("trim {other} --keep 4")
     expect replicated("office") == replicated("hq")
   })
@@ -131,13 +125,11 @@ test "a copy isn't rewound to itself" {
   })
 }
 
-const half_rewound = "office is half-rewound. Run its rewind again to finish it"
-
 // Checks an interrupted rewind, and then finishes it. `before` is office's files at the start.
 fn check_and_resume(before: Files, rows_before: Str) {
-  if files("office") != before { expect exported("out.csv") == stranded }
+  if files("office") != before { expect exported("out.csv") == stranded_rows }
   shown = run_command("show office")
-  expect shown == failure(1, half_rewound) or shown.exit_code == 0
+  expect shown == half_rewound_refusal() or shown.exit_code == 0
   if shown.exit_code == 0 {
     expect (files("office") == before and shown.stdout == rows_before)
       or replicated("office") == replicated("hq")
@@ -145,7 +137,7 @@ fn check_and_resume(before: Files, rows_before: Str) {
 
   _ = scene.run(rewind_office)
   power_loss()
-  expect replicated("office") == replicated("hq") and exported("out.csv") == stranded
+  expect replicated("office") == replicated("hq") and exported("out.csv") == stranded_rows
 }
 
 test "each stage at which the tests interrupt a rewind is where its name says" {
@@ -183,7 +175,7 @@ test "a half-rewound copy refuses every other command" {
       "clone office depot",
       "run hq --from office --export hq.csv",
     ] {
-      expect run_command(command, input: "set a 1") == failure(1, half_rewound)
+      expect run_command(command, input: "set a 1") == half_rewound_refusal()
     }
 
     expect files("office") == before
@@ -239,7 +231,7 @@ test "a link that only ever carries one page gets there in the end" {
       expect attempts <= 7
     }
 
-    expect replicated("office") == replicated("hq") and exported("out.csv") == stranded
+    expect replicated("office") == replicated("hq") and exported("out.csv") == stranded_rows
   })
 }
 
@@ -268,19 +260,7 @@ test "a rewind resumes after the source has moved on" {
     interrupt(each(Stage.before_any_page, :after_three_pages))
     _ = scene.run("edit hq", large_rows(0, 20, "c"))
     _ = scene.run(rewind_office)
-    expect replicated("office") == replicated("hq") and exported("out.csv") == stranded
-  })
-}
-
-test "resuming from another source strands more changes, which need their own export" {
-  play(() => {
-    diverge()
-    _ = scene.run("clone office depot")
-    interrupt(:after_three_pages)
-    expect run_command("run office --from depot --export out.csv").exit_code == 1
-    _ = scene.run("run office --from depot --export more.csv")
-    expect replicated("office") == replicated("depot")
-    expect exported("out.csv") == stranded and exported("more.csv").size == 4
+    expect replicated("office") == replicated("hq") and exported("out.csv") == stranded_rows
   })
 }
 
@@ -312,7 +292,7 @@ test "whatever fails, a rewind resumes after the source has trimmed the log that
     _ = simulate(() => run_command(rewind_office))
     _ = scene.run(rewind_office)
     power_loss()
-    expect replicated("office") == replicated("hq") and exported("out.csv") == stranded
+    expect replicated("office") == replicated("hq") and exported("out.csv") == stranded_rows
   })
 }
 
@@ -344,222 +324,18 @@ test "a copy doesn't give up its log for a source's that's damaged" {
   })
 }
 
-test "a rewind resumes after the copy has lost its own log" {
-  play(() => {
-    diverge()
-    interrupt(:after_one_page)
-    match each(0..3) {
-      0 => remove_file("office/log")
-      1 => cut_short("office/log", 9000)
-      else => flip_bit("office/log", 0)  // Now the file says that it starts too late.
-    }
-
-    expect scene.run(rewind_office).contains("Nothing more to export.")
-    expect replicated("office") == replicated("hq")
-  })
-}
-
-// Stops office's rewind once it has all of hq's log, and returns where records 13 to 16 start in
-// it.
-fn stop_after_the_log() -> Int {
-  fetched_from = contents("office/log").common_prefix(contents("hq/log")).size
-  interrupt(:after_one_page)
-  expect contents("office/log") == contents("hq/log")
-  fetched_from
-}
-
-test "a fetched record that's damaged before the rewind resumes is fetched again" {
-  play(() => {
-    diverge()
-    start = stop_after_the_log()
-    end = contents("office/log").size
-    (at, last_intact) = each((start, 12), (start + 2100, 13), (end - 20, 15), (end - 1, 15))
-
-    // A second interrupted run mustn't forget where the fetched log starts.
-    expect run_command("{rewind_office} {link_for_one_page}").exit_code == 3
-    flip_bit("office/log", at)
-    if each(false, true) { _ = scene.run("edit hq", "set rice 9") }
-    expect scene.run(rewind_office)
-      .contains("office's log is damaged, so it needs hq's after record {last_intact}.")
-    expect replicated("office") == replicated("hq") and exported("out.csv") == stranded
-    _ = scene.run("clone office depot")
-  })
-}
-
-test "a record is checked again after a later one has been fetched again" {
-  play(() => {
-    diverge()
-    start = stop_after_the_log()
-    flip_bit("office/log", start + 2100)
-    expect run_command("{rewind_office} --drop-after 6000").exit_code == 3  // just after the log
-    flip_bit("office/log", start + 50)
-    expect scene.run(rewind_office).contains("it needs hq's after record 12.")
-    expect replicated("office") == replicated("hq")
-  })
-}
-
-test "log from a second source is checked again from where that source parted" {
-  play(() => {
-    _ = scene.run("create office")
-    _ = scene.run("edit office", "set soap 3")
-    _ = scene.run("clone office depot")
-    _ = scene.run("edit depot", "set rice 9\nset rice 8")
-    _ = scene.run("edit office", "set tents 12")
-    _ = scene.run("clone office hq")
-    _ = scene.run("edit hq", "set tents 40")
-    interrupt(:before_any_page)
-
-    from_depot = "run office --from depot --export more.csv"
-    interrupt(:before_any_page, from_depot)
-    flip_bit("office/log", 60)
-    expect scene.run(from_depot).contains("it needs depot's after record 1.")
-    expect replicated("office") == replicated("depot")
-  })
-}
-
-test "whatever fails, a damaged record is fetched again" {
-  play(() => {
-    diverge()
-    flip_bit("office/log", stop_after_the_log() + 2100)
-    _ = simulate(() => run_command(rewind_office))
-    _ = scene.run(rewind_office)
-    power_loss()
-    expect replicated("office") == replicated("hq") and exported("out.csv") == stranded
-  })
-}
-
-test "if the source has trimmed the damaged record, the copy takes the log that's left" {
-  play(() => {
-    diverge()
-    _ = stop_after_the_log()
-    flip_bit("office/log", contents("office/log").size - 20)
-    _ = scene.run("edit hq", "set rice 9\nset rice 8")
-    _ = scene.run("trim hq --keep {each(1, 2)}")
-    _ = scene.run(rewind_office)
-    expect replicated("office") == replicated("hq") and exported("out.csv") == stranded
-  })
-}
-
-test "a log from an old backup doesn't pass for the one that was fetched" {
-  play(() => {
-    diverge()
-    _ = scene.run("edit office", large_rows(20, 25, "z"))
-    backup = files("office")
-    _ = stop_after_the_log()
-    restore("office", backup, only: [:log])
-    expect scene.run(rewind_office).contains("it needs hq's after record 12.")
-    expect replicated("office") == replicated("hq") and exported("out.csv").size == 8
-  })
-}
-
-test "a damaged record that another source would strand is refused, since it can't be exported" {
-  play(() => {
-    diverge()
-    _ = scene.run("clone office depot")
-    if each(false, true) { _ = scene.run("trim depot --keep 0") }  // Then the logs don't meet.
-    flip_bit("office/log", stop_after_the_log() + 2100)
-    before = files("office")
-    way_on = "Resume its rewind from the copy that was at /here/hq. "
-      + "If that's gone, clone depot into a new folder"
-    expect run_command("run office --from depot --export more.csv")
-      == failure(4, "record 14 of office's log is damaged. {way_on}")
-    expect files("office") == before
-    _ = scene.run(rewind_office)
-    expect replicated("office") == replicated("hq")
-  })
-}
-
-test "a copy that an older build left half-rewound has all of its log checked" {
-  play(() => {
-    diverge()
-    _ = stop_after_the_log()
-    saved = control.decode(contents("office/control")) else panic("it has just been saved")
-    :mid_rewind(source, stale, _, _) = saved.state else panic("the rewind was stopped")
-    state = each(
-      control.State.rewinding(stale),
-      :half_rewound(stale, saved.base),
-      :half_rewound_from(source, stale, saved.base),
-    )
-    write_file("office/control", control.encode(Control { ..saved, state }))
-    expect run_command("show office") == failure(1, half_rewound)
-    flip_bit("office/log", 100)
-    _ = scene.run(rewind_office)
-    expect replicated("office") == replicated("hq")
-  })
-}
-
 test "a rewind resumes after the copy has lost its pages, whatever else fails" {
   play(() => {
     diverge()
     interrupt(:after_one_page)
     if each(false, true) { remove_file("office/pages") } else { cut_short("office/pages", 5000) }
 
-    expect run_command("show office") == failure(1, half_rewound)
+    expect run_command("show office") == half_rewound_refusal()
 
     _ = simulate(() => run_command(rewind_office))
     _ = scene.run(rewind_office)
     power_loss()
-    expect replicated("office") == replicated("hq") and exported("out.csv") == stranded
-  })
-}
-
-test "resuming from a source that shares none of the log exports all of it" {
-  play(() => {
-    diverge()
-    _ = scene.run("clone office depot")
-    _ = scene.run("trim depot --keep 1")
-    interrupt(:after_one_page)
-    expect scene.run("run office --from depot --export more.csv")
-      .contains("Exported 16 changes that may be stranded to more.csv.")
-    expect replicated("office") == replicated("depot") and exported("more.csv").size == 16
-  })
-}
-
-// Leaves office half-rewound from hq. They share a change that depot doesn't have.
-fn stop_with_a_change_that_depot_lacks(keep: Int = 9) {
-  _ = scene.run("create office")
-  _ = scene.run("clone office depot")
-  _ = scene.run("edit office", "set insulin 40")
-  _ = scene.run("clone office hq")
-  _ = scene.run("trim office --keep {keep}")
-  _ = scene.run("edit hq", "set tents 12")
-  interrupt(:before_any_page)
-}
-
-test "a change that another source lacks is exported, however far that source has trimmed" {
-  play(() => {
-    stop_with_a_change_that_depot_lacks()
-    _ = scene.run("edit depot", large_rows(0, 1, "a"))
-    _ = scene.run("trim depot --keep 0")
-    _ = scene.run("run office --from depot --export more.csv")
-    expect exported("more.csv") == ["insert|insulin||40", "insert|tents||12"]
-    expect replicated("office") == replicated("depot")
-  })
-}
-
-test "another source is refused if the log that it may strand is trimmed, cut short or gone" {
-  play(() => {
-    loss = each(0..3)
-    stop_with_a_change_that_depot_lacks(keep: loss)
-    if loss == 1 { cut_short("office/log", 60) }
-    if loss == 2 { remove_file("office/log") }
-
-    before = (contents("office/control"), contents("office/pages"))
-    expect run_command("run office --from depot --export more.csv") == needs_first_source("depot")
-    expect (contents("office/control"), contents("office/pages")) == before
-
-    _ = scene.run("run office --from ./hq/ --export out.csv")
-    expect contents("office/pages") == contents("hq/pages")
-  })
-}
-
-test "a copy that has lost its log resumes from another source that has all of its records" {
-  play(() => {
-    stop_with_a_change_that_depot_lacks()
-    _ = scene.run("clone hq standby")
-    remove_file("office/log")
-    expect scene.run("run office --from standby --export more.csv").contains("Nothing more to")
-    expect replicated("office") == replicated("standby")
+    expect replicated("office") == replicated("hq") and exported("out.csv") == stranded_rows
   })
 }
 

@@ -200,3 +200,23 @@ pub fn expect_identical_for_good() {
 
 // This link carries the questions, and then one page or as much of the log.
 pub const link_for_one_page = "--drop-after 4700"
+
+// What the rewind of `diverge`'s copies exports.
+pub const stranded_rows: List<Text> = [
+  "update|tents|12|7, sent to Azraq",
+  "insert|blankets||٣٠٠",
+  "delete|tents|7, sent to Azraq|",
+]
+
+pub fn half_rewound_refusal() -> CommandResult {
+  failure(1, "office is half-rewound. Run its rewind again to finish it")
+}
+
+// Stops office's rewind once it has all of hq's log, and returns where records 13 to 16 start in
+// it.
+pub fn stop_after_the_log() -> Int {
+  fetched_from = contents("office/log").common_prefix(contents("hq/log")).size
+  interrupt(:after_one_page)
+  expect contents("office/log") == contents("hq/log")
+  fetched_from
+}
