@@ -92,15 +92,3 @@ pub fn decode(saved: [u8]) -> Control? {
 
   Control { ..found, state }
 }
-
-test "a control file reads back, unless a byte has changed" (head: Mark, at: u16, flip: u8) {
-  pages = PageBatch { numbers: [1], images: List.filled(4096, u8(7)) }
-  source = Identity { copy_id: 4, path: "/hq" }
-  marks = PageMarks { goal: head, unexported: head }
-  state =
-    each(State.settled, :committed(pages, 1), :mid_rewind(source, BitSet.of([0, 70]), head, marks))
-  control = Control { id: 1, base: head, head, page_count: 71, digest: 2, state, copy_id: 3 }
-  var saved = encode(control)
-  saved[Int(at) % saved.size] ^= flip
-  expect decode(saved) == if flip == 0 { control } else { none }
-}

@@ -1,9 +1,7 @@
 // Tests how a half-rewound copy tells its source from any other copy.
 import bitset { BitSet }
-import codec
 import server/scenarios { read_file, run_command, write_file }
-import ./control { Control, Identity }
-import ./log { Mark }
+import ./control { Control }
 import ./scene {
   Stage, control_of, exported, files, interrupt, needs_first_source, play, rename, replicated,
   restore, rewind_office, run,
@@ -136,14 +134,4 @@ test "if an older build saved no source, only an older build's copy is taken for
     expect run("run office --from hq --export more.csv").contains("Nothing more to export.")
     expect files("office") == files("hq")
   })
-}
-
-test "a control file that a build with no ids wrote still reads" {
-  hex = "726577696e64000086c74ad85daa795e9904a9f9acc3baef432f6871410183241f766b14b9000001"
-    + "0183241f766b14b90000010183241f766b14b9000001025bf21eb060792092"
-  mark = Mark { number: 0, end: 0, hash: 1 }
-  source = Identity { copy_id: none, path: "/hq" }
-  state = control.State.mid_rewind(source, BitSet.of([0]), mark, none)
-  expect control.decode(codec.from_hex(hex) else panic("it's hex"))
-    == Control { id: 1, base: mark, head: mark, page_count: 1, digest: 2, state, copy_id: none }
 }

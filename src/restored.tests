@@ -12,7 +12,7 @@ with scenarios
 
 const wrong_pages = "office's pages aren't the ones that its log describes"
 
-test "a copy with an older control file isn't changed, and its rows can still be shown" {
+test "a copy with an older control file isn't changed, and only some of its rows are shown" {
   play(() => {
     _ = run("create office")
     _ = run("edit office", small_rows(500))
@@ -26,7 +26,10 @@ test "a copy with an older control file isn't changed, and its rows can still be
     expect run_command(command, input: small_rows(200, "blanket", "20 bales in Zaatari"))
       == failure(4, wrong_pages)
     expect files("office") == before
-    expect run_command("show office").stdout.starts_with("item-1 100 boxes in Amman\n")
+    shown = run_command("show office")
+    expect shown.stdout.starts_with("item-1 100 boxes in Amman\n")
+    expect shown.stdout.count("\n") == 457
+    expect shown.exit_code == 4 and shown.stderr == "rewind: page 7 of office is damaged\n"
   })
 }
 

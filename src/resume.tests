@@ -264,3 +264,35 @@ test "a rewind resumes after any sync has failed, whatever happens next" {
     expect_identical_for_good()
   })
 }
+
+test "a half-rewound copy's export can already be reviewed, and a stranger can't finish it" {
+  play(() => {
+    expect run("create office") == "" and run("clone office hq") == ""
+    edits = "\u{feff}set tents  7, sent to Azraq \r\n\r\nset tents 7, sent to Azraq\r\n"
+      + "set soap 9\r\nset rice 40 sacks\r\ndelete soap\r\n"
+    expect run("edit office", edits) == "Made 4 changes.\n"
+
+    stopped = run_command("{rewind_office} {Stage.before_any_page.option}")
+    expect stopped.exit_code == 3 and stopped.stderr.contains("dropped")
+    expect stopped.stdout == """
+      The last shared record is number 0. Since then:
+        office has made 4 changes to 1 page
+        hq has made 0 changes to 0 pages
+      office needs 1 of 1 page.
+      Exported 4 stranded changes to out.csv.
+
+      """
+    expect run_command("show office") == half_rewound_refusal()
+    expect run("review hq out.csv").split_text("\r\n") == [
+      "\u{feff}key,status,was,wanted,now,decision",
+      "rice,clean,,40 sacks,,take",
+      `tents,clean,,"7, sent to Azraq",,take`,
+      "soap,done,,,,skip",
+      "",
+    ]
+
+    expect run("create other") == ""
+    expect run_command("run office --from other --export more.csv")
+      == failure(1, "office and other have no shared history")
+  })
+}
