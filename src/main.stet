@@ -134,7 +134,7 @@ fn change(disk: cli.File, file: cli.File?) {
   parsed = edits.parse(input)
   var opened = database.open_checked(disk.path(), disk.text(), :to_write)
   count = opened.apply(parsed, new_stamp())
-  Console.print("Made {count.with_noun("change", "changes")}.")
+  Console.print("Made {count.with_noun("change")}.")
 }
 
 fn show(disk: cli.File) {
@@ -149,7 +149,7 @@ fn clone(disk: cli.File, standby: cli.File) {
 
 fn trim(disk: cli.File, options: Trim) {
   var opened = database.open_checked(disk.path(), disk.text(), :to_write)
-  Console.print("Dropped {opened.trim(options.keep).with_noun("record", "records")}.")
+  Console.print("Dropped {opened.trim(options.keep).with_noun("record")}.")
 }
 
 fn compare(disk: cli.File, options: Compare) {

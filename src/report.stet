@@ -5,10 +5,6 @@ import ./page { page_size }
 import ./plan { Changes, Plan }
 import ./replay { Tally }
 
-fn counted(count: Int, noun: Str) -> Text {
-  "{count.with_commas()} {noun}{if count == 1 { "" } else { "s" }}"
-}
-
 pub fn comparison(plan: Plan, target: Str, source: Str) -> Text {
   var lines = List<Text>()
   if plan.is_resuming { lines.push("{target} is half-rewound.") }
@@ -31,12 +27,12 @@ pub fn comparison(plan: Plan, target: Str, source: Str) -> Text {
   }
 
   needed = plan.needed.count().with_commas()
-  lines.push("{target} needs {needed} of {counted(plan.goal.page_count, "page")}.")
+  lines.push("{target} needs {needed} of {plan.goal.page_count.with_noun("page")}.")
   lines.join("\n")
 }
 
 fn summary(changes: Changes) -> Text {
-  "{counted(changes.records, "change")} to {counted(changes.pages.count(), "page")}"
+  "{changes.records.with_noun("change")} to {changes.pages.count().with_noun("page")}"
 }
 
 pub fn exported(plan: Plan, file: Str) -> Text {
@@ -44,19 +40,20 @@ pub fn exported(plan: Plan, file: Str) -> Text {
   if count == 0 {
     if plan.is_resuming { "Nothing more to export." } else { "Nothing to export." }
   } else if plan.fork is none {
-    "Exported {counted(count, "change")} that may be stranded to {file}."
+    "Exported {count.with_noun("change")} that may be stranded to {file}."
   } else {
-    "Exported {counted(count, "stranded change")} to {file}."
+    "Exported {count.with_noun("stranded change")} to {file}."
   }
 }
 
 pub fn repaired(count: Size) -> Text {
-  "Also fetched {counted(count, "page")} whose checksum was wrong."
+  "Also fetched {count.with_noun("page")} whose checksum was wrong."
 }
 
 pub fn replayed(tally: Tally) -> Text {
+  made = tally.made.with_noun("change")
   (skipped, already_made) = (tally.skipped.with_commas(), tally.already_made.with_commas())
-  "Made {counted(tally.made, "change")}, skipped {skipped} and found {already_made} already made."
+  "Made {made}, skipped {skipped} and found {already_made} already made."
 }
 
 // Sets what this run sent against a full copy of the source's pages and log, sent in one go.
@@ -72,7 +69,7 @@ pub fn cost(link: Link, source: Control) -> Text {
 }
 
 fn amount(link: Link, traffic: Traffic) -> Text {
-  "{counted(traffic.bytes, "byte")} in {time_text(link.conditions.time_for(traffic))}"
+  "{traffic.bytes.with_noun("byte")} in {time_text(link.conditions.time_for(traffic))}"
 }
 
 fn time_text(time: Duration) -> Text {
