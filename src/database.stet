@@ -5,6 +5,7 @@ import ./disk { Access, PageBatch }
 import ./edits { Edit }
 import ./log { Mark, Record, Stamp }
 import ./page { Page, PageNumber, page_size }
+import ./page_check
 import ./problem { Problem }
 import ./replica { Replica, Scan, Walk }
 import ./tree { DamagedPage, Tree }
@@ -19,19 +20,10 @@ pub fn open(folder: Path, name: Str, access: Access) -> Database {
   Database { replica: opened }
 }
 
-// Opens a copy for a command that builds on its rows, and refuses one whose pages are all intact
-// but aren't its log's. A damaged page is left for that command to find, if it needs the page.
+// Opens a copy for a command that builds on its rows.
 pub fn open_checked(folder: Path, name: Str, access: Access) -> Database {
   opened = open(folder, name, access)
-  opened.replica.check_pages() catch Problem(problem) {
-    :damaged_page(_, first) = problem else fail problem
-
-    // No page is ever freed. So a short file that holds a whole tree wasn't cut short: it's older.
-    if first >= opened.replica.disk.page_count() and opened.has_whole_tree() {
-      fail Problem.wrong_pages(name)
-    }
-  }
-
+  page_check.require_not_restored(opened.replica, () => opened.has_whole_tree())
   opened
 }
 
@@ -57,9 +49,7 @@ pub fn create(folder: Path, name: Str, id: u64, copy_id: u64) {
 }
 
 fn digest_of(batch: PageBatch) -> u64 {
-  var digest = u64(0)
-  for image in batch.images.chunks(page_size) { digest +%= page.stated_checksum(image) }
-  digest
+  page_check.digest_of(batch.images.chunks(page_size).map(image => page.stated_checksum(image)))
 }
 
 fn Database.read_page(self, number: PageNumber) -> Page {
@@ -67,10 +57,13 @@ fn Database.read_page(self, number: PageNumber) -> Page {
   Page.from_image(number, @replica.read_pages([number]).images) else fail DamagedPage { number }
 }
 
+// The tree only knows a damaged page's number, so this adds the copy's name.
+fn Database.naming_damage<T: Owned, E>(self, use_tree: fn() -> T fails E | DamagedPage) -> T {
+  use_tree() catch DamagedPage { number } { fail Problem.damaged_page(@replica.name(), number) }
+}
+
 pub fn Database.each_row<E>(self, visit: fn([u8], [u8]) fails E) {
-  tree.each_row(number => @read_page(number), visit) catch DamagedPage { number } {
-    fail Problem.damaged_page(@replica.name(), number)
-  }
+  @naming_damage(() => tree.each_row(number => @read_page(number), visit))
 }
 
 fn Database.has_whole_tree(self) -> Bool {
@@ -84,10 +77,7 @@ pub fn Database.values_of(self, keys: [Str]) -> List<Text> {
   @check_none_lost()
   var rows = Tree(@replica.control.page_count), values = List<Text>()
   for key in keys {
-    value = rows.get(key, number => @read_page(number)) catch DamagedPage { number } {
-      fail Problem.damaged_page(@replica.name(), number)
-    }
-
+    value = @naming_damage(() => rows.get(key, number => @read_page(number)))
     values.push(value?.utf8_lossy() else "")
   }
 
@@ -102,10 +92,7 @@ fn Database.check_none_lost(self) {
 pub fn Database.apply(edit self, edits: [Edit], stamp: Stamp) -> Int {
   @check_none_lost()
   @replica.settle()
-  (records, committed) = @prepare(edits, stamp) catch DamagedPage { number } {
-    fail Problem.damaged_page(@replica.name(), number)
-  }
-
+  (records, committed) = @naming_damage(() => @prepare(edits, stamp))
   count = committed.head.number - @replica.control.head.number
   if count > 0 {
     @replica.write_records(records)
@@ -146,7 +133,7 @@ fn Database.prepare(self, edits: [Edit], stamp: Stamp) -> (List<u8>, Control) {
 // Makes an identical copy in a new folder, unless this one is damaged.
 pub fn Database.clone(self, folder: Path, name: Str, copy_id: u64) {
   Control { base, head, page_count, .. } = @replica.control
-  @replica.check_pages()
+  page_check.require_sound(@replica)
   var scan = Scan(base)
   @replica.scan_to_head(edit scan)
 

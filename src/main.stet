@@ -13,6 +13,7 @@ import ./edits
 import ./limit { PageLimit }
 import ./link { Conditions, Link }
 import ./log { Stamp }
+import ./page_check
 import ./plan
 import ./problem { Outcome, Problem }
 import ./remote { Remote }
@@ -60,10 +61,9 @@ claim never uses files except [
 ]
 
 spec fn is_checked(opened: Replica) -> Bool {
-  (any Replica.check_pages(checked) returned _ { identical(checked.control, opened.control) })
-    or any Replica.check_pages(checked) failed Problem.damaged_page(_, _) {
-      identical(checked.control, opened.control)
-    }
+  any page_check.inspect(checked) returned verdict {
+    verdict is :sound | :damaged(_) and identical(checked.control, opened.control)
+  }
 }
 
 // The source only answers over the link, and there's one link, so its count is the whole run's.

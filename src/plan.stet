@@ -3,6 +3,7 @@ import bitset { BitSet }
 import ./control { Control, Identity, PageCount }
 import ./fork
 import ./log { Mark, Stretch }
+import ./page_check
 import ./problem { Problem }
 import ./remote { Remote }
 import ./replica { Replica, Scan }
@@ -111,8 +112,10 @@ fn from_logs(target: Replica, edit source: Remote, take goal: Control) -> Plan {
 
   // No rewind begins until the pages have passed one of the two checks for unlogged rows.
   claim if succeeds and target.control.state is not :mid_rewind(_, _, _, _) {
-    Replica.check_pages returned _
-      or (last check_unnamed_pages(_, _, checked) returned _ and identical(checked, result))
+    page_check.inspect returned :sound
+      or (last page_check.require_unnamed_pages_match(_, here, there, _) returned _
+        and here == result.target_changes.pages
+        and there == result.source_changes.pages)
   }
 
   // If there's a fork, the stranded records are the ones after it.
@@ -157,13 +160,18 @@ fn from_logs(target: Replica, edit source: Remote, take goal: Control) -> Plan {
   }
 
   is_resuming = target.control.state is :mid_rewind(_, _, _, _)
-  may_hide_rows = not is_resuming and has_damaged_page(target)
+  verdict: page_check.Verdict? = if is_resuming { none } else { page_check.inspect(target) }
+  if verdict is some(:wrong_pages) { fail Problem.wrong_pages(target.name()) }
 
   has_log = target.has_whole_log()
   whole_log = Stretch { from: target.control.base, to: target.control.head }
   if has_log and fork.find(target, edit source, whole_log, goal.base) is some(shared) {
     plan = from_fork(target, edit source, goal, shared)
-    if may_hide_rows { check_unnamed_pages(target, edit source, plan) }
+    if verdict is some(:damaged(_)) {
+      (here, there) = (plan.target_changes.pages, plan.source_changes.pages)
+      page_check.require_unnamed_pages_match(target, here, there, pages => source.digest_of(pages))
+    }
+
     return plan
   }
 
@@ -189,34 +197,6 @@ spec fn is_another_copy(copy_id: u64?, path: Str, than: Identity?) -> Bool {
     some(older) => copy_id is not none or path != older.path
     none => copy_id is not none
   }
-}
-
-// Fails if the pages are intact but aren't the log's, since they may have rows that no export would
-// list. That takes the sum of all their checksums, so it can't be told if one is damaged or lost.
-fn has_damaged_page(target: Replica) -> Bool {
-  target.check_pages() catch Problem(problem) {
-    if problem is not :damaged_page(_, _) { fail problem }
-    return true
-  }
-
-  false
-}
-
-// Looks for such rows on a damaged copy. Each intact page that neither log names should be the same
-// as the source's, and comparing their sums saves sending a checksum for each.
-fn check_unnamed_pages(target: Replica, edit source: Remote, plan: Plan) {
-  // An unlogged edit may have added pages that the control file doesn't count.
-  count = max(target.control.page_count, target.disk.page_count())
-  var pages = BitSet.new(), digest = u64(0)
-  for number, checksum in target.checksums(count) {
-    is_named = plan.target_changes.pages.has(number) or plan.source_changes.pages.has(number)
-    if checksum is some(intact) and not is_named {
-      pages.add(number)
-      digest +%= intact
-    }
-  }
-
-  if digest != source.digest_of(pages) { fail Problem.wrong_pages(target.name()) }
 }
 
 fn from_fork(target: Replica, edit source: Remote, take goal: Control, shared: Mark) -> Plan {

@@ -8,6 +8,7 @@ import ./disk { PageBatch }
 import ./link { Link }
 import ./log { Mark }
 import ./page { PageNumber }
+import ./page_check
 import ./replica { Replica }
 
 type Request =
@@ -46,7 +47,7 @@ pub type Remote { pub readonly link: Link, pub readonly path: Text, source: Data
 pub fn connect(folder: Path, name: Str, take link: Link) -> Remote {
   source = database.open(folder, name, :to_read)
   path = source.replica.disk.real_path(folder)
-  source.replica.check_pages()
+  page_check.require_sound(source.replica)
   Remote { link, path, source }
 }
 
@@ -161,13 +162,8 @@ fn answer(source: Replica, request: Request) -> Reply {
     :read_pages(numbers) => :contents(source.read_pages(numbers).images)
     :checksums => :checksums(source.intact_checksums())
     :digest_of(page_bits) => {
-      pages = BitSet.of_words(page_bits)
-      var digest = u64(0)
-      for number, checksum in source.intact_checksums() {
-        if pages.has(number) { digest +%= checksum }
-      }
-
-      :digest(digest)
+      (numbers, checksums) = (BitSet.of_words(page_bits).list(), source.intact_checksums())
+      :digest(page_check.digest_of(numbers.filter_map(number => checksums.get(number))))
     }
   }
 }

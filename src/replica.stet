@@ -87,13 +87,6 @@ pub fn Replica.intact_checksums(self) -> List<u64> {
   })
 }
 
-// Fails unless the pages are intact, and are the ones that the control file describes.
-pub fn Replica.check_pages(self) {
-  var digest = u64(0)
-  for checksum in @intact_checksums() { digest +%= checksum }
-  if digest != @control.digest { fail Problem.wrong_pages(@name()) }
-}
-
 // Returns the first page that the file should reach and doesn't.
 pub fn Replica.first_lost_page(self) -> Size? {
   in_place = if @control.state is :committed(_, count) { count } else { @control.page_count }

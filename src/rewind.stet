@@ -9,6 +9,7 @@ import ./disk { Disk }
 import ./export
 import ./log { DamagedRecord, Mark, Stretch }
 import ./page { PageNumber, page_size }
+import ./page_check
 import ./plan { KeptLog, Plan, differing_pages }
 import ./problem { Problem }
 import ./remote { Remote }
@@ -36,7 +37,7 @@ pub fn run(
 
   // No page but the plan's crosses the link, unless the pages have failed their check.
   claim before Remote.read_pages(_, wanted) {
-    Replica.check_pages failed _ or every page in wanted { plan.needed.has(page) }
+    page_check.require_sound failed _ or every page in wanted { plan.needed.has(page) }
   }
 
   // It stays the copy that it was, wherever it's stopped.
@@ -48,7 +49,7 @@ pub fn run(
     every page: PageNumber { not plan.needed.has(page) or is_written(page) }
   }
 
-  claim if succeeds { last Replica.check_pages returned _ }
+  claim if succeeds { last page_check.require_sound returned _ }
 
   // It ends with the source's control file, apart from its own id and where its log starts.
   claim if succeeds {
@@ -87,7 +88,8 @@ fn overwrite(edit target: Replica, edit source: Remote, plan: Plan) {
 
   // The copy stays half-rewound until its pages have been checked against the source's digest.
   claim before Replica.save(_, saved) {
-    saved.digest == plan.goal.digest and (is_marked(saved) or last Replica.check_pages returned _)
+    saved.digest == plan.goal.digest
+      and (is_marked(saved) or last page_check.require_sound returned _)
   }
 
   claim if succeeds {
@@ -104,9 +106,9 @@ fn overwrite(edit target: Replica, edit source: Remote, plan: Plan) {
   // The log comes first, since it has to list every change that's in a page that isn't stale.
   fetch_log(edit target, edit source, plan.goal.head)
   fetch_pages(edit target, edit source, plan.needed)
-  target.check_pages() catch Problem(_) {
+  page_check.require_sound(target) catch Problem(_) {
     repair(edit target, edit source)
-    target.check_pages()
+    page_check.require_sound(target)
   }
 
   target.save(Control { ..target.control, state: :settled })
