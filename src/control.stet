@@ -25,21 +25,48 @@ pub type State =
   | settled
   // An edit has been made, but these pages of it may not be in place yet.
   | committed(pages: PageBatch, old_page_count: Size)
-  // A rewind hasn't finished. The page count and the digest are already the source's, and the log
-  // after `fetched_after` came over the link. `source` is a copy that had all of the log. It and
-  // `marks` are none if an older build didn't save them.
-  | mid_rewind(source: Identity?, stale: BitSet, fetched_after: Mark, marks: PageMarks?)
-  // These are how older builds saved that state. `decode` converts them.
-  | rewinding(stale: BitSet)
-  | half_rewound(stale: BitSet, fetched_after: Mark)
-  | half_rewound_from(source: Identity?, stale: BitSet, fetched_after: Mark)
+  // A rewind hasn't finished. These are HalfRewound's fields, as today's build saves them. Other
+  // modules ask for them by `Control.half_rewound`.
+  | half_rewound_v4(source: Identity?, stale: BitSet, fetched_after: Mark, reach: PageReach?)
+  // These are how older builds saved that state. `decode` converts them, so nothing else meets one.
+  | half_rewound_v1(stale: BitSet)
+  | half_rewound_v2(stale: BitSet, fetched_after: Mark)
+  | half_rewound_v3(source: Identity?, stale: BitSet, fetched_after: Mark)
 
+// The state of a copy whose rewind hasn't finished. Its page count and its digest are already the
+// source's. Its log is one that the source once had too, and each page that isn't stale is as the
+// source had it. Each step of a rewind keeps that true and then saves it, so resuming takes only a
+// new plan.
+pub data HalfRewound {
+  source: Identity?,    // its own source, which had all of its log. Older builds didn't save it
+  stale: BitSet,        // the pages that are still to be fetched
+  fetched_after: Mark,  // the log after this came over the link
+  reach: PageReach?,    // Older builds didn't save this either.
+}
+
+// How far through its history a half-rewound copy's pages go. The log can't always say: if it's
+// spoiled, it goes back and is fetched again, while the pages keep their changes.
+pub data PageReach {
+  // The source's head when the last plan was made. Each page that isn't stale is as it was then.
+  as_of: Mark,
+  // The changes up to here were left out of the export, because the source had them too. Another
+  // source may lack them, and they can only be exported from the log.
+  unexported_up_to: Mark,
+}
+
+// The file has the names that these had when they were first saved.
 Control is Bytes { is_saved = true }
 
-// Where a half-rewound copy's pages stand. Its log can't say, since it goes back if it's spoiled.
-pub data PageMarks {
-  goal: Mark,        // the source's head. Each page that isn't stale is as the source had it then
-  unexported: Mark,  // the pages' changes up to here were left out of the export
+PageReach is Bytes {
+  as_of as "goal"
+  unexported_up_to as "unexported"
+}
+
+State is Bytes {
+  half_rewound_v1 as "rewinding"
+  half_rewound_v2 as "half_rewound"
+  half_rewound_v3 as "half_rewound_from"
+  half_rewound_v4 as "mid_rewind"
 }
 
 // Which copy a source is, and the real path at which it was found.
@@ -58,17 +85,36 @@ pub fn Identity.matches(self, remembered: Identity?) -> Bool {
   @copy_id == first.copy_id and (@copy_id is not none or @path == first.path)
 }
 
-pub fn Control.with_stale(self, take stale: BitSet) -> Control {
-  :mid_rewind(source, _, fetched_after, marks) =
-    @state else panic("only a half-rewound copy has stale pages")
-  Control { ..self, state: :mid_rewind(source, stale, fetched_after, marks) }
+pub fn HalfRewound.state(take self) -> State {
+  :half_rewound_v4(@source, @stale, @fetched_after, @reach)
 }
 
-// Returns the marks if the pages may hold a change that's in no export, and that the log has yet to
-// fetch again. If the source has dropped such a change since, it was the one to export it.
-pub fn Control.marks_past_log(self) -> PageMarks? {
-  :mid_rewind(_, _, _, some(marks)) = @state else return none
-  if @head.end < min(marks.unexported.end, marks.goal.end) { marks } else { none }
+pub fn Control.is_half_rewound(self) -> Bool { @state is :half_rewound_v4(_, _, _, _) }
+
+pub fn Control.half_rewound(self) -> HalfRewound? {
+  :half_rewound_v4(source, stale, fetched_after, reach) = @state else return none
+  HalfRewound { source, stale, fetched_after, reach }
+}
+
+pub fn Control.with_stale(self, take stale: BitSet) -> Control {
+  unfinished = @half_rewound() else panic("only a half-rewound copy has stale pages")
+  Control { ..self, state: HalfRewound { ..unfinished, stale }.state() }
+}
+
+// Returns the pages' reach if they may hold a change that's in no export, and that the log has yet
+// to fetch again. A change after `as_of` doesn't count: the source had dropped it by then, and so
+// was the one to export it.
+pub fn Control.pages_ahead_of_log(self) -> PageReach? {
+  reach = try (try @half_rewound()).reach
+  if @head.end < min(reach.unexported_up_to.end, reach.as_of.end) { reach } else { none }
+}
+
+// Returns the pages' reach under a new plan, which exports the log after `stranded_after`. That
+// says nothing about changes that the log doesn't have yet, so those are still remembered as
+// unexported.
+pub fn Control.next_reach(self, source_head: Mark, stranded_after: Mark) -> PageReach {
+  unexported_up_to = @pages_ahead_of_log()?.unexported_up_to else stranded_after
+  PageReach { as_of: source_head, unexported_up_to }
 }
 
 pub fn encode(control: Control) -> List<u8> {
@@ -84,9 +130,9 @@ pub fn decode(saved: [u8]) -> Control? {
   if saved.le64(checked.size) != xxh.xxh64(checked) { return none }
   found = try bytes.try_decode<Control>(try checked.strip_prefix(magic))
   state: State = match found.state {
-    :rewinding(stale) => :mid_rewind(none, stale, found.base, none)
-    :half_rewound(stale, mark) => :mid_rewind(none, stale, mark, none)
-    :half_rewound_from(source, stale, mark) => :mid_rewind(source, stale, mark, none)
+    :half_rewound_v1(stale) => :half_rewound_v4(none, stale, found.base, none)
+    :half_rewound_v2(stale, mark) => :half_rewound_v4(none, stale, mark, none)
+    :half_rewound_v3(source, stale, mark) => :half_rewound_v4(source, stale, mark, none)
     else => return found
   }
 

@@ -125,7 +125,12 @@ test "if an older build saved no source, only an older build's copy is taken for
     write_file("hq/control", control.encode(Control { ..control_of("hq"), copy_id: none }))
     _ = run("trim office --keep 1")
     stop_rewind()
-    older = Control { ..control_of("office"), state: :rewinding(BitSet.of([0])), copy_id: none }
+    older = Control {
+      ..control_of("office"),
+      state: :half_rewound_v1(BitSet.of([0])),
+      copy_id: none,
+    }
+
     write_file("office/control", control.encode(older))
     for disk in ["hq", "spare"] { trim_far_ahead(disk) }
 

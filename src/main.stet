@@ -167,7 +167,7 @@ fn run_rewind(disk: cli.File, options: Run) {
 
   // No rewind that's over its limit begins, and one that's refused for that writes nothing.
   claim before rewind.run(target, _, planned, _, _) {
-    target.control.state is :mid_rewind(_, _, _, _)
+    target.control.is_half_rewound()
       or if options.max_pages is some(max_pages) { planned.needed.count() <= max_pages.pages }
   }
 
@@ -176,7 +176,7 @@ fn run_rewind(disk: cli.File, options: Run) {
   // The limit never leaves a copy half-rewound, and refuses nothing that's within it.
   claim every plan.make(target, _) returned planned {
     not PageLimit.check failed _
-      or (target.control.state is not :mid_rewind(_, _, _, _)
+      or (not target.control.is_half_rewound()
         and options.max_pages is some(max_pages)
         and planned.needed.count() > max_pages.pages)
   }

@@ -43,12 +43,10 @@ pub fn make(target: Replica, edit source: Remote) -> Plan {
 
   // There's no plan for another database, and only a rewind that has begun can do without a fork.
   claim if succeeds { result.goal.id == target.control.id }
-  claim if succeeds and result.fork is none { target.control.state is :mid_rewind(_, _, _, _) }
+  claim if succeeds and result.fork is none { target.control.is_half_rewound() }
 
   // It says that it's resuming just when the copy is half-rewound.
-  claim if succeeds {
-    result.is_resuming == (target.control.state is :mid_rewind(_, _, _, _))
-  }
+  claim if succeeds { result.is_resuming == target.control.is_half_rewound() }
 
   // Every record after `stranded_after` is counted as stranded.
   claim if succeeds {
@@ -64,42 +62,46 @@ pub fn make(target: Replica, edit source: Remote) -> Plan {
     (last from_logs returned planned and identical(planned, result))
       or (result.fork is none
         and from_logs failed Problem.damaged_record(_, _)
-        and target.control.state is :mid_rewind(first_source, _, _, _)
-        and not is_another_copy(result.goal.copy_id, source.path, first_source))
+        and target.control.half_rewound() is some(unfinished)
+        and not is_another_copy(result.goal.copy_id, source.path, unfinished.source))
   }
 
   // No other copy is trusted to have had the changes that are in the pages, and not in the log.
   claim if succeeds
-      and target.control.state is :mid_rewind(first_source, _, _, some(marks))
-      and is_another_copy(result.goal.copy_id, source.path, first_source) {
-    is_safe(marks.unexported, target.control.head) or is_safe(marks.goal, target.control.head)
+      and target.control.half_rewound() is some(unfinished)
+      and unfinished.reach is some(reach)
+      and is_another_copy(result.goal.copy_id, source.path, unfinished.source) {
+    is_safe(reach.unexported_up_to, target.control.head)
+      or is_safe(reach.as_of, target.control.head)
   }
 
   // A stale page may read back correctly and yet not be on the disk, so every plan fetches it.
-  claim if succeeds and target.control.state is :mid_rewind(_, stale, _, _) {
-    every page in 0..result.goal.page_count { result.needed.has(page) or not stale.has(page) }
+  claim if succeeds and target.control.half_rewound() is some(unfinished) {
+    every page in 0..result.goal.page_count {
+      result.needed.has(page) or not unfinished.stale.has(page)
+    }
   }
 
   goal = source.describe()
   if goal.id != target.control.id { fail Problem.unrelated(target.name(), source.name()) }
 
   identity = Identity { copy_id: goal.copy_id, path: source.path }
-  if target.control.state is :mid_rewind(first_source, _, _, _)
-      and not identity.matches(first_source)
-      and target.control.marks_past_log() is some(marks)
-      and source.count_unshared([marks.goal, marks.unexported]) == 2 {
-    fail Problem.needs_first_source(target.name(), source.name(), first_source?.path)
+  if target.control.half_rewound() is some(unfinished)
+      and not identity.matches(unfinished.source)
+      and target.control.pages_ahead_of_log() is some(reach)
+      and source.count_unshared([reach.as_of, reach.unexported_up_to]) == 2 {
+    fail Problem.needs_first_source(target.name(), source.name(), unfinished.source?.path)
   }
 
   from_logs(target, edit source, goal) catch Problem(problem) {
     if problem is :damaged_record(name, number)
         and name == target.name()
-        and target.control.state is :mid_rewind(first_source, _, fetched_after, _) {
-      if identity.matches(first_source) {
-        return past_damage(target, edit source, goal, fetched_after)
+        and target.control.half_rewound() is some(unfinished) {
+      if identity.matches(unfinished.source) {
+        return past_damage(target, edit source, goal, unfinished.fetched_after)
       }
 
-      fail Problem.unreadable_for_other_source(name, number, source.name(), first_source?.path)
+      fail Problem.unreadable_for_other_source(name, number, source.name(), unfinished.source?.path)
     }
 
     fail problem
@@ -111,7 +113,7 @@ fn from_logs(target: Replica, edit source: Remote, take goal: Control) -> Plan {
   claim source.path == old source.path
 
   // No rewind begins until the pages have passed one of the two checks for unlogged rows.
-  claim if succeeds and target.control.state is not :mid_rewind(_, _, _, _) {
+  claim if succeeds and not target.control.is_half_rewound() {
     page_check.inspect returned :sound
       or (last page_check.require_unnamed_pages_match(_, here, there, _) returned _
         and here == result.target_changes.pages
@@ -139,8 +141,8 @@ fn from_logs(target: Replica, edit source: Remote, take goal: Control) -> Plan {
 
   // No other copy is trusted to have had a record, wherever it is and whatever log has gone.
   claim if succeeds
-      and target.control.state is :mid_rewind(first_source, _, _, _)
-      and is_another_copy(result.goal.copy_id, source.path, first_source) {
+      and target.control.half_rewound() is some(unfinished)
+      and is_another_copy(result.goal.copy_id, source.path, unfinished.source) {
     result.stranded_after.number == 0 or remote.is_shared(result.stranded_after)
   }
 
@@ -159,7 +161,7 @@ fn from_logs(target: Replica, edit source: Remote, take goal: Control) -> Plan {
       }
   }
 
-  is_resuming = target.control.state is :mid_rewind(_, _, _, _)
+  is_resuming = target.control.is_half_rewound()
   verdict: page_check.Verdict? = if is_resuming { none } else { page_check.inspect(target) }
   if verdict is some(:wrong_pages) { fail Problem.wrong_pages(target.name()) }
 
@@ -213,7 +215,7 @@ fn from_fork(target: Replica, edit source: Remote, take goal: Control, shared: M
   changed_there = changed_at_source(target, edit source, goal, source_changes.pages)
   needed = pages_to_fetch(changed_here, changed_there, goal.page_count)
   kept = log_to_keep(target, edit source, goal.base, shared)
-  is_resuming = target.control.state is :mid_rewind(_, _, _, _)
+  is_resuming = target.control.is_half_rewound()
   Plan {
     goal,
     is_resuming,
@@ -235,25 +237,20 @@ fn changed_at_source(
   since_fork: BitSet,
 ) -> BitSet {
   claim if succeeds {
-    match target.control.state {
-      :mid_rewind(_, _, _, some(marks)) if marks.goal == goal.head => every page: Size {
-        not result.has(page)
-      }
-      :mid_rewind(_, _, _, some(marks))
-        if target.control.head.end < min(marks.goal.end, marks.unexported.end) =>
-          Remote.pages_touched_since(_, marks.goal) returned result
-            or differing_pages returned result
+    match target.control.half_rewound()?.reach {
+      some(reach) if reach.as_of == goal.head => every page: Size { not result.has(page) }
+      some(reach) if target.control.head.end < min(reach.as_of.end, reach.unexported_up_to.end) =>
+        Remote.pages_touched_since(_, reach.as_of) returned result
+          or differing_pages returned result
       else => result == since_fork
     }
   }
 
-  if target.control.state is :mid_rewind(_, _, _, some(saved)) and saved.goal == goal.head {
-    return BitSet.new()
-  }
+  if target.control.half_rewound()?.reach?.as_of == goal.head { return BitSet.new() }
 
-  marks = target.control.marks_past_log() else return copy since_fork
-  if source.count_unshared([marks.goal]) == 0 {
-    source.pages_touched_since(marks.goal)
+  reach = target.control.pages_ahead_of_log() else return copy since_fork
+  if source.count_unshared([reach.as_of]) == 0 {
+    source.pages_touched_since(reach.as_of)
   } else {
     differing_pages(target, edit source, goal.page_count)
   }
@@ -265,13 +262,13 @@ fn changed_at_source(
 fn log_to_keep(target: Replica, edit source: Remote, source_base: Mark, shared: Mark) -> KeptLog {
   claim if succeeds and not result.was_end_damaged { result.head == shared }
   claim if succeeds
-      and target.control.state is :mid_rewind(_, _, fetched, _)
+      and target.control.half_rewound()?.fetched_after is some(fetched)
       and fetched.end < shared.end {
     Scan.new(fetched) called and result.was_end_damaged == (not Replica.scan_to_head returned _)
   }
 
-  fetched_after = match target.control.state {
-    :mid_rewind(_, _, saved, _) if saved.end < shared.end => saved
+  fetched_after = match target.control.half_rewound()?.fetched_after {
+    some(saved) if saved.end < shared.end => saved
     else => shared
   }
 
@@ -343,8 +340,10 @@ fn past_damage(
     result.target_changes.records == target.control.head.number - result.stranded_after.number
   }
 
-  claim if succeeds and target.control.state is :mid_rewind(_, stale, _, _) {
-    every page in 0..result.goal.page_count { result.needed.has(page) or not stale.has(page) }
+  claim if succeeds and target.control.half_rewound() is some(unfinished) {
+    every page in 0..result.goal.page_count {
+      result.needed.has(page) or not unfinished.stale.has(page)
+    }
   }
 
   intact = target.intact_log_around([target.control.base, fetched_after, target.control.head])
@@ -361,12 +360,12 @@ fn past_damage(
 
 // Returns the mark after which a half-rewound copy's records may be stranded, when there's no fork.
 fn last_safe_mark(target: Replica, edit source: Remote, goal: Control, has_log: Bool) -> Mark {
-  Control { base, head, state, .. } = target.control
+  Control { base, head, .. } = target.control
   identity = Identity { copy_id: goal.copy_id, path: source.path }
-  if state is :mid_rewind(first_source, _, _, _) and not identity.matches(first_source) {
+  if target.control.half_rewound() is some(unfinished) and not identity.matches(unfinished.source) {
     if has_log and base.number == 0 { return base }
     if not has_log and source.count_unshared([head]) == 0 { return head }
-    fail Problem.needs_first_source(target.name(), source.name(), first_source?.path)
+    fail Problem.needs_first_source(target.name(), source.name(), unfinished.source?.path)
   }
 
   // This source had them all. But if its log overlaps them and shares none, it has lost some since.

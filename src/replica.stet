@@ -97,12 +97,11 @@ pub fn Replica.first_lost_page(self) -> Size? {
 // Returns the pages that can't be trusted although the log may not say so: those that a rewind has
 // yet to fetch, those that are lost, and those of an edit that the loss keeps from settling.
 pub fn Replica.stale_pages(self) -> BitSet {
-  claim if succeeds and @control.state is :mid_rewind(_, stale, _, _) {
-    every page: Size { result.has(page) or not stale.has(page) }
+  claim if succeeds and @control.half_rewound() is some(unfinished) {
+    every page: Size { result.has(page) or not unfinished.stale.has(page) }
   }
 
-  var pages = if @control.state is :mid_rewind(_, stale, _, _) { copy stale } else { BitSet.new() }
-
+  var pages = @control.half_rewound()?.stale else BitSet.new()
   first_lost = @first_lost_page() else return pages
   _ = pages.add_range(first_lost, @control.page_count)
   if @control.state is :committed(unsettled, _) { add_pages(edit pages, unsettled.numbers) }

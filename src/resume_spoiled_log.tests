@@ -1,6 +1,6 @@
 // Tests that a half-rewound copy resumes from its own source, whatever has happened to its log.
 import server/scenarios { power_loss, read_file, remove_file, run_command, write_file }
-import ./control { Control }
+import ./control { Control, HalfRewound }
 import ./scene {
   bytes_sent, contents, control_of, cut_short, diverge, exported, files, flip_bit,
   half_rewound_refusal, interrupt, large_rows, link_for_one_page, lose_last_byte, play, record_ends,
@@ -113,11 +113,11 @@ test "a copy that an older build left half-rewound has all of its log checked" {
     diverge()
     _ = stop_after_the_log()
     saved = control_of("office")
-    :mid_rewind(source, stale, _, _) = saved.state else panic("the rewind was stopped")
+    HalfRewound { source, stale, .. } = saved.half_rewound() else panic("the rewind was stopped")
     state = each(
-      control.State.rewinding(stale),
-      :half_rewound(stale, saved.base),
-      :half_rewound_from(source, stale, saved.base),
+      control.State.half_rewound_v1(stale),
+      :half_rewound_v2(stale, saved.base),
+      :half_rewound_v3(source, stale, saved.base),
     )
     write_file("office/control", control.encode(Control { ..saved, state }))
     expect run_command("show office") == half_rewound_refusal()

@@ -1,10 +1,7 @@
-// Carries out a plan.
-//
-// A half-rewound copy has a valid log that its source once had too, and a set of stale pages. Every
-// other page is as the source had it, which is ahead of a log that's being fetched again. Each step
-// keeps that true and then saves it in the control file, so resuming takes only a new plan.
+// Carries out a plan. The pages and the log are only overwritten while the saved control file says
+// that the copy is half-rewound, and control.HalfRewound says what each step has to keep true.
 import bitset { BitSet }
-import ./control { Control, Identity, PageMarks }
+import ./control { Control, HalfRewound, Identity }
 import ./disk { Disk }
 import ./export
 import ./log { DamagedRecord, Mark, Stretch }
@@ -80,16 +77,13 @@ spec fn is_exported(plan: Plan, head: Mark, path: Path) -> Bool {
     }
 }
 
-// The pages and the log are only overwritten while the saved control file says this.
-spec fn is_marked(control: Control) -> Bool { control.state is :mid_rewind(_, _, _, _) }
-
 fn overwrite(edit target: Replica, edit source: Remote, plan: Plan) {
   claim never uses files except [files.read, Replica.save, fetch_log, fetch_pages]
 
   // The copy stays half-rewound until its pages have been checked against the source's digest.
   claim before Replica.save(_, saved) {
     saved.digest == plan.goal.digest
-      and (is_marked(saved) or last page_check.require_sound returned _)
+      and (saved.is_half_rewound() or last page_check.require_sound returned _)
   }
 
   claim if succeeds {
@@ -98,9 +92,8 @@ fn overwrite(edit target: Replica, edit source: Remote, plan: Plan) {
 
   KeptLog { base, fetched_after, head, .. } = plan.kept
   identity = Identity { copy_id: plan.goal.copy_id, path: source.path }
-  unexported = target.control.marks_past_log()?.unexported else plan.stranded_after
-  marks = PageMarks { goal: plan.goal.head, unexported }
-  state = control.State.mid_rewind(identity, plan.needed, fetched_after, marks)
+  reach = target.control.next_reach(plan.goal.head, plan.stranded_after)
+  state = HalfRewound { source: identity, stale: plan.needed, fetched_after, reach }.state()
   target.save(Control { ..plan.goal, base, head, state, copy_id: target.control.copy_id })
 
   // The log comes first, since it has to list every change that's in a page that isn't stale.
@@ -123,9 +116,9 @@ fn repair(edit target: Replica, edit source: Remote) {
 }
 
 fn fetch_log(edit target: Replica, edit source: Remote, goal: Mark) {
-  proved require is_marked(target.control)
-  claim is_marked(target.control)
-  claim before Replica.write_records(written, _) { is_marked(written.control) }
+  proved require target.control.is_half_rewound()
+  claim target.control.is_half_rewound()
+  claim before Replica.write_records(written, _) { written.control.is_half_rewound() }
   claim if succeeds {
     identical(target.control, Control { ..old target.control, head: goal })
   }
@@ -171,8 +164,8 @@ spec fn is_left_to_fetch(left: BitSet, stale: BitSet) -> Bool {
 
 fn fetch_pages(edit target: Replica, edit source: Remote, stale: BitSet) {
   // A page is saved as stale before it's written, or one whose sync failed could pass for fetched.
-  proved require target.control.state is :mid_rewind(_, listed, _, _) and listed == stale
-  claim before Replica.save(_, saved) { is_marked(saved) }
+  proved require target.control.half_rewound() is some(unfinished) and unfinished.stale == stale
+  claim before Replica.save(_, saved) { saved.is_half_rewound() }
   claim identical(target.control, Control { ..old target.control, state: target.control.state })
 
   // It asks only for stale pages, none twice, and writes what it's sent.
@@ -186,7 +179,7 @@ fn fetch_pages(edit target: Replica, edit source: Remote, stale: BitSet) {
   claim before Remote.read_pages(_, _) { Replica.save.calls.size == Remote.read_pages.calls.size }
   claim before Replica.save(_, _) { Disk.write_pages.calls.size == Remote.read_pages.calls.size }
   claim before Replica.save(_, saved) {
-    saved.state is :mid_rewind(_, left, _, _) and is_left_to_fetch(left, stale)
+    saved.half_rewound() is some(unfinished) and is_left_to_fetch(unfinished.stale, stale)
   }
 
   // The requests come to an end, and then every page has been written.
@@ -204,7 +197,7 @@ fn fetch_pages(edit target: Replica, edit source: Remote, stale: BitSet) {
   var left = copy stale, done = 0, size = first_request_size
   while done < numbers.size {
     decreases numbers.size - done
-    invariant size >= page_size and 0 <= done <= numbers.size and is_marked(target.control)
+    invariant size >= page_size and 0 <= done <= numbers.size and target.control.is_half_rewound()
     invariant identical(target.control, Control {
       ..old target.control,
       state: target.control.state,
