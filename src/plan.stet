@@ -11,18 +11,23 @@ import ./replica { Replica, Scan }
 pub data Plan {
   goal: Control,  // the source's
   is_resuming: Bool,
-  fork: Mark?,  // the last record that both copies have, if their logs still show it
-  stranded_after: Mark,
-  target_changes: Changes,  // these are the stranded ones
-  source_changes: Changes,
-  needed: BitSet,  // the pages to fetch
+  fork: Fork?,               // none if the logs no longer meet
+  to_export: List<Stretch>,  // of the copy's log, oldest first. Only damage leaves a gap
+  needed: BitSet,            // the pages to fetch
   kept: KeptLog,
-  before_damage: List<Stretch> = [],  // older records that can be read, and may be stranded too
-}
+} where to_export.size > 0
+
+// The last record that both copies have, and what each has done since.
+pub data Fork { shared: Mark, target_changes: Changes, source_changes: Changes }
+
+pub data Changes { records: Size, pages: BitSet }
 
 pub fn Plan.export_size(self) -> Int {
-  @target_changes.records + @before_damage.sum(stretch => stretch.to.number - stretch.from.number)
+  @to_export.sum(stretch => stretch.to.number - stretch.from.number)
 }
+
+// Returns the newest stretch to export, which ends at the copy's head and may be empty.
+pub fn Plan.stranded(self) -> Stretch { @to_export[@to_export.size - 1] }
 
 // The part of the copy's log that stays. The source's records go after it.
 pub data KeptLog {
@@ -35,9 +40,6 @@ pub data KeptLog {
 
 fn KeptLog.empty(at: Mark) -> KeptLog { KeptLog { base: at, fetched_after: at, head: at } }
 
-// What one copy has done since the fork.
-pub data Changes { records: Size, pages: BitSet }
-
 pub fn make(target: Replica, edit source: Remote) -> Plan {
   claim never uses files except [files.read]
 
@@ -48,10 +50,8 @@ pub fn make(target: Replica, edit source: Remote) -> Plan {
   // It says that it's resuming just when the copy is half-rewound.
   claim if succeeds { result.is_resuming == target.control.is_half_rewound() }
 
-  // Every record after `stranded_after` is counted as stranded.
-  claim if succeeds {
-    result.target_changes.records == target.control.head.number - result.stranded_after.number
-  }
+  // The export goes up to the copy's newest record.
+  claim if succeeds { result.stranded().to == target.control.head }
 
   claim if succeeds {
     last Remote.describe returned described and identical(described, result.goal)
@@ -85,7 +85,7 @@ pub fn make(target: Replica, edit source: Remote) -> Plan {
   goal = source.describe()
   if goal.id != target.control.id { fail Problem.unrelated(target.name(), source.name()) }
 
-  identity = Identity { copy_id: goal.copy_id, path: source.path }
+  identity = source.identity(goal)
   if target.control.half_rewound() is some(unfinished)
       and not identity.matches(unfinished.source)
       and target.control.pages_ahead_of_log() is some(reach)
@@ -116,26 +116,31 @@ fn from_logs(target: Replica, edit source: Remote, take goal: Control) -> Plan {
   claim if succeeds and not target.control.is_half_rewound() {
     page_check.inspect returned :sound
       or (last page_check.require_unnamed_pages_match(_, here, there, _) returned _
-        and here == result.target_changes.pages
-        and there == result.source_changes.pages)
+        and result.fork is some(found)
+        and here == found.target_changes.pages
+        and there == found.source_changes.pages)
   }
 
   // If there's a fork, the stranded records are the ones after it.
-  claim if succeeds and result.fork is some(shared) { result.stranded_after == shared }
-  claim if succeeds and result.fork is some(shared) {
-    fork.is_last_shared(shared, target.control.head)
+  claim if succeeds and result.fork is some(found) {
+    result.to_export == [Stretch { from: found.shared, to: target.control.head }]
+      and found.target_changes.records == target.control.head.number - found.shared.number
+  }
+
+  claim if succeeds and result.fork is some(found) {
+    fork.is_last_shared(found.shared, target.control.head)
   }
 
   // The records that are dropped from the log's end are the stranded ones, unless it's damaged.
   claim if succeeds and result.fork is not none and not result.kept.was_end_damaged {
-    result.kept.head == result.stranded_after
+    result.kept.head == result.stranded().from
   }
 
   // With no fork, the copy's whole log is stranded, unless it's lost or ends before the source's.
   claim if succeeds and result.fork is none {
     Replica.has_whole_log returned false
       or (fork.is_out_of_reach(target.control.base, result.goal.base)
-        and (result.stranded_after == target.control.base
+        and (result.stranded().from == target.control.base
           or target.control.head.end < result.goal.base.end))
   }
 
@@ -143,20 +148,20 @@ fn from_logs(target: Replica, edit source: Remote, take goal: Control) -> Plan {
   claim if succeeds
       and target.control.half_rewound() is some(unfinished)
       and is_another_copy(result.goal.copy_id, source.path, unfinished.source) {
-    result.stranded_after.number == 0 or remote.is_shared(result.stranded_after)
+    result.stranded().from.number == 0 or remote.is_shared(result.stranded().from)
   }
 
   // It needs just the source's pages that are stale here, or that either copy has changed since.
-  claim if succeeds and result.fork is some(shared) {
-    Replica.pages_touched_since(_, shared) returned result.target_changes.pages
-      and Remote.pages_touched_since(_, shared) returned result.source_changes.pages
+  claim if succeeds and result.fork is some(found) {
+    Replica.pages_touched_since(_, found.shared) returned found.target_changes.pages
+      and Remote.pages_touched_since(_, found.shared) returned found.source_changes.pages
       and last changed_at_source(_, _, _, since_fork) returned changed
-      and since_fork == result.source_changes.pages
+      and since_fork == found.source_changes.pages
       and any Replica.stale_pages returned stale {
         every page: Size {
           result.needed.has(page)
             == (page < result.goal.page_count
-              and (stale.has(page) or result.target_changes.pages.has(page) or changed.has(page)))
+              and (stale.has(page) or found.target_changes.pages.has(page) or changed.has(page)))
         }
       }
   }
@@ -169,8 +174,8 @@ fn from_logs(target: Replica, edit source: Remote, take goal: Control) -> Plan {
   whole_log = Stretch { from: target.control.base, to: target.control.head }
   if has_log and fork.find(target, edit source, whole_log, goal.base) is some(shared) {
     plan = from_fork(target, edit source, goal, shared)
-    if verdict is some(:damaged(_)) {
-      (here, there) = (plan.target_changes.pages, plan.source_changes.pages)
+    if verdict is some(:damaged(_)) and plan.fork is some(found) {
+      (here, there) = (found.target_changes.pages, found.source_changes.pages)
       page_check.require_unnamed_pages_match(target, here, there, pages => source.digest_of(pages))
     }
 
@@ -202,7 +207,11 @@ spec fn is_another_copy(copy_id: u64?, path: Str, than: Identity?) -> Bool {
 }
 
 fn from_fork(target: Replica, edit source: Remote, take goal: Control, shared: Mark) -> Plan {
-  target_changes = changes_since(target, shared)
+  target_changes = Changes {
+    records: target.control.head.number - shared.number,
+    pages: target.pages_touched_since(shared),
+  }
+
   source_changes = Changes {
     records: goal.head.number - shared.number,
     pages: source.pages_touched_since(shared),
@@ -219,10 +228,8 @@ fn from_fork(target: Replica, edit source: Remote, take goal: Control, shared: M
   Plan {
     goal,
     is_resuming,
-    fork: shared,
-    stranded_after: shared,
-    target_changes,
-    source_changes,
+    fork: Fork { shared, target_changes, source_changes },
+    to_export: [Stretch { from: shared, to: target.control.head }],
     needed,
     kept,
   }
@@ -302,12 +309,11 @@ fn without_fork(
   take goal: Control,
   stranded_after: Mark,
 ) -> Plan {
-  source_changes = Changes {
-    records: goal.head.number - goal.base.number,
-    pages: source.pages_touched_since(goal.base),
-  }
+  // The source's log replaces the copy's, so it has to be intact. So does what's to be exported.
+  _ = source.pages_touched_since(goal.base)
+  var scan = Scan(stranded_after)
+  target.scan_to_head(edit scan)
 
-  target_changes = changes_since(target, stranded_after)
   differing = differing_pages(target, edit source, goal.page_count)
   needed = pages_to_fetch(target.stale_pages(), differing, goal.page_count)
   kept = KeptLog.empty(goal.base)
@@ -315,9 +321,7 @@ fn without_fork(
     goal,
     is_resuming: true,
     fork: none,
-    stranded_after,
-    target_changes,
-    source_changes,
+    to_export: [Stretch { from: stranded_after, to: target.control.head }],
     needed,
     kept,
   }
@@ -336,9 +340,7 @@ fn past_damage(
     identical(result.goal, goal) and result.is_resuming and result.fork is none
   }
 
-  claim if succeeds {
-    result.target_changes.records == target.control.head.number - result.stranded_after.number
-  }
+  claim if succeeds { result.stranded().to == target.control.head }
 
   claim if succeeds and target.control.half_rewound() is some(unfinished) {
     every page in 0..result.goal.page_count {
@@ -355,13 +357,14 @@ fn past_damage(
   }
 
   newest = stranded.pop() else panic("the last stretch ends at the head")
-  Plan { ..without_fork(target, edit source, goal, newest.from), before_damage: stranded }
+  planned = without_fork(target, edit source, goal, newest.from)
+  Plan { ..planned, to_export: stranded + planned.to_export }
 }
 
 // Returns the mark after which a half-rewound copy's records may be stranded, when there's no fork.
 fn last_safe_mark(target: Replica, edit source: Remote, goal: Control, has_log: Bool) -> Mark {
   Control { base, head, .. } = target.control
-  identity = Identity { copy_id: goal.copy_id, path: source.path }
+  identity = source.identity(goal)
   if target.control.half_rewound() is some(unfinished) and not identity.matches(unfinished.source) {
     if has_log and base.number == 0 { return base }
     if not has_log and source.count_unshared([head]) == 0 { return head }
@@ -370,13 +373,6 @@ fn last_safe_mark(target: Replica, edit source: Remote, goal: Control, has_log: 
 
   // This source had them all. But if its log overlaps them and shares none, it has lost some since.
   if has_log and head.end >= goal.base.end { base } else { head }
-}
-
-fn changes_since(target: Replica, mark: Mark) -> Changes {
-  Changes {
-    records: target.control.head.number - mark.number,
-    pages: target.pages_touched_since(mark),
-  }
 }
 
 // Finds the pages to fetch with no help from a log, for 8 bytes of the link for each page.

@@ -2,7 +2,7 @@
 // all that's asked or answered is encoded and sent over the link, so no byte goes uncounted.
 import bitset { BitSet }
 import bytes { Bytes }
-import ./control { Control, PageCount }
+import ./control { Control, Identity, PageCount }
 import ./database { Database }
 import ./disk { PageBatch }
 import ./link { Link }
@@ -65,6 +65,11 @@ pub fn Remote.describe(edit self) -> Control {
   }
 
   Control { id, base, head, page_count, digest, state: :settled, copy_id }
+}
+
+// Says which copy the source is, given what `describe` returned.
+pub fn Remote.identity(self, described: Control) -> Identity {
+  Identity { copy_id: described.copy_id, path: @path }
 }
 
 // Whether the source has looked for this mark in its log, and found it or not.

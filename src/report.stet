@@ -2,16 +2,16 @@
 import ./control { Control }
 import ./link { Link, Traffic }
 import ./page { page_size }
-import ./plan { Changes, Plan }
+import ./plan { Changes, Fork, Plan }
 import ./replay { Tally }
 
 pub fn comparison(plan: Plan, target: Str, source: Str) -> Text {
   var lines = List<Text>()
   if plan.is_resuming { lines.push("{target} is half-rewound.") }
-  if plan.fork is some(shared) {
+  if plan.fork is some(Fork { shared, target_changes, source_changes }) {
     lines.push("The last shared record is number {shared.number.with_commas()}. Since then:")
-    lines.push("  {target} has made {summary(plan.target_changes)}")
-    lines.push("  {source} has made {summary(plan.source_changes)}")
+    lines.push("  {target} has made {summary(target_changes)}")
+    lines.push("  {source} has made {summary(source_changes)}")
   } else {
     lines.push("The logs no longer meet, so the pages' checksums were compared.")
   }

@@ -1,10 +1,10 @@
 // Carries out a plan. The pages and the log are only overwritten while the saved control file says
 // that the copy is half-rewound, and control.HalfRewound says what each step has to keep true.
 import bitset { BitSet }
-import ./control { Control, HalfRewound, Identity }
+import ./control { Control, HalfRewound }
 import ./disk { Disk }
 import ./export
-import ./log { DamagedRecord, Mark, Stretch }
+import ./log { DamagedRecord, Mark }
 import ./page { PageNumber, page_size }
 import ./page_check
 import ./plan { KeptLog, Plan, differing_pages }
@@ -27,6 +27,8 @@ pub fn run(
   export_to: Path,
   export_name: Str,
 ) {
+  proved require plan.stranded().to == target.control.head
+
   // Nothing is written to a copy until the stranded changes are durably in the export.
   claim never uses files except [files.read, export.save, Replica.settle, overwrite]
   claim before Replica.settle(_) { is_exported(plan, old target.control.head, export_to) }
@@ -59,8 +61,7 @@ pub fn run(
   }
 
   if plan.export_size() > 0 {
-    newest = Stretch { from: plan.stranded_after, to: target.control.head }
-    export.save(export_to, export_name, export.changes_in(target, plan.before_damage + [newest]))
+    export.save(export_to, export_name, export.changes_in(target, plan.to_export))
   }
 
   Console.print(report.exported(plan, export_name))
@@ -69,12 +70,11 @@ pub fn run(
 }
 
 spec fn is_exported(plan: Plan, head: Mark, path: Path) -> Bool {
-  (plan.target_changes.records == 0
-      and every older in plan.before_damage { older.from.number == older.to.number })
-    or any export.changes_in(_, stretches) returned contents {
-      stretches == plan.before_damage + [Stretch { from: plan.stranded_after, to: head }]
-        and export.save(path, _, contents) returned _
-    }
+  plan.stranded().to == head
+    and ((every stretch in plan.to_export { stretch.from.number == stretch.to.number })
+      or any export.changes_in(_, stretches) returned contents {
+        stretches == plan.to_export and export.save(path, _, contents) returned _
+      })
 }
 
 fn overwrite(edit target: Replica, edit source: Remote, plan: Plan) {
@@ -91,8 +91,8 @@ fn overwrite(edit target: Replica, edit source: Remote, plan: Plan) {
   }
 
   KeptLog { base, fetched_after, head, .. } = plan.kept
-  identity = Identity { copy_id: plan.goal.copy_id, path: source.path }
-  reach = target.control.next_reach(plan.goal.head, plan.stranded_after)
+  identity = source.identity(plan.goal)
+  reach = target.control.next_reach(plan.goal.head, plan.stranded().from)
   state = HalfRewound { source: identity, stale: plan.needed, fetched_after, reach }.state()
   target.save(Control { ..plan.goal, base, head, state, copy_id: target.control.copy_id })
 
