@@ -2,6 +2,7 @@
 import bitset { BitSet }
 import ./control { Control, Identity, PageCount }
 import ./fork
+import ./kept_log { KeptLog }
 import ./log { Mark, Stretch }
 import ./page_check
 import ./problem { Problem }
@@ -28,17 +29,6 @@ pub fn Plan.export_size(self) -> Int {
 
 // Returns the newest stretch to export, which ends at the copy's head and may be empty.
 pub fn Plan.stranded(self) -> Stretch { @to_export[@to_export.size - 1] }
-
-// The part of the copy's log that stays. The source's records go after it.
-pub data KeptLog {
-  base: Mark,
-  fetched_after: Mark,
-  head: Mark,
-  was_start_damaged: Bool = false,
-  was_end_damaged: Bool = false,
-}
-
-fn KeptLog.empty(at: Mark) -> KeptLog { KeptLog { base: at, fetched_after: at, head: at } }
 
 pub fn make(target: Replica, edit source: Remote) -> Plan {
   claim never uses files except [files.read]
@@ -223,7 +213,7 @@ fn from_fork(target: Replica, edit source: Remote, take goal: Control, shared: M
   changed_here.add_all(target_changes.pages)
   changed_there = changed_at_source(target, edit source, goal, source_changes.pages)
   needed = pages_to_fetch(changed_here, changed_there, goal.page_count)
-  kept = log_to_keep(target, edit source, goal.base, shared)
+  kept = kept_log.up_to_fork(target, edit source, goal.base, shared)
   is_resuming = target.control.is_half_rewound()
   Plan {
     goal,
@@ -261,45 +251,6 @@ fn changed_at_source(
   } else {
     differing_pages(target, edit source, goal.page_count)
   }
-}
-
-// Keeps the log up to the fork, as far as it's intact. Damage to what an earlier run fetched is
-// fetched again. Older damage is trimmed off, since a rewind that went back for it and was then
-// interrupted would need every page that has changed since.
-fn log_to_keep(target: Replica, edit source: Remote, source_base: Mark, shared: Mark) -> KeptLog {
-  claim if succeeds and not result.was_end_damaged { result.head == shared }
-  claim if succeeds
-      and target.control.half_rewound()?.fetched_after is some(fetched)
-      and fetched.end < shared.end {
-    Scan.new(fetched) called and result.was_end_damaged == (not Replica.scan_to_head returned _)
-  }
-
-  fetched_after = match target.control.half_rewound()?.fetched_after {
-    some(saved) if saved.end < shared.end => saved
-    else => shared
-  }
-
-  base = target.start_of_intact_log(up_to: fetched_after)
-  kept = KeptLog {
-    base,
-    fetched_after,
-    head: shared,
-    was_start_damaged: base != target.control.base,
-  }
-
-  if fetched_after == shared { return kept }
-
-  var scan = Scan(fetched_after)
-  target.scan_to_head(edit scan) catch Problem(_) {
-    // The source may have trimmed these marks, and intact records may be another history's.
-    marks: List<Mark> = [scan.mark, fetched_after]
-    head = marks.get(source.count_unshared(marks))
-      else return KeptLog { ..KeptLog.empty(source_base), was_end_damaged: true }
-
-    return KeptLog { ..kept, head, was_end_damaged: true }
-  }
-
-  kept
 }
 
 // A half-rewound copy can't go back, so it has to be able to finish even though log has gone.

@@ -4,10 +4,11 @@ import bitset { BitSet }
 import ./control { Control, HalfRewound }
 import ./disk { Disk }
 import ./export
+import ./kept_log { KeptLog }
 import ./log { DamagedRecord, Mark }
 import ./page { PageNumber, page_size }
 import ./page_check
-import ./plan { KeptLog, Plan, differing_pages }
+import ./plan { Plan, differing_pages }
 import ./problem { Problem }
 import ./remote { Remote }
 import ./replica { Replica }
