@@ -14,7 +14,7 @@ import ./limit { PageLimit }
 import ./link { Conditions, Link }
 import ./log { Stamp }
 import ./page_check
-import ./plan
+import ./planner
 import ./problem { Outcome, Problem }
 import ./remote { Remote }
 import ./replay
@@ -77,7 +77,7 @@ claim before report.cost(link, _) {
 
 // A rewind carries out the plan that was made.
 claim before rewind.run(_, _, planned, _, _) {
-  last plan.make returned made and identical(made, planned)
+  last planner.make returned made and identical(made, planned)
 }
 
 // Brings a diverged copy of a database back in line with its source.
@@ -158,7 +158,7 @@ fn compare(disk: cli.File, options: Compare) {
   target = replica.open(disk.path(), disk.text(), :to_read)
   conditions = Conditions { kilobits_per_second: default_rate, round_trip: default_latency }
   var source = remote.connect(options.from.path(), options.from.text(), Link(conditions))
-  Console.print(report.comparison(plan.make(target, edit source), target.name(), source.name()))
+  Console.print(report.comparison(planner.make(target, edit source), target.name(), source.name()))
 }
 
 fn run_rewind(disk: cli.File, options: Run) {
@@ -174,7 +174,7 @@ fn run_rewind(disk: cli.File, options: Run) {
   claim if PageLimit.check failed _ { fails and rewind.run never called }
 
   // The limit never leaves a copy half-rewound, and refuses nothing that's within it.
-  claim every plan.make(target, _) returned planned {
+  claim every planner.make(target, _) returned planned {
     not PageLimit.check failed _
       or (not target.control.is_half_rewound()
         and options.max_pages is some(max_pages)
@@ -200,7 +200,7 @@ fn run_rewind(disk: cli.File, options: Run) {
   }
 
   var source = remote.connect(options.from.path(), options.from.text(), Link(conditions))
-  planned = plan.make(target, edit source)
+  planned = planner.make(target, edit source)
   Console.print(report.comparison(planned, target.name(), source.name()))
   if options.max_pages is some(max_pages) { max_pages.check(planned, target.name()) }
 

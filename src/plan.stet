@@ -1,11 +1,10 @@
-// Works out what a rewind has to do. Nothing here writes.
+// What a rewind has to do, and the two ways to work that out: from the fork, or by checksums.
+// planner.stet chooses between them. Nothing here writes.
 import bitset { BitSet }
-import ./control { Control, Identity, PageCount }
+import ./control { Control, PageCount }
 import ./fork
 import ./kept_log { KeptLog }
 import ./log { Mark, Stretch }
-import ./page_check
-import ./problem { Problem }
 import ./remote { Remote }
 import ./replica { Replica, Scan }
 
@@ -30,175 +29,58 @@ pub fn Plan.export_size(self) -> Int {
 // Returns the newest stretch to export, which ends at the copy's head and may be empty.
 pub fn Plan.stranded(self) -> Stretch { @to_export[@to_export.size - 1] }
 
-pub fn make(target: Replica, edit source: Remote) -> Plan {
-  claim never uses files except [files.read]
-
-  // There's no plan for another database, and only a rewind that has begun can do without a fork.
-  claim if succeeds { result.goal.id == target.control.id }
-  claim if succeeds and result.fork is none { target.control.is_half_rewound() }
-
-  // It says that it's resuming just when the copy is half-rewound.
-  claim if succeeds { result.is_resuming == target.control.is_half_rewound() }
-
-  // The export goes up to the copy's newest record.
-  claim if succeeds { result.stranded().to == target.control.head }
-
-  claim if succeeds {
-    last Remote.describe returned described and identical(described, result.goal)
-  }
-
-  // The plan is made from the logs, unless one is damaged and this is the copy's own source.
-  claim if succeeds {
-    (last from_logs returned planned and identical(planned, result))
-      or (result.fork is none
-        and from_logs failed Problem.damaged_record(_, _)
-        and target.control.half_rewound() is some(unfinished)
-        and not is_another_copy(result.goal.copy_id, source.path, unfinished.source))
-  }
-
-  // No other copy is trusted to have had the changes that are in the pages, and not in the log.
-  claim if succeeds
-      and target.control.half_rewound() is some(unfinished)
-      and unfinished.reach is some(reach)
-      and is_another_copy(result.goal.copy_id, source.path, unfinished.source) {
-    is_safe(reach.unexported_up_to, target.control.head)
-      or is_safe(reach.as_of, target.control.head)
-  }
-
-  // A stale page may read back correctly and yet not be on the disk, so every plan fetches it.
-  claim if succeeds and target.control.half_rewound() is some(unfinished) {
-    every page in 0..result.goal.page_count {
-      result.needed.has(page) or not unfinished.stale.has(page)
-    }
-  }
-
-  goal = source.describe()
-  if goal.id != target.control.id { fail Problem.unrelated(target.name(), source.name()) }
-
-  identity = source.identity(goal)
-  if target.control.half_rewound() is some(unfinished)
-      and not identity.matches(unfinished.source)
-      and target.control.pages_ahead_of_log() is some(reach)
-      and source.count_unshared([reach.as_of, reach.unexported_up_to]) == 2 {
-    fail Problem.needs_first_source(target.name(), source.name(), unfinished.source?.path)
-  }
-
-  from_logs(target, edit source, goal) catch Problem(problem) {
-    if problem is :damaged_record(name, number)
-        and name == target.name()
-        and target.control.half_rewound() is some(unfinished) {
-      if identity.matches(unfinished.source) {
-        return past_damage(target, edit source, goal, unfinished.fetched_after)
+// What's true of every plan, however it's made. A stale page may read back correctly and yet not be
+// on the disk, so it's always fetched.
+pub spec fn is_valid_for(planned: Plan, target: Replica, goal: Control) -> Bool {
+  identical(planned.goal, goal)
+    and planned.is_resuming == target.control.is_half_rewound()
+    and planned.stranded().to == target.control.head
+    and if target.control.half_rewound() is some(unfinished) {
+      every page in 0..goal.page_count {
+        planned.needed.has(page) or not unfinished.stale.has(page)
       }
-
-      fail Problem.unreadable_for_other_source(name, number, source.name(), unfinished.source?.path)
     }
-
-    fail problem
-  }
 }
 
-fn from_logs(target: Replica, edit source: Remote, take goal: Control) -> Plan {
-  claim if succeeds { identical(result.goal, goal) }
+// Finds the fork and plans from it, or returns none if the logs don't meet. The copy's log has to
+// be whole.
+pub fn from_fork(target: Replica, edit source: Remote, goal: Control) -> Plan? {
   claim source.path == old source.path
+  claim if succeeds and result is none { fork.is_out_of_reach(target.control.base, goal.base) }
+  claim if succeeds and result is some(planned) { is_valid_for(planned, target, goal) }
 
-  // No rewind begins until the pages have passed one of the two checks for unlogged rows.
-  claim if succeeds and not target.control.is_half_rewound() {
-    page_check.inspect returned :sound
-      or (last page_check.require_unnamed_pages_match(_, here, there, _) returned _
-        and result.fork is some(found)
-        and here == found.target_changes.pages
-        and there == found.source_changes.pages)
-  }
-
-  // If there's a fork, the stranded records are the ones after it.
-  claim if succeeds and result.fork is some(found) {
-    result.to_export == [Stretch { from: found.shared, to: target.control.head }]
+  // The records after the last shared one are counted and exported, and no others.
+  claim if succeeds and result is some(planned) {
+    planned.fork is some(found)
+      and fork.is_last_shared(found.shared, target.control.head)
+      and planned.to_export == [Stretch { from: found.shared, to: target.control.head }]
       and found.target_changes.records == target.control.head.number - found.shared.number
   }
 
-  claim if succeeds and result.fork is some(found) {
-    fork.is_last_shared(found.shared, target.control.head)
-  }
-
   // The records that are dropped from the log's end are the stranded ones, unless it's damaged.
-  claim if succeeds and result.fork is not none and not result.kept.was_end_damaged {
-    result.kept.head == result.stranded().from
-  }
-
-  // With no fork, the copy's whole log is stranded, unless it's lost or ends before the source's.
-  claim if succeeds and result.fork is none {
-    Replica.has_whole_log returned false
-      or (fork.is_out_of_reach(target.control.base, result.goal.base)
-        and (result.stranded().from == target.control.base
-          or target.control.head.end < result.goal.base.end))
-  }
-
-  // No other copy is trusted to have had a record, wherever it is and whatever log has gone.
-  claim if succeeds
-      and target.control.half_rewound() is some(unfinished)
-      and is_another_copy(result.goal.copy_id, source.path, unfinished.source) {
-    result.stranded().from.number == 0 or remote.is_shared(result.stranded().from)
+  claim if succeeds and result is some(planned) and not planned.kept.was_end_damaged {
+    planned.kept.head == planned.stranded().from
   }
 
   // It needs just the source's pages that are stale here, or that either copy has changed since.
-  claim if succeeds and result.fork is some(found) {
+  claim if succeeds and result is some(planned) and planned.fork is some(found) {
     Replica.pages_touched_since(_, found.shared) returned found.target_changes.pages
       and Remote.pages_touched_since(_, found.shared) returned found.source_changes.pages
       and last changed_at_source(_, _, _, since_fork) returned changed
       and since_fork == found.source_changes.pages
       and any Replica.stale_pages returned stale {
         every page: Size {
-          result.needed.has(page)
-            == (page < result.goal.page_count
+          planned.needed.has(page)
+            == (page < goal.page_count
               and (stale.has(page) or found.target_changes.pages.has(page) or changed.has(page)))
         }
       }
   }
 
-  is_resuming = target.control.is_half_rewound()
-  verdict: page_check.Verdict? = if is_resuming { none } else { page_check.inspect(target) }
-  if verdict is some(:wrong_pages) { fail Problem.wrong_pages(target.name()) }
-
-  has_log = target.has_whole_log()
-  whole_log = Stretch { from: target.control.base, to: target.control.head }
-  if has_log and fork.find(target, edit source, whole_log, goal.base) is some(shared) {
-    plan = from_fork(target, edit source, goal, shared)
-    if verdict is some(:damaged(_)) and plan.fork is some(found) {
-      (here, there) = (found.target_changes.pages, found.source_changes.pages)
-      page_check.require_unnamed_pages_match(target, here, there, pages => source.digest_of(pages))
-    }
-
-    return plan
-  }
-
-  if is_resuming {
-    stranded_after = last_safe_mark(target, edit source, goal, has_log)
-    return without_fork(target, edit source, goal, stranded_after)
-  }
-
-  if not has_log { fail Problem.log_cut_short(target.name()) }
-  if goal.base.end > target.control.base.end {
-    fail Problem.log_trimmed(source.name(), goal.base.number)
-  }
-
-  fail Problem.log_trimmed(target.name(), target.control.base.number)
-}
-
-// Whether the log reaches a mark, or else the source has it.
-spec fn is_safe(mark: Mark, head: Mark) -> Bool { mark.end <= head.end or remote.is_shared(mark) }
-
-spec fn is_another_copy(copy_id: u64?, path: Str, than: Identity?) -> Bool {
-  match than {
-    some(Identity { copy_id: some(id), .. }) => copy_id != id
-    some(older) => copy_id is not none or path != older.path
-    none => copy_id is not none
-  }
-}
-
-fn from_fork(target: Replica, edit source: Remote, take goal: Control, shared: Mark) -> Plan {
+  Control { base, head, .. } = target.control
+  shared = try fork.find(target, edit source, Stretch { from: base, to: head }, goal.base)
   target_changes = Changes {
-    records: target.control.head.number - shared.number,
+    records: head.number - shared.number,
     pages: target.pages_touched_since(shared),
   }
 
@@ -212,16 +94,43 @@ fn from_fork(target: Replica, edit source: Remote, take goal: Control, shared: M
   var changed_here = target.stale_pages()
   changed_here.add_all(target_changes.pages)
   changed_there = changed_at_source(target, edit source, goal, source_changes.pages)
-  needed = pages_to_fetch(changed_here, changed_there, goal.page_count)
-  kept = kept_log.up_to_fork(target, edit source, goal.base, shared)
-  is_resuming = target.control.is_half_rewound()
   Plan {
     goal,
-    is_resuming,
+    is_resuming: target.control.is_half_rewound(),
     fork: Fork { shared, target_changes, source_changes },
-    to_export: [Stretch { from: shared, to: target.control.head }],
-    needed,
-    kept,
+    to_export: [Stretch { from: shared, to: head }],
+    needed: pages_to_fetch(changed_here, changed_there, goal.page_count),
+    kept: kept_log.up_to_fork(target, edit source, goal.base, shared),
+  }
+}
+
+// A half-rewound copy can't go back, so it has to be able to finish even if there's no fork. It
+// exports its log after this mark, takes the source's in its place, and fetches the pages that
+// differ.
+pub fn by_checksums(
+  target: Replica,
+  edit source: Remote,
+  goal: Control,
+  export_after: Mark,
+) -> Plan {
+  proved require target.control.is_half_rewound()
+  claim source.path == old source.path
+  claim if succeeds { is_valid_for(result, target, goal) and result.fork is none }
+  claim if succeeds { result.stranded().from == export_after }
+
+  // These fail if the log that's to be fetched or exported is damaged.
+  _ = source.pages_touched_since(goal.base)
+  var scan = Scan(export_after)
+  target.scan_to_head(edit scan)
+
+  differing = differing_pages(target, edit source, goal.page_count)
+  Plan {
+    goal,
+    is_resuming: true,
+    fork: none,
+    to_export: [Stretch { from: export_after, to: target.control.head }],
+    needed: pages_to_fetch(target.stale_pages(), differing, goal.page_count),
+    kept: KeptLog.empty(goal.base),
   }
 }
 
@@ -251,79 +160,6 @@ fn changed_at_source(
   } else {
     differing_pages(target, edit source, goal.page_count)
   }
-}
-
-// A half-rewound copy can't go back, so it has to be able to finish even though log has gone.
-fn without_fork(
-  target: Replica,
-  edit source: Remote,
-  take goal: Control,
-  stranded_after: Mark,
-) -> Plan {
-  // The source's log replaces the copy's, so it has to be intact. So does what's to be exported.
-  _ = source.pages_touched_since(goal.base)
-  var scan = Scan(stranded_after)
-  target.scan_to_head(edit scan)
-
-  differing = differing_pages(target, edit source, goal.page_count)
-  needed = pages_to_fetch(target.stale_pages(), differing, goal.page_count)
-  kept = KeptLog.empty(goal.base)
-  Plan {
-    goal,
-    is_resuming: true,
-    fork: none,
-    to_export: [Stretch { from: stranded_after, to: target.control.head }],
-    needed,
-    kept,
-  }
-}
-
-// Resumes from the copy's own source, when damage hides the fork or a record after it. That source
-// had the records that can't be read, so only the others are exported.
-fn past_damage(
-  target: Replica,
-  edit source: Remote,
-  take goal: Control,
-  fetched_after: Mark,
-) -> Plan {
-  claim source.path == old source.path
-  claim if succeeds {
-    identical(result.goal, goal) and result.is_resuming and result.fork is none
-  }
-
-  claim if succeeds { result.stranded().to == target.control.head }
-
-  claim if succeeds and target.control.half_rewound() is some(unfinished) {
-    every page in 0..result.goal.page_count {
-      result.needed.has(page) or not unfinished.stale.has(page)
-    }
-  }
-
-  intact = target.intact_log_around([target.control.base, fetched_after, target.control.head])
-  var stranded = List<Stretch>()
-  for stretch in reverse intact {
-    shared = fork.find(target, edit source, stretch, goal.base)
-    stranded.insert(0, Stretch { from: shared else stretch.from, to: stretch.to })
-    if shared is not none { break }
-  }
-
-  newest = stranded.pop() else panic("the last stretch ends at the head")
-  planned = without_fork(target, edit source, goal, newest.from)
-  Plan { ..planned, to_export: stranded + planned.to_export }
-}
-
-// Returns the mark after which a half-rewound copy's records may be stranded, when there's no fork.
-fn last_safe_mark(target: Replica, edit source: Remote, goal: Control, has_log: Bool) -> Mark {
-  Control { base, head, .. } = target.control
-  identity = source.identity(goal)
-  if target.control.half_rewound() is some(unfinished) and not identity.matches(unfinished.source) {
-    if has_log and base.number == 0 { return base }
-    if not has_log and source.count_unshared([head]) == 0 { return head }
-    fail Problem.needs_first_source(target.name(), source.name(), unfinished.source?.path)
-  }
-
-  // This source had them all. But if its log overlaps them and shares none, it has lost some since.
-  if has_log and head.end >= goal.base.end { base } else { head }
 }
 
 // Finds the pages to fetch with no help from a log, for 8 bytes of the link for each page.
