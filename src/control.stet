@@ -38,10 +38,10 @@ pub type State =
 // source had it. Each step of a rewind keeps that true and then saves it, so resuming takes only a
 // new plan.
 pub data HalfRewound {
-  source: Identity?,    // its own source, which had all of its log. Older builds didn't save it
+  source: Identity?,    // its own source, which had all of its log
   stale: BitSet,        // the pages that are still to be fetched
   fetched_after: Mark,  // the log after this came over the link
-  reach: PageReach?,    // Older builds didn't save this either.
+  reach: PageReach?,    // This and the source are none if an older build didn't save them.
 }
 
 // How far through its history a half-rewound copy's pages go. The log can't always say: if it's
@@ -54,9 +54,9 @@ pub data PageReach {
   unexported_up_to: Mark,
 }
 
-// The file has the names that these had when they were first saved.
 Control is Bytes { is_saved = true }
 
+// The file has the names that these had when they were first saved.
 PageReach is Bytes {
   as_of as "goal"
   unexported_up_to as "unexported"
@@ -89,9 +89,20 @@ pub fn HalfRewound.state(take self) -> State {
   :half_rewound_v4(@source, @stale, @fetched_after, @reach)
 }
 
-pub fn Control.is_half_rewound(self) -> Bool { @state is :half_rewound_v4(_, _, _, _) }
+// Claims ask these two questions as well as the code does, so each has its own claim.
+pub fn Control.is_half_rewound(self) -> Bool {
+  claim result == (@half_rewound() is not none)
+
+  @state is :half_rewound_v4(_, _, _, _)
+}
 
 pub fn Control.half_rewound(self) -> HalfRewound? {
+  claim match result {
+    some(found) =>
+      @state == :half_rewound_v4(found.source, found.stale, found.fetched_after, found.reach)
+    none => @state is not :half_rewound_v4(_, _, _, _)
+  }
+
   :half_rewound_v4(source, stale, fetched_after, reach) = @state else return none
   HalfRewound { source, stale, fetched_after, reach }
 }

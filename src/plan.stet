@@ -27,7 +27,11 @@ pub fn Plan.export_size(self) -> Int {
 }
 
 // Returns the newest stretch to export, which ends at the copy's head and may be empty.
-pub fn Plan.stranded(self) -> Stretch { @to_export[@to_export.size - 1] }
+pub fn Plan.stranded(self) -> Stretch {
+  claim result == @to_export.last()
+
+  @to_export[@to_export.size - 1]
+}
 
 // What's true of every plan, however it's made. A stale page may read back correctly and yet not be
 // on the disk, so it's always fetched.
