@@ -36,7 +36,7 @@ pub fn edit_without_settling(disk: Str, lines: Str) {
 }
 
 // Where a rewind is interrupted, and the option that does it. The sizes suit the copies that
-// `diverge` makes, and a test checks them. `before_any_page` suits any small database: it
+// `diverge` makes, and resume.tests checks them. `before_any_page` suits any small database: it
 // lets a few short records across, but `diverge`'s are too long.
 pub table Stage     | option: Str {
   while_planning    | "--drop-after 100"
@@ -51,8 +51,23 @@ pub fn interrupt(stage: Stage, command: Str = rewind_office) {
   expect run_command("{command} {stage.option}").exit_code == 3
 }
 
+// Stops office's rewind once it has all of hq's log, and returns where record 13 starts in it.
+pub fn stop_after_the_log() -> Int {
+  fetched_from = contents("office/log").common_prefix(contents("hq/log")).size
+  interrupt(:after_one_page)
+  expect contents("office/log") == contents("hq/log")
+  fetched_from
+}
+
+// This link carries the questions, and then one page or as much of the log.
+pub const link_for_one_page = "--drop-after 4700"
+
 pub fn failure(exit_code: Int, message: Str) -> CommandResult {
   CommandResult { exit_code, stderr: "rewind: {message}\n" }
+}
+
+pub fn half_rewound_refusal() -> CommandResult {
+  failure(1, "office is half-rewound. Run its rewind again to finish it")
 }
 
 // How office refuses to resume from another source.
@@ -163,6 +178,13 @@ pub fn diverge() {
   _ = run("edit hq", large_rows(4, 5, "b") + large_rows(11, 13, "b") + "set tents 40")
 }
 
+// What the rewind of `diverge`'s copies exports.
+pub const stranded_rows: List<Text> = [
+  "update|tents|12|7, sent to Azraq",
+  "insert|blankets||٣٠٠",
+  "delete|tents|7, sent to Azraq|",
+]
+
 pub fn pages_needed(source: Str = "hq") -> Int {
   count_needed(run("compare office --from {source}"))
 }
@@ -196,27 +218,4 @@ pub fn expect_rewind_refused(exit_code: Int, message: Str) {
 pub fn expect_identical_for_good() {
   power_loss()
   expect replicated("office") == replicated("hq")
-}
-
-// This link carries the questions, and then one page or as much of the log.
-pub const link_for_one_page = "--drop-after 4700"
-
-// What the rewind of `diverge`'s copies exports.
-pub const stranded_rows: List<Text> = [
-  "update|tents|12|7, sent to Azraq",
-  "insert|blankets||٣٠٠",
-  "delete|tents|7, sent to Azraq|",
-]
-
-pub fn half_rewound_refusal() -> CommandResult {
-  failure(1, "office is half-rewound. Run its rewind again to finish it")
-}
-
-// Stops office's rewind once it has all of hq's log, and returns where records 13 to 16 start in
-// it.
-pub fn stop_after_the_log() -> Int {
-  fetched_from = contents("office/log").common_prefix(contents("hq/log")).size
-  interrupt(:after_one_page)
-  expect contents("office/log") == contents("hq/log")
-  fetched_from
 }
