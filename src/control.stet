@@ -108,6 +108,9 @@ pub fn Control.half_rewound(self) -> HalfRewound? {
 }
 
 pub fn Control.with_stale(self, take stale: BitSet) -> Control {
+  claim identical(result, Control { ..self, state: result.state })
+  claim result.half_rewound() is some(changed) and identical(changed.stale, stale)
+
   unfinished = @half_rewound() else panic("only a half-rewound copy has stale pages")
   Control { ..self, state: HalfRewound { ..unfinished, stale }.state() }
 }

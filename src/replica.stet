@@ -33,6 +33,8 @@ pub fn Replica.save(edit self, take changed: Control) {
 
 // Puts the pages of the last edit in place, if they aren't yet. No page may be lost.
 pub fn Replica.settle(edit self) {
+  claim @control.copy_id == old @control.copy_id
+
   :committed(pages, old_page_count) = @control.state else return
   @disk.cut_pages(old_page_count)
   @disk.write_pages(pages)

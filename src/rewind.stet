@@ -88,7 +88,12 @@ fn overwrite(edit target: Replica, edit source: Remote, plan: Plan) {
   }
 
   claim if succeeds {
-    target.control.base == plan.kept.base and target.control.head == plan.goal.head
+    target.control == Control {
+      ..plan.goal,
+      base: plan.kept.base,
+      state: :settled,
+      copy_id: old target.control.copy_id,
+    }
   }
 
   KeptLog { base, fetched_after, head, .. } = plan.kept
